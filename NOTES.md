@@ -1,0 +1,34 @@
+# Notes
+
+## Open questions
+SPEC.md is a brief, so these were decided here. Each can change who gets a post.
+
+1. **What is "the shortfall"?** The caller gives a target, in workers per 100,000 people. Each worker
+   that a settlement lacks counts by the fraction of its need that's unmet, so one who's missing from
+   a place with nobody counts ten times as much as one from a place at 90%. A plain count of missing
+   workers would rate those two alike, and so wouldn't send posts "where shortages are deepest".
+2. **Is a clinic's room its total size, or its free places?** Its free places: how many more posts it
+   can take, on top of its staff.
+3. **How is demand divided?** By travel time alone. A clinic's weight is `max_minutes + 1 - minutes`,
+   and past `max_minutes` it's out of reach. Staffing doesn't draw people, so a new post never lowers
+   anyone's score, but a clinic with no staff still takes its part of the demand. All of a
+   settlement's demand is divided, so one with a single clinic scores the same however near that is.
+4. **Should a post that helps nobody be placed?** No. It's returned as unplaced, even if there's room.
+
+## Rules that must always hold
+1. No post is lost or made up: placed and unplaced posts add up exactly to the number offered.
+2. No clinic gets more posts than it has room for.
+3. Each post goes where it most reduces the shortfall that the earlier posts left.
+4. No post is held back while a clinic with room could use it to reduce the shortfall.
+5. Every settlement that can't reach a clinic is listed, and none is part of an average.
+6. No worker is counted twice: the staff that settlements are credited with add up to the staff of
+   the clinics that somebody can reach.
+7. A new post never lowers anyone's score.
+
+## Other rules
+- Of two clinics where a post would do the same good, the one that's earlier in the list gets it.
+- The order of the trips makes no difference to an answer.
+- A settlement and a clinic may have only one trip between them, even if it's too long to count.
+- A settlement whose clinics have no staff is within reach. It scores 0, and is part of the average.
+- A settlement with no people takes no share and scores 0. It's still listed if it's out of reach.
+- The staff of a clinic that nobody can reach count for nobody, and it gets no posts.

@@ -1,0 +1,2 @@
+// Scores each settlement's access to health workers, and places new posts where shortages are
+// deepest.
