@@ -1,0 +1,74 @@
+// What the planning tool knows about a region, and the checks that it has to pass.
+
+// `room` is how many more posts the clinic can take, on top of its `staff`.
+pub data Clinic { staff: u32, room: u32 }
+
+// One row of the travel-time table. `settlement` and `clinic` are positions in the region's lists.
+pub data Trip { settlement: u32, clinic: u32, minutes: u32 }
+
+pub data Region {
+  // How many people live in each settlement.
+  populations: [u32],
+  clinics: [Clinic],
+  // These may be in any order. A settlement can't reach a clinic that it has no trip to.
+  trips: [Trip],
+  // The longest trip that's still within reach.
+  max_minutes: u16,
+  // How many workers there should be for each 100,000 people.
+  target: u16,
+}
+
+// A shortfall is added up exactly, in 128 bits, which have room for this many people.
+export const max_population = 30_000_000_000
+
+// Why a call was refused. The number in a case is a position in the region's trips.
+pub type Problem =
+  | no_target
+  | too_many_people
+  | unknown_settlement(Int)
+  | unknown_clinic(Int)
+  | repeated_trip(Int)
+
+// Returns each clinic's trips, in order of settlement, or fails if the region can't be used.
+pub fn Region.checked_trips_by_clinic(self) -> List<List<Trip>> fails Problem {
+  // A target that was left out would report that nobody is short of anything.
+  if @target == 0 { fail :no_target }
+  if @populations.sum(people => i128(people)) > max_population { fail :too_many_people }
+
+  var by_clinic = List.filled(@clinics.size, List<Trip>())
+  for at, trip in @trips {
+    if trip.settlement >= @populations.size { fail :unknown_settlement(at) }
+    if trip.clinic >= @clinics.size { fail :unknown_clinic(at) }
+    by_clinic[trip.clinic].push(trip)
+  }
+
+  for edit trips in by_clinic {
+    trips.sort_by_int(trip => trip.settlement)
+
+    // A second trip would double the clinic's pull, and we can't tell which time is right.
+    for at in 1..trips.size {
+      if trips[at - 1].settlement == trips[at].settlement {
+        fail :repeated_trip(@last_position_of(trips[at]))
+      }
+    }
+  }
+
+  by_clinic
+}
+
+fn Region.last_position_of(self, trip: Trip) -> Int {
+  @trips.find_last_where(other => other == trip) else panic("the trip came from this region")
+}
+
+// Returns how strongly a trip's clinic draws its settlement. That falls in a straight line with the
+// time, and is 0 for a clinic that's out of reach.
+pub fn Region.weight(self, trip: Trip) -> Int {
+  if trip.minutes > @max_minutes { 0 } else { Int(@max_minutes) + 1 - trip.minutes }
+}
+
+// Returns the sum of each settlement's weights, which is 0 if it can't reach a clinic.
+pub fn Region.total_weights(self) -> List<Int> {
+  var totals = List.filled(@populations.size, 0)
+  for trip in @trips { totals[trip.settlement] += @weight(trip) }
+  totals
+}
