@@ -28,6 +28,7 @@ pub type Problem =
   | unknown_settlement(Int)
   | unknown_clinic(Int)
   | repeated_trip(Int)
+  | wrong_number_of_scores
 
 // Returns each clinic's trips, in order of settlement, or fails if the region can't be used.
 pub fn Region.checked_trips_by_clinic(self) -> List<List<Trip>> fails Problem {

@@ -1,0 +1,72 @@
+// Divides each settlement's demand among its clinics, and shares their staff back in proportion.
+//
+// Scores are whole numbers of very small parts, and not floats, so that they add up exactly, and
+// the order of the trips can't change an answer.
+
+import ./region { Region, Trip }
+
+// A score of one worker for each 100,000 people is this many parts.
+pub const parts_per_point = 1_000_000_000
+
+// The score of someone who has a worker all to themselves.
+const whole_worker = 100_000 * parts_per_point
+
+// All of one person's demand. It's so large that no clinic within reach gets a portion of 0.
+const whole_demand = 1_000_000_000_000_000_000
+
+pub type Lift = Int where it >= 0
+
+// Each worker at a clinic adds `lift` to the score of this settlement.
+pub data Share { settlement: u32, lift: Lift }
+
+// The settlements that share a clinic's staff.
+pub data Catchment { shares: List<Share> }
+
+// Returns each clinic's catchment, or fails if the region can't be used.
+pub fn catchments_of(region: Region) -> List<Catchment> {
+  trips_by_clinic = region.checked_trips_by_clinic()
+  total_weights = region.total_weights()
+
+  var catchments = List<Catchment>()
+  for trips in take trips_by_clinic { catchments.push(catchment_of(region, trips, total_weights)) }
+  catchments
+}
+
+// `trips` are those to one clinic.
+fn catchment_of(region: Region, trips: [Trip], total_weights: [Int]) -> Catchment {
+  used = trips.filter(trip => region.weight(trip) > 0 and region.populations[trip.settlement] > 0)
+
+  // The portion of each person's demand that comes to this clinic.
+  portions = used.map(trip => {
+    i128(whole_demand) * region.weight(trip) / total_weights[trip.settlement]
+  })
+
+  var demand: i128 = 0
+  for at, trip in used { demand += portions[at] * region.populations[trip.settlement] }
+
+  // This rounds up, or a settlement that just meets its target would seem short, and draw a post.
+  shares = List.filled_by(used.size, at => Share {
+    settlement: used[at].settlement,
+    lift: Int((portions[at] * whole_worker + demand - 1) / demand),
+  })
+
+  Catchment { shares }
+}
+
+// Raises the scores by what some more workers at this catchment's clinic would add.
+pub fn Catchment.add_workers(self, workers: u32, edit scores: [i128]) {
+  for share in @shares { scores[share.settlement] += i128(share.lift) * workers }
+}
+
+// Returns each settlement's score with the staff that the clinics have now.
+pub fn current_scores(region: Region, catchments: [Catchment]) -> List<i128> {
+  var scores = List.filled(region.populations.size, i128(0))
+  for clinic, catchment in catchments {
+    catchment.add_workers(region.clinics[clinic].staff, edit scores)
+  }
+
+  scores
+}
+
+// Converts a score to workers for each 100,000 people.
+pub fn points(score: i128) -> F64 { F64(score) / F64(parts_per_point) }

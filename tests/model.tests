@@ -1,0 +1,49 @@
+// A slow, plain version in floats. It's written from SPEC.md and NOTES.md, and calls none of the
+// library's code.
+
+import ./samples { Sample }
+
+fn weight(sample: Sample, settlement: Int, clinic: Int) -> F64 {
+  for trip in sample.trips {
+    if trip.settlement == settlement and trip.clinic == clinic {
+      return max(0.0, F64(sample.max_minutes) + 1.0 - F64(trip.minutes))
+    }
+  }
+
+  0.0
+}
+
+// How many of a settlement's people go to a clinic.
+fn demand(sample: Sample, settlement: Int, clinic: Int) -> F64 {
+  own = weight(sample, settlement, clinic)
+  if own == 0.0 { return 0.0 }
+
+  var total = 0.0
+  for other in 0..sample.clinics.size { total += weight(sample, settlement, other) }
+  F64(sample.populations[settlement]) * own / total
+}
+
+// How many workers each settlement gets back.
+pub fn workers(sample: Sample) -> List<F64> {
+  var shared_back = List.filled(sample.populations.size, 0.0)
+  for at, clinic in sample.clinics {
+    demands = List.filled_by(sample.populations.size, settlement => demand(sample, settlement, at))
+    var total = 0.0
+    for people in demands { total += people }
+    for settlement, people in demands {
+      if people > 0.0 {
+        shared_back[settlement] += F64(clinic.staff) * people / total
+      }
+    }
+  }
+
+  shared_back
+}
+
+pub fn scores(sample: Sample) -> List<F64> {
+  shared_back = workers(sample)
+  List.filled_by(shared_back.size, settlement => {
+    people = sample.populations[settlement]
+    if people == 0 { 0.0 } else { 100_000.0 * shared_back[settlement] / F64(people) }
+  })
+}

@@ -1,0 +1,59 @@
+// Regions for the tests to share.
+
+import random
+import /region { Clinic, Region, Trip }
+
+// A region that owns its lists.
+pub data Sample {
+  populations: List<u32>,
+  clinics: List<Clinic>,
+  trips: List<Trip>,
+  max_minutes: u16 = 60,
+  target: u16 = 400,
+}
+
+pub fn Sample.region(self) -> Region {
+  Region {
+    populations: @populations,
+    clinics: @clinics,
+    trips: @trips,
+    max_minutes: @max_minutes,
+    target: @target,
+  }
+}
+
+pub fn Sample.blank_scores(self) -> List<F64> { List.filled(@populations.size, -1.0) }
+
+pub fn trip(settlement: u32, clinic: u32, minutes: u32) -> Trip {
+  Trip { settlement, clinic, minutes }
+}
+
+pub fn clinic(staff: u32, room: u32) -> Clinic { Clinic { staff, room } }
+
+// Returns a small region with ties, empty places and trips at the edge of reach.
+pub fn random_sample(seed: u64) -> Sample {
+  var rng = random.new(seed)
+  sizes: List<u32> = [0, 1, 250, 1000, 1000, 3000, 7919, 50_000]
+  times: List<u32> = [0, 10, 10, 37, 60, 61]
+
+  var sample = Sample { populations: [], clinics: [], trips: [], target: u16(1 + rng.below(900)) }
+  for _ in 0..rng.below(9) { sample.populations.push(sizes[rng.below(sizes.size)]) }
+  for _ in 0..rng.below(7) {
+    sample.clinics.push(clinic(u32(rng.below(6)), u32(rng.below(8))))
+  }
+
+  for from in 0..sample.populations.size {
+    for to in 0..sample.clinics.size {
+      if rng.below(2) == 0 {
+        sample.trips.push(trip(u32(from), u32(to), times[rng.below(times.size)]))
+      }
+    }
+  }
+
+  rng.shuffle(edit sample.trips)
+  sample
+}
+
+// Scores are rounded up by a billionth for each worker, so this is far more than they can be off
+// by.
+pub fn is_close(a: F64, b: F64) -> Bool { (a - b).abs() <= 1e-6 * max(1.0, b.abs() / 1000.0) }
