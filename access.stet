@@ -9,7 +9,7 @@ import ./region { Region, Trip }
 pub const parts_per_point = 1_000_000_000
 
 // The score of someone who has a worker all to themselves.
-const whole_worker = 100_000 * parts_per_point
+pub const whole_worker = 100_000 * parts_per_point
 
 // All of one person's demand. It's so large that no clinic within reach gets a portion of 0.
 const whole_demand = 1_000_000_000_000_000_000

@@ -47,3 +47,32 @@ pub fn scores(sample: Sample) -> List<F64> {
     if people == 0 { 0.0 } else { 100_000.0 * shared_back[settlement] / F64(people) }
   })
 }
+
+pub fn unreached(sample: Sample) -> List<Int> {
+  var found = List<Int>()
+  for settlement in 0..sample.populations.size {
+    is_reached = sample.trips.any(trip => {
+      trip.settlement == settlement and trip.minutes <= sample.max_minutes
+    })
+
+    if not is_reached { found.push(settlement) }
+  }
+
+  found
+}
+
+pub data Totals { missing_workers: F64 = 0.0, shortfall: F64 = 0.0 }
+
+pub fn totals(sample: Sample) -> Totals {
+  var sums = Totals {}
+  left_out = unreached(sample)
+  for settlement, has in workers(sample) {
+    need = F64(sample.populations[settlement]) * F64(sample.target) / 100_000.0
+    if has < need and not left_out.has(settlement) {
+      sums.missing_workers += need - has
+      sums.shortfall += (need - has) * (need - has) / need
+    }
+  }
+
+  sums
+}

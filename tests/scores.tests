@@ -4,7 +4,7 @@ import ./samples { Sample, clinic, is_close, random_sample, trip }
 
 fn scores_of(sample: Sample) -> List<F64> {
   var scores = sample.blank_scores()
-  reach.assess(sample.region(), edit scores)
+  _ = reach.assess(sample.region(), edit scores)
   scores
 }
 
