@@ -1,0 +1,140 @@
+package reach
+
+// #cgo LDFLAGS: ${SRCDIR}/lib/libreach.a
+// #include <stdlib.h>
+// #include "lib/reach.h"
+//
+// static int64_t max_population(void) { return reach_max_population; }
+import "C"
+
+import (
+	_ "embed"
+	"fmt"
+	"math"
+	"runtime"
+	"unsafe"
+)
+
+// Go's build cache doesn't look at an archive in LDFLAGS. This makes it notice a new one.
+//
+//go:embed lib/libreach.a
+var _ string
+
+var maxPopulation = int64(C.max_population())
+
+// The library reads Go's clinics and trips in place. These stop compiling if the layouts differ.
+var (
+	_ [unsafe.Sizeof(Clinic{})]byte         = [C.sizeof_reach_Clinic]byte{}
+	_ [unsafe.Offsetof(Clinic{}.Room)]byte  = [unsafe.Offsetof(C.reach_Clinic{}.room)]byte{}
+	_ [unsafe.Sizeof(Trip{})]byte           = [C.sizeof_reach_Trip]byte{}
+	_ [unsafe.Offsetof(Trip{}.Clinic)]byte  = [unsafe.Offsetof(C.reach_Trip{}.clinic)]byte{}
+	_ [unsafe.Offsetof(Trip{}.Minutes)]byte = [unsafe.Offsetof(C.reach_Trip{}.minutes)]byte{}
+)
+
+// call holds what one call into the library needs. Its results are only valid until end.
+type call struct {
+	heap   *C.reach_Heap
+	pinner runtime.Pinner
+}
+
+func beginCall() *call {
+	// The reason that a call stopped is kept by its thread.
+	runtime.LockOSThread()
+
+	// The library keeps pointers to its heap, so that has to be in C's memory.
+	heap := (*C.reach_Heap)(C.malloc(C.sizeof_reach_Heap))
+	clear(unsafe.Slice((*byte)(unsafe.Pointer(heap)), C.sizeof_reach_Heap))
+	return &call{heap: heap}
+}
+
+func (c *call) end() {
+	C.reach_free_heap(c.heap)
+	C.free(unsafe.Pointer(c.heap))
+	c.pinner.Unpin()
+	runtime.UnlockOSThread()
+}
+
+// lend returns a slice's address and length, and keeps it in place until the call ends.
+func lend[To, From any](c *call, items []From) (*To, C.size_t) {
+	if len(items) == 0 {
+		return nil, 0
+	}
+	c.pinner.Pin(&items[0])
+	return (*To)(unsafe.Pointer(&items[0])), C.size_t(len(items))
+}
+
+func (c *call) region(region Region) *C.reach_Region {
+	lent := &C.reach_Region{max_minutes: C.uint16_t(region.MaxMinutes), target: C.uint16_t(region.Target)}
+	lent.populations.data, lent.populations.size = lend[C.uint32_t](c, region.Populations)
+	lent.clinics.data, lent.clinics.size = lend[C.reach_Clinic](c, region.Clinics)
+	lent.trips.data, lent.trips.size = lend[C.reach_Trip](c, region.Trips)
+	return lent
+}
+
+func (c *call) scores(scores []float64) (lent C.reach_MutableF64Slice) {
+	lent.data, lent.size = lend[C.double](c, scores)
+	return lent
+}
+
+func assess(region Region, scores []float64) (Report, error) {
+	c := beginCall()
+	defer c.end()
+
+	var result C.reach_ReportOrProblem
+	if C.reach_try_assess(c.heap, c.region(region), c.scores(scores), &result) != C.reach_RETURNED {
+		return Report{}, stopError()
+	}
+	if result.kind != C.reach_ReportOrProblem_ok {
+		return Report{}, problemError((*C.reach_Problem)(unsafe.Pointer(&result.anon0)))
+	}
+	return goReport((*C.reach_Report)(unsafe.Pointer(&result.anon0))), nil
+}
+
+func goReport(report *C.reach_Report) Report {
+	mean := math.NaN()
+	if report.mean_score.is_some {
+		mean = float64(report.mean_score.value)
+	}
+	return Report{
+		Unreached:           goInts(report.unreached),
+		UnreachedPopulation: int64(report.unreached_population),
+		ReachedPopulation:   int64(report.reached_population),
+		MeanScore:           mean,
+		MissingWorkers:      float64(report.missing_workers),
+		Shortfall:           float64(report.shortfall),
+	}
+}
+
+func goInts(list C.reach_IntList) []int {
+	ints := make([]int, list.size)
+	for i, item := range unsafe.Slice(list.data, list.size) {
+		ints[i] = int(item)
+	}
+	return ints
+}
+
+func stopError() error {
+	return fmt.Errorf("%w: %s", ErrStopped, C.GoString(C.reach_stopped()))
+}
+
+func problemError(problem *C.reach_Problem) error {
+	inTrip := func(err error) error {
+		return &TripError{Index: int(*(*C.int64_t)(unsafe.Pointer(&problem.anon0))), Err: err}
+	}
+
+	switch problem.kind {
+	case C.reach_Problem_no_target:
+		return ErrNoTarget
+	case C.reach_Problem_too_many_people:
+		return ErrTooManyPeople
+	case C.reach_Problem_wrong_number_of_scores:
+		return ErrScoresLength
+	case C.reach_Problem_unknown_settlement:
+		return inTrip(ErrUnknownSettlement)
+	case C.reach_Problem_unknown_clinic:
+		return inTrip(ErrUnknownClinic)
+	case C.reach_Problem_repeated_trip:
+		return inTrip(ErrRepeatedTrip)
+	}
+	panic(fmt.Sprintf("reach: the library has a new kind of problem, %d", problem.kind))
+}

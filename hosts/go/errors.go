@@ -1,0 +1,30 @@
+package reach
+
+import (
+	"errors"
+	"fmt"
+)
+
+// These say why a call was refused. Test for them with errors.Is.
+var (
+	ErrNoTarget      = errors.New("reach: the target must be at least 1")
+	ErrTooManyPeople = fmt.Errorf("reach: there are more than %d people", maxPopulation)
+	ErrScoresLength  = errors.New("reach: scores must have one item for each settlement")
+
+	// These come inside a TripError.
+	ErrUnknownSettlement = errors.New("its settlement isn't in the region")
+	ErrUnknownClinic     = errors.New("its clinic isn't in the region")
+	ErrRepeatedTrip      = errors.New("another trip joins the same settlement and clinic")
+)
+
+// ErrStopped means that the library ran out of memory, or met a bug of its own.
+var ErrStopped = errors.New("reach: the call was stopped")
+
+// TripError says which row of the travel-time table was refused.
+type TripError struct {
+	Index int // An index into Region.Trips.
+	Err   error
+}
+
+func (e *TripError) Error() string { return fmt.Sprintf("reach: trip %d: %v", e.Index, e.Err) }
+func (e *TripError) Unwrap() error { return e.Err }

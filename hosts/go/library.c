@@ -1,0 +1,2 @@
+#include "lib/reach_rt.c"
+#include "lib/reach_try.c"

@@ -1,0 +1,49 @@
+// Package reach scores each settlement's access to health workers, and places new posts where
+// shortages are deepest.
+//
+// It keeps no state, so any number of goroutines may call it at once, each with its own scores.
+package reach
+
+// Clinic is a place where health workers are posted.
+type Clinic struct {
+	Staff uint32 // How many work there now.
+	Room  uint32 // How many more posts it can take.
+}
+
+// Trip is one row of the travel-time table.
+type Trip struct {
+	Settlement uint32 // An index into Region.Populations.
+	Clinic     uint32 // An index into Region.Clinics.
+	Minutes    uint32
+}
+
+// Region is the input to a call, which reads it in place and never changes it.
+type Region struct {
+	Populations []uint32 // How many people live in each settlement.
+	Clinics     []Clinic
+	Trips       []Trip // In any order. A settlement can't reach a clinic that it has no trip to.
+	MaxMinutes  uint16 // The longest trip that's still within reach.
+	Target      uint16 // How many workers there should be for each 100,000 people.
+}
+
+// Report sums up a region's scores.
+type Report struct {
+	// The settlements that can't reach a clinic, in order. No post can help them, and they're left
+	// out of MeanScore, MissingWorkers and Shortfall.
+	Unreached           []int
+	UnreachedPopulation int64
+	ReachedPopulation   int64
+
+	// The mean score of the people who can reach a clinic, or NaN if nobody can.
+	MeanScore float64
+	// How many workers those people lack. One settlement's surplus doesn't make up for another's lack.
+	MissingWorkers float64
+	// The same, with each worker counted by the fraction of their settlement's need that's unmet.
+	Shortfall float64
+}
+
+// Assess fills scores with each settlement's access, in workers for each 100,000 people. It must
+// have one item for each settlement, and is left as it was if the region is refused.
+func Assess(region Region, scores []float64) (Report, error) {
+	return assess(region, scores)
+}

@@ -1,0 +1,75 @@
+package reach
+
+import (
+	"errors"
+	"math"
+	"reflect"
+	"slices"
+	"testing"
+)
+
+// The settlements need 4, 2, 12 and 0.28 workers. The second is too far away, and the last has no trips.
+func sample() Region {
+	return Region{
+		Populations: []uint32{1000, 500, 3000, 70},
+		Clinics:     []Clinic{{Staff: 2, Room: 5}, {Staff: 0, Room: 8}},
+		Trips:       []Trip{{0, 0, 60}, {1, 0, 61}, {2, 1, 5}},
+		MaxMinutes:  60,
+		Target:      400,
+	}
+}
+
+func TestAssess(t *testing.T) {
+	scores := []float64{-1, -1, -1, -1}
+	report, err := Assess(sample(), scores)
+	want := Report{
+		Unreached: []int{1, 3}, UnreachedPopulation: 570, ReachedPopulation: 4000,
+		MeanScore: 50, MissingWorkers: 14, Shortfall: 13,
+	}
+	if err != nil || !reflect.DeepEqual(report, want) || !slices.Equal(scores, []float64{200, 0, 0, 0}) {
+		t.Fatalf("got %+v, %v, %v", report, scores, err)
+	}
+}
+
+func TestEmptyRegionHasNoMean(t *testing.T) {
+	report, err := Assess(Region{Target: 400}, nil)
+	if err != nil || !math.IsNaN(report.MeanScore) || len(report.Unreached) != 0 {
+		t.Fatalf("got %+v, %v", report, err)
+	}
+}
+
+func TestRefusals(t *testing.T) {
+	withTrip := func(trip Trip) func(*Region) {
+		return func(r *Region) { r.Trips = append(r.Trips, trip) }
+	}
+	crowd := func(r *Region) {
+		for range 7 {
+			r.Populations = append(r.Populations, math.MaxUint32)
+		}
+	}
+
+	for _, c := range []struct {
+		spoil   func(*Region)
+		scores  int
+		want    error
+		message string
+	}{
+		{func(r *Region) { r.Target = 0 }, 4, ErrNoTarget, "reach: the target must be at least 1"},
+		{func(*Region) {}, 3, ErrScoresLength, "reach: scores must have one item for each settlement"},
+		{crowd, 11, ErrTooManyPeople, "reach: there are more than 30000000000 people"},
+		{withTrip(Trip{4, 0, 1}), 4, ErrUnknownSettlement, "reach: trip 3: its settlement isn't in the region"},
+		{withTrip(Trip{0, 2, 1}), 4, ErrUnknownClinic, "reach: trip 3: its clinic isn't in the region"},
+		{withTrip(Trip{0, 0, 1}), 4, ErrRepeatedTrip, "reach: trip 3: another trip joins the same settlement and clinic"},
+	} {
+		region, scores := sample(), make([]float64, c.scores)
+		c.spoil(&region)
+		scores[0] = -1
+
+		if _, err := Assess(region, scores); !errors.Is(err, c.want) || err.Error() != c.message {
+			t.Errorf("Assess gave %v, want %s", err, c.message)
+		}
+		if scores[0] != -1 {
+			t.Errorf("%v changed the scores", c.want)
+		}
+	}
+}
