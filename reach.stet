@@ -2,8 +2,20 @@
 // deepest.
 
 import ./access
+import ./placement
 import ./region { Problem, Region }
 import ./report { Report, report_on }
+
+pub data Plan {
+  // The clinic of each post that was placed, in the order that they were chosen.
+  posts: List<Int>,
+  // How many posts each clinic got.
+  added: List<Int>,
+  // The posts that were left when no clinic with room could reduce the shortfall.
+  unplaced: Int,
+  // The region as it would be with the new posts filled.
+  after: Report,
+}
 
 // Fills `scores` with each settlement's access, in workers for each 100,000 people. A call that
 // fails leaves them as they were.
@@ -11,6 +23,26 @@ export fn assess(region: Region, edit scores: [F64]) -> Report fails Problem {
   if scores.size != region.populations.size { fail :wrong_number_of_scores }
 
   exact_scores = access.current_scores(region, access.catchments_of(region))
-  for settlement, score in exact_scores { scores[settlement] = access.points(score) }
+  write_points(exact_scores, edit scores)
   report_on(region, exact_scores)
+}
+
+// Places up to `offered` new posts, and fills `scores` with the access that they would bring. A
+// call that fails leaves the scores as they were.
+export fn place_posts(region: Region, offered: u32, edit scores: [F64]) -> Plan fails Problem {
+  if scores.size != region.populations.size { fail :wrong_number_of_scores }
+
+  catchments = access.catchments_of(region)
+  var exact_scores = access.current_scores(region, catchments)
+  posts = placement.place(region, catchments, offered, edit exact_scores)
+  write_points(exact_scores, edit scores)
+
+  var added = List.filled(region.clinics.size, 0)
+  for clinic in posts { added[clinic] += 1 }
+  unplaced = offered - posts.size
+  Plan { posts, added, unplaced, after: report_on(region, exact_scores) }
+}
+
+fn write_points(exact_scores: [i128], edit scores: [F64]) {
+  for settlement, score in exact_scores { scores[settlement] = access.points(score) }
 }

@@ -76,3 +76,21 @@ pub fn totals(sample: Sample) -> Totals {
 
   sums
 }
+
+// Returns the region with one more worker at a clinic, who takes up one of its places.
+pub fn with_post(sample: Sample, clinic: Int) -> Sample {
+  var next = copy sample
+  next.clinics[clinic].staff += 1
+  next.clinics[clinic].room -= 1
+  next
+}
+
+// Returns the least shortfall that's possible with at most one more post, by trying every clinic.
+pub fn best_shortfall(sample: Sample) -> F64 {
+  var best = totals(sample).shortfall
+  for at, clinic in sample.clinics {
+    if clinic.room > 0 { best = min(best, totals(with_post(sample, at)).shortfall) }
+  }
+
+  best
+}
