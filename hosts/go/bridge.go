@@ -90,6 +90,28 @@ func assess(region Region, scores []float64) (Report, error) {
 	return goReport((*C.reach_Report)(unsafe.Pointer(&result.anon0))), nil
 }
 
+func placePosts(region Region, offered uint32, scores []float64) (Plan, error) {
+	c := beginCall()
+	defer c.end()
+
+	var result C.reach_PlanOrProblem
+	status := C.reach_try_place_posts(c.heap, c.region(region), C.uint32_t(offered), c.scores(scores), &result)
+	if status != C.reach_RETURNED {
+		return Plan{}, stopError()
+	}
+	if result.kind != C.reach_PlanOrProblem_ok {
+		return Plan{}, problemError((*C.reach_Problem)(unsafe.Pointer(&result.anon0)))
+	}
+
+	plan := (*C.reach_Plan)(unsafe.Pointer(&result.anon0))
+	return Plan{
+		Posts:    goInts(plan.posts),
+		Added:    goInts(plan.added),
+		Unplaced: int(plan.unplaced),
+		After:    goReport(&plan.after),
+	}, nil
+}
+
 func goReport(report *C.reach_Report) Report {
 	mean := math.NaN()
 	if report.mean_score.is_some {

@@ -42,8 +42,22 @@ type Report struct {
 	Shortfall float64
 }
 
+// Plan says where new posts go.
+type Plan struct {
+	Posts    []int  // The clinic of each post that was placed, in the order that they were chosen.
+	Added    []int  // How many posts each clinic got.
+	Unplaced int    // The posts that were left when no clinic with room could reduce the shortfall.
+	After    Report // The region as it would be with the new posts filled.
+}
+
 // Assess fills scores with each settlement's access, in workers for each 100,000 people. It must
 // have one item for each settlement, and is left as it was if the region is refused.
 func Assess(region Region, scores []float64) (Report, error) {
 	return assess(region, scores)
+}
+
+// PlacePosts places up to offered new posts, one at a time, each where it most reduces the
+// shortfall. It fills scores as Assess would once those posts were filled.
+func PlacePosts(region Region, offered uint32, scores []float64) (Plan, error) {
+	return placePosts(region, offered, scores)
 }

@@ -5,6 +5,7 @@ import (
 	"math"
 	"reflect"
 	"slices"
+	"sync"
 	"testing"
 )
 
@@ -31,10 +32,56 @@ func TestAssess(t *testing.T) {
 	}
 }
 
+func TestPlacePosts(t *testing.T) {
+	region, scores := sample(), make([]float64, 4)
+	region.Populations[2] = 4000
+	plan, err := PlacePosts(region, 12, scores)
+	want := Plan{
+		Posts: []int{1, 1, 1, 1, 1, 1, 1, 1, 0, 0}, Added: []int{2, 8}, Unplaced: 2,
+		After: Report{
+			Unreached: []int{1, 3}, UnreachedPopulation: 570, ReachedPopulation: 5000,
+			MeanScore: 240, MissingWorkers: 8, Shortfall: 4,
+		},
+	}
+	if err != nil || !reflect.DeepEqual(plan, want) || !slices.Equal(scores, []float64{400, 0, 200, 0}) {
+		t.Fatalf("got %+v, %v, %v", plan, scores, err)
+	}
+}
+
+func TestGoroutinesShareARegion(t *testing.T) {
+	region := sample()
+	var group sync.WaitGroup
+	for offered := range uint32(16) {
+		want, _ := PlacePosts(region, offered, make([]float64, 4))
+		group.Add(1)
+		go func() {
+			defer group.Done()
+			for range 500 {
+				if plan, err := PlacePosts(region, offered, make([]float64, 4)); err != nil || !reflect.DeepEqual(plan, want) {
+					t.Errorf("got %+v, %v, want %+v", plan, err, want)
+					return
+				}
+			}
+		}()
+	}
+	group.Wait()
+
+	if !reflect.DeepEqual(region, sample()) {
+		t.Errorf("the region changed to %+v", region)
+	}
+}
+
 func TestEmptyRegionHasNoMean(t *testing.T) {
 	report, err := Assess(Region{Target: 400}, nil)
 	if err != nil || !math.IsNaN(report.MeanScore) || len(report.Unreached) != 0 {
 		t.Fatalf("got %+v, %v", report, err)
+	}
+}
+
+func TestEmptyRegionPlacesNothing(t *testing.T) {
+	plan, err := PlacePosts(Region{Target: 400}, 3, nil)
+	if err != nil || len(plan.Posts) != 0 || plan.Unplaced != 3 {
+		t.Fatalf("got %+v, %v", plan, err)
 	}
 }
 
@@ -67,6 +114,9 @@ func TestRefusals(t *testing.T) {
 
 		if _, err := Assess(region, scores); !errors.Is(err, c.want) || err.Error() != c.message {
 			t.Errorf("Assess gave %v, want %s", err, c.message)
+		}
+		if _, err := PlacePosts(region, 1, scores); !errors.Is(err, c.want) || err.Error() != c.message {
+			t.Errorf("PlacePosts gave %v, want %s", err, c.message)
 		}
 		if scores[0] != -1 {
 			t.Errorf("%v changed the scores", c.want)
