@@ -14,6 +14,7 @@ pub const whole_worker = 100_000 * parts_per_point
 // All of one person's demand. It's so large that no clinic within reach gets a portion of 0.
 const whole_demand = 1_000_000_000_000_000_000
 
+pub type Score = i128 where it >= 0
 pub type Lift = Int where it >= 0
 
 // Each worker at a clinic adds `lift` to the score of this settlement.
@@ -54,13 +55,13 @@ fn catchment_of(region: Region, trips: [Trip], total_weights: [Int]) -> Catchmen
 }
 
 // Raises the scores by what some more workers at this catchment's clinic would add.
-pub fn Catchment.add_workers(self, workers: u32, edit scores: [i128]) {
+pub fn Catchment.add_workers(self, workers: u32, edit scores: [Score]) {
   for share in @shares { scores[share.settlement] += i128(share.lift) * workers }
 }
 
 // Returns each settlement's score with the staff that the clinics have now.
-pub fn current_scores(region: Region, catchments: [Catchment]) -> List<i128> {
-  var scores = List.filled(region.populations.size, i128(0))
+pub fn current_scores(region: Region, catchments: [Catchment]) -> List<Score> {
+  var scores = List.filled(region.populations.size, Score(0))
   for clinic, catchment in catchments {
     catchment.add_workers(region.clinics[clinic].staff, edit scores)
   }

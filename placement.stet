@@ -1,8 +1,8 @@
 // Places new posts one at a time, each where it most reduces the shortfall.
 
-import ./access { Catchment }
+import ./access { Catchment, Score }
 import ./region { Region }
-import ./shortage { shortfall }
+import ./shortage { relief }
 
 // A clinic that may get a post. `gain` is by how much one would have reduced the shortfall when
 // that was last worked out.
@@ -13,13 +13,18 @@ fn comes_first(a: Candidate, b: Candidate) -> Bool {
 }
 
 // Returns how much one more worker at this catchment's clinic would reduce the shortfall.
-fn gain_of(region: Region, catchment: Catchment, scores: [i128]) -> i128 {
+fn gain_of(region: Region, catchment: Catchment, scores: [Score]) -> i128 {
+  // A catchment's settlements may be anywhere in the lists, so most of the time goes on loading
+  // them.
+  for share in catchment.shares {
+    scores.prefetch(share.settlement)
+    region.populations.prefetch(share.settlement)
+  }
+
   var gain: i128 = 0
   for share in catchment.shares {
     people = region.populations[share.settlement]
-    score = scores[share.settlement]
-    now = shortfall(people, score, region.target)
-    gain += now - shortfall(people, score + share.lift, region.target)
+    gain += relief(people, scores[share.settlement], share.lift, region.target)
   }
 
   gain
@@ -30,7 +35,7 @@ pub fn place(
   region: Region,
   catchments: [Catchment],
   offered: u32,
-  edit scores: [i128],
+  edit scores: [Score],
 ) -> List<Int> {
   var room_left = region.clinics.map(clinic => clinic.room)
   var queue = Heap<Candidate>()

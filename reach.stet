@@ -1,7 +1,7 @@
 // Scores each settlement's access to health workers, and places new posts where shortages are
 // deepest.
 
-import ./access
+import ./access { Score }
 import ./placement
 import ./region { Problem, Region }
 import ./report { Report, report_on }
@@ -43,6 +43,6 @@ export fn place_posts(region: Region, offered: u32, edit scores: [F64]) -> Plan 
   Plan { posts, added, unplaced, after: report_on(region, exact_scores) }
 }
 
-fn write_points(exact_scores: [i128], edit scores: [F64]) {
+fn write_points(exact_scores: [Score], edit scores: [F64]) {
   for settlement, score in exact_scores { scores[settlement] = access.points(score) }
 }

@@ -1,6 +1,6 @@
 // Sums up a region's scores, and keeps apart the settlements that can't reach a clinic.
 
-import ./access
+import ./access { Score }
 import ./region { Region }
 import ./shortage
 
@@ -19,7 +19,7 @@ pub data Report {
   shortfall: F64,
 }
 
-pub fn report_on(region: Region, scores: [i128]) -> Report {
+pub fn report_on(region: Region, scores: [Score]) -> Report {
   var unreached = List<Int>(), unreached_population = 0, reached_population = 0
   var score_sum: i128 = 0, gap_sum: i128 = 0, shortfall: i128 = 0
   total_weights = region.total_weights()
@@ -34,7 +34,7 @@ pub fn report_on(region: Region, scores: [i128]) -> Report {
     score = scores[settlement]
     reached_population += people
     score_sum += score * people
-    gap_sum += shortage.gap(score, region.target) * people
+    gap_sum += i128(shortage.gap(score, region.target)) * people
     shortfall += shortage.shortfall(people, score, region.target)
   }
 

@@ -1,15 +1,25 @@
 // Measures how far settlements fall below the target.
 
-import ./access { parts_per_point, whole_worker }
+import ./access { Lift, Score, parts_per_point, whole_worker }
 
 // Returns how far a score is below the target, which is in workers for each 100,000 people.
-pub fn gap(score: i128, target: u16) -> i128 { max(0, i128(target) * parts_per_point - score) }
+pub fn gap(score: Score, target: u16) -> Int {
+  wanted = Int(target) * parts_per_point
+  if score < wanted { wanted - Int(score) } else { 0 }
+}
 
 // Returns one settlement's shortfall. The gap is squared so that a deep shortage counts for more
 // than a shallow one that's spread over more people.
-pub fn shortfall(people: u32, score: i128, target: u16) -> i128 {
+pub fn shortfall(people: u32, score: Score, target: u16) -> i128 {
   below = gap(score, target)
-  below * below * people
+  i128(below) * below * people
+}
+
+// Returns by how much one settlement's shortfall drops if its score rises by `lift`.
+pub fn relief(people: u32, score: Score, lift: Lift, target: u16) -> i128 {
+  before = gap(score, target)
+  after = max(0, before - lift)
+  i128(before - after) * (before + after) * people
 }
 
 // Converts a sum of people's gaps to the number of workers that would close them.

@@ -1,0 +1,81 @@
+package reach
+
+import (
+	"math"
+	"math/rand"
+	"testing"
+	"time"
+)
+
+// country has a million settlements around a grid of 40,000 clinics. All but one in a thousand have
+// trips to the nine nearest, and the trips are in no order.
+func country() Region {
+	const settlements, side = 1_000_000, 200
+	rng := rand.New(rand.NewSource(1))
+	region := Region{MaxMinutes: 90, Target: 445}
+
+	for range side * side {
+		region.Clinics = append(region.Clinics, Clinic{Staff: uint32(rng.Intn(150)), Room: uint32(rng.Intn(100))})
+	}
+	for settlement := range uint32(settlements) {
+		region.Populations = append(region.Populations, uint32(20+rng.Intn(2800)))
+		if settlement%1000 == 0 {
+			continue
+		}
+
+		x, y := 1+rng.Float64()*(side-2), 1+rng.Float64()*(side-2)
+		for near := range 9 {
+			column, row := int(x)+near%3-1, int(y)+near/3-1
+			minutes := 45 * math.Hypot(float64(column)+0.5-x, float64(row)+0.5-y)
+			region.Trips = append(region.Trips, Trip{settlement, uint32(row*side + column), uint32(minutes)})
+		}
+	}
+
+	rng.Shuffle(len(region.Trips), func(i, j int) { region.Trips[i], region.Trips[j] = region.Trips[j], region.Trips[i] })
+	return region
+}
+
+func TestALargeCountry(t *testing.T) {
+	const offered = 500_000
+	region := country()
+	scores := make([]float64, len(region.Populations))
+
+	start := time.Now()
+	before, err := Assess(region, scores)
+	if err != nil {
+		t.Fatal(err)
+	}
+	t.Logf("assessed %d trips in %v", len(region.Trips), time.Since(start))
+
+	start = time.Now()
+	plan, err := PlacePosts(region, offered, scores)
+	if err != nil {
+		t.Fatal(err)
+	}
+	t.Logf("placed %d posts in %v", len(plan.Posts), time.Since(start))
+
+	if len(plan.Posts) != offered || plan.Unplaced != 0 || len(plan.After.Unreached) != 1000 {
+		t.Errorf("%d placed, %d unplaced, %d unreached", len(plan.Posts), plan.Unplaced, len(plan.After.Unreached))
+	}
+	if plan.After.Shortfall >= before.Shortfall {
+		t.Errorf("the shortfall went from %v to %v", before.Shortfall, plan.After.Shortfall)
+	}
+
+	staff, credited := 0.0, 0.0
+	for i, clinic := range region.Clinics {
+		staff += float64(clinic.Staff) + float64(plan.Added[i])
+		if plan.Added[i] > int(clinic.Room) {
+			t.Fatalf("clinic %d got %d posts, with room for %d", i, plan.Added[i], clinic.Room)
+		}
+	}
+	for i, people := range region.Populations {
+		credited += scores[i] * float64(people) / 100_000
+	}
+
+	// Rounding up adds at most 1e-14 of a worker for each person and each worker that they can reach,
+	// and nobody here can reach 2,500.
+	excess := credited - staff
+	if excess < 0 || excess > 1e-14*2500*float64(before.ReachedPopulation) {
+		t.Errorf("%v workers were credited, and there are %v", credited, staff)
+	}
+}
