@@ -4,7 +4,7 @@
 import ./access { Score }
 import ./placement
 import ./region { Problem, Region }
-import ./report { Report, report_on }
+import ./report { Report, report_on, sets_unreached_apart }
 
 pub data Plan {
   // The clinic of each post that was placed, in the order that they were chosen.
@@ -20,6 +20,8 @@ pub data Plan {
 // Fills `scores` with each settlement's access, in workers for each 100,000 people. A call that
 // fails leaves them as they were.
 export fn assess(region: Region, edit scores: [F64]) -> Report fails Problem {
+  claim if succeeds { sets_unreached_apart(result, region) }
+
   if scores.size != region.populations.size { fail :wrong_number_of_scores }
 
   exact_scores = access.current_scores(region, access.catchments_of(region))
@@ -30,6 +32,8 @@ export fn assess(region: Region, edit scores: [F64]) -> Report fails Problem {
 // Places up to `offered` new posts, and fills `scores` with the access that they would bring. A
 // call that fails leaves the scores as they were.
 export fn place_posts(region: Region, offered: u32, edit scores: [F64]) -> Plan fails Problem {
+  claim if succeeds { sets_unreached_apart(result.after, region) }
+
   if scores.size != region.populations.size { fail :wrong_number_of_scores }
 
   catchments = access.catchments_of(region)

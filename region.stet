@@ -32,6 +32,8 @@ pub type Problem =
 
 // Returns each clinic's trips, in order of settlement, or fails if the region can't be used.
 pub fn Region.checked_trips_by_clinic(self) -> List<List<Trip>> fails Problem {
+  claim if succeeds { result.size == @clinics.size }
+
   // A target that was left out would report that nobody is short of anything.
   if @target == 0 { fail :no_target }
   if @populations.sum(people => i128(people)) > max_population { fail :too_many_people }
@@ -67,9 +69,28 @@ pub fn Region.weight(self, trip: Trip) -> Int {
   if trip.minutes > @max_minutes { 0 } else { Int(@max_minutes) + 1 - trip.minutes }
 }
 
+pub spec fn can_reach_a_clinic(region: Region, settlement: Int) -> Bool {
+  any trip in region.trips {
+    trip.settlement == settlement and trip.minutes <= region.max_minutes
+  }
+}
+
 // Returns the sum of each settlement's weights, which is 0 if it can't reach a clinic.
 pub fn Region.total_weights(self) -> List<Int> {
+  claim result.size == @populations.size
+  claim every settlement, total in result { (total != 0) == can_reach_a_clinic(self, settlement) }
+
   var totals = List.filled(@populations.size, 0)
-  for trip in @trips { totals[trip.settlement] += @weight(trip) }
+  for at, trip in @trips {
+    invariant every settlement, total in totals {
+      total >= 0
+        and (total > 0) == any done in @trips[..at] {
+          done.settlement == settlement and done.minutes <= @max_minutes
+        }
+    }
+
+    totals[trip.settlement] += @weight(trip)
+  }
+
   totals
 }

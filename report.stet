@@ -1,7 +1,7 @@
 // Sums up a region's scores, and keeps apart the settlements that can't reach a clinic.
 
 import ./access { Score }
-import ./region { Region }
+import ./region { Region, can_reach_a_clinic }
 import ./shortage
 
 pub data Report {
@@ -19,7 +19,19 @@ pub data Report {
   shortfall: F64,
 }
 
+// True if the report lists just the settlements that are out of reach, and counts their people
+// apart.
+pub spec fn sets_unreached_apart(report: Report, region: Region) -> Bool {
+  all = range_list(0, region.populations.size)
+  report.unreached == all.filter(at => not can_reach_a_clinic(region, at))
+    and report.unreached_population
+      == all.sum(at => if can_reach_a_clinic(region, at) { 0 } else { region.populations[at] })
+    and report.reached_population + report.unreached_population == region.populations.sum()
+}
+
 pub fn report_on(region: Region, scores: [Score]) -> Report {
+  claim sets_unreached_apart(result, region)
+
   var unreached = List<Int>(), unreached_population = 0, reached_population = 0
   var score_sum: i128 = 0, gap_sum: i128 = 0, shortfall: i128 = 0
   total_weights = region.total_weights()
