@@ -37,6 +37,10 @@ pub fn place(
   offered: u32,
   edit scores: [Score],
 ) -> List<Int> {
+  require catchments.size == region.clinics.size
+  claim result.size <= offered
+  claim every at, clinic in region.clinics { result.count_of(at) <= clinic.room }
+
   var room_left = region.clinics.map(clinic => clinic.room)
   var queue = Heap<Candidate>()
   for clinic, catchment in catchments {
@@ -49,6 +53,10 @@ pub fn place(
   // are upper bounds, and if the first is still right, no other clinic needs to be looked at.
   var posts = List<Int>()
   while posts.size < offered {
+    invariant every at, clinic in region.clinics {
+      room_left[at] == clinic.room - posts.count_of(at)
+    }
+
     first = queue.pop(comes_first) else break
     clinic = first.clinic
     gain = gain_of(region, catchments[clinic], scores)

@@ -32,6 +32,20 @@ export fn assess(region: Region, edit scores: [F64]) -> Report fails Problem {
 // Places up to `offered` new posts, and fills `scores` with the access that they would bring. A
 // call that fails leaves the scores as they were.
 export fn place_posts(region: Region, offered: u32, edit scores: [F64]) -> Plan fails Problem {
+  // No post is lost or made up.
+  claim if succeeds {
+    result.unplaced >= 0 and result.posts.size + result.unplaced == offered
+  }
+
+  claim if succeeds { result.added.sum() + result.unplaced == offered }
+
+  // No clinic gets more posts than it has room for.
+  claim if succeeds {
+    result.added.size == region.clinics.size and every at, added in result.added {
+      added == result.posts.count_of(at) and added <= region.clinics[at].room
+    }
+  }
+
   claim if succeeds { sets_unreached_apart(result.after, region) }
 
   if scores.size != region.populations.size { fail :wrong_number_of_scores }
@@ -41,10 +55,18 @@ export fn place_posts(region: Region, offered: u32, edit scores: [F64]) -> Plan 
   posts = placement.place(region, catchments, offered, edit exact_scores)
   write_points(exact_scores, edit scores)
 
-  var added = List.filled(region.clinics.size, 0)
-  for clinic in posts { added[clinic] += 1 }
+  added = count_by_clinic(posts, region.clinics.size)
   unplaced = offered - posts.size
   Plan { posts, added, unplaced, after: report_on(region, exact_scores) }
+}
+
+fn count_by_clinic(posts: [Int], clinic_count: Size) -> List<Int> {
+  claim result.size == clinic_count and result.sum() == posts.size
+  claim every clinic, count in result { count == posts.count_of(clinic) }
+
+  var counts = List.filled(clinic_count, 0)
+  for clinic in posts { counts[clinic] += 1 }
+  counts
 }
 
 fn write_points(exact_scores: [Score], edit scores: [F64]) {
