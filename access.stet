@@ -3,7 +3,7 @@
 // Scores are whole numbers of very small parts, and not floats, so that they add up exactly, and
 // the order of the trips can't change an answer.
 
-import ./region { Region, Trip }
+import ./region { Region, Trip, is_in_settlement_order }
 
 // A score of one worker for each 100,000 people is this many parts.
 pub const parts_per_point = 1_000_000_000
@@ -21,7 +21,21 @@ pub type Lift = Int where it >= 0
 pub data Share { settlement: u32, lift: Lift }
 
 // The settlements that share a clinic's staff.
-pub data Catchment { shares: List<Share> }
+pub type Catchment { pub readonly shares: List<Share> }
+  claim has_no_repeats(@shares)
+
+pub spec fn has_no_repeats(shares: [Share]) -> Bool {
+  every later in 0..shares.size, at in 0..later {
+    shares[at].settlement != shares[later].settlement
+  }
+}
+
+// Returns what one worker adds to a settlement's score, which is 0 if it has no share.
+pub spec fn lift_for(shares: [Share], settlement: Int) -> Int {
+  claim result >= 0
+
+  shares.sum(share => if share.settlement == settlement { share.lift } else { 0 })
+}
 
 // Returns each clinic's catchment, or fails if the region can't be used.
 pub fn catchments_of(region: Region) -> List<Catchment> {
@@ -35,6 +49,8 @@ pub fn catchments_of(region: Region) -> List<Catchment> {
 
 // `trips` are those to one clinic.
 fn catchment_of(region: Region, trips: [Trip], total_weights: [Int]) -> Catchment {
+  proved require is_in_settlement_order(trips)
+
   used = trips.filter(trip => region.weight(trip) > 0 and region.populations[trip.settlement] > 0)
 
   // The portion of each person's demand that comes to this clinic.
@@ -56,6 +72,8 @@ fn catchment_of(region: Region, trips: [Trip], total_weights: [Int]) -> Catchmen
 
 // Raises the scores by what some more workers at this catchment's clinic would add.
 pub fn Catchment.add_workers(self, workers: u32, edit scores: [Score]) {
+  claim every at, score in scores { score == (old scores)[at] + workers * lift_for(@shares, at) }
+
   for share in @shares { scores[share.settlement] += i128(share.lift) * workers }
 }
 

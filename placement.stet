@@ -1,6 +1,7 @@
 // Places new posts one at a time, each where it most reduces the shortfall.
 
 import ./access { Catchment, Score }
+import ./greedy { own_reduction, reduction }
 import ./region { Region }
 import ./shortage { relief }
 
@@ -14,6 +15,9 @@ fn comes_first(a: Candidate, b: Candidate) -> Bool {
 
 // Returns how much one more worker at this catchment's clinic would reduce the shortfall.
 fn gain_of(region: Region, catchment: Catchment, scores: [Score]) -> i128 {
+  require scores.size == region.populations.size
+  claim result >= 0 and result == reduction(region, scores, catchment.shares)
+
   // A catchment's settlements may be anywhere in the lists, so most of the time goes on loading
   // them.
   for share in catchment.shares {
@@ -22,11 +26,18 @@ fn gain_of(region: Region, catchment: Catchment, scores: [Score]) -> i128 {
   }
 
   var gain: i128 = 0
-  for share in catchment.shares {
+  for at, share in catchment.shares {
+    invariant gain >= 0
+    invariant every done in catchment.shares[..at] { done.settlement < scores.size }
+    invariant gain == catchment.shares[..at].sum(
+      done => own_reduction(region, scores, done.settlement, done.lift)
+    )
+
     people = region.populations[share.settlement]
     gain += relief(people, scores[share.settlement], share.lift, region.target)
   }
 
+  proof greedy.reduction_is_local(region, scores, catchment.shares)
   gain
 }
 
@@ -37,7 +48,7 @@ pub fn place(
   offered: u32,
   edit scores: [Score],
 ) -> List<Int> {
-  require catchments.size == region.clinics.size
+  require catchments.size == region.clinics.size, scores.size == region.populations.size
   claim result.size <= offered
   claim every at, clinic in region.clinics { result.count_of(at) <= clinic.room }
 

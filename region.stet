@@ -30,9 +30,16 @@ pub type Problem =
   | repeated_trip(Int)
   | wrong_number_of_scores
 
+pub spec fn is_in_settlement_order(trips: [Trip]) -> Bool {
+  every later in 0..trips.size, at in 0..later { trips[at].settlement < trips[later].settlement }
+}
+
 // Returns each clinic's trips, in order of settlement, or fails if the region can't be used.
 pub fn Region.checked_trips_by_clinic(self) -> List<List<Trip>> fails Problem {
   claim if succeeds { result.size == @clinics.size }
+  claim if succeeds {
+    every trips in result { is_in_settlement_order(trips) }
+  }
 
   // A target that was left out would report that nobody is short of anything.
   if @target == 0 { fail :no_target }

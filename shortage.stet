@@ -1,6 +1,7 @@
 // Measures how far settlements fall below the target.
 
 import ./access { Lift, Score, parts_per_point, whole_worker }
+import ./greedy { own_shortfall }
 
 // Returns how far a score is below the target, which is in workers for each 100,000 people.
 pub fn gap(score: Score, target: u16) -> Int {
@@ -11,12 +12,17 @@ pub fn gap(score: Score, target: u16) -> Int {
 // Returns one settlement's shortfall. The gap is squared so that a deep shortage counts for more
 // than a shallow one that's spread over more people.
 pub fn shortfall(people: u32, score: Score, target: u16) -> i128 {
+  claim result == own_shortfall(people, score, target)
+
   below = gap(score, target)
   i128(below) * below * people
 }
 
 // Returns by how much one settlement's shortfall drops if its score rises by `lift`.
 pub fn relief(people: u32, score: Score, lift: Lift, target: u16) -> i128 {
+  claim result >= 0
+  claim result == own_shortfall(people, score, target) - own_shortfall(people, score + lift, target)
+
   before = gap(score, target)
   after = max(0, before - lift)
   i128(before - after) * (before + after) * people
