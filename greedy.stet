@@ -29,7 +29,61 @@ pub spec fn reduction(region: Region, scores: [Int], shares: [Share]) -> Int {
   total_shortfall(region, scores) - total_shortfall(region, raised(scores, shares))
 }
 
-// The same for one settlement.
+pub spec fn shares_at(catchments: [Catchment], clinic: Int) -> [Share] {
+  if 0 <= clinic < catchments.size { catchments[clinic].shares } else { [] }
+}
+
+pub spec fn scores_after(catchments: [Catchment], start: [Int], posts: [Int]) -> [Int] {
+  last = posts.last() else return start
+  raised(scores_after(catchments, start, posts[..posts.size - 1]), shares_at(catchments, last))
+}
+
+pub spec fn has_room(region: Region, posts: [Int], clinic: Int) -> Bool {
+  0 <= clinic < region.clinics.size and posts.count_of(clinic) < region.clinics[clinic].room
+}
+
+// True if a post at `chosen` reduces the shortfall that the earlier posts left, by more than at any
+// earlier clinic with room, and by at least as much as at any later one.
+pub spec fn is_best(
+  region: Region,
+  catchments: [Catchment],
+  start: [Int],
+  earlier: [Int],
+  chosen: Int,
+) -> Bool {
+  scores = scores_after(catchments, start, earlier)
+  best = reduction(region, scores, shares_at(catchments, chosen))
+  best > 0 and every other in 0..region.clinics.size {
+    rival = reduction(region, scores, shares_at(catchments, other))
+    if has_room(region, earlier, other) { rival < best or (rival == best and chosen <= other) }
+  }
+}
+
+pub spec fn each_is_best(
+  region: Region,
+  catchments: [Catchment],
+  start: [Int],
+  posts: [Int],
+) -> Bool {
+  every at, chosen in posts { is_best(region, catchments, start, posts[..at], chosen) }
+}
+
+// True if one more post wouldn't reduce the shortfall at any clinic that has room for it.
+pub spec fn no_post_helps(
+  region: Region,
+  catchments: [Catchment],
+  start: [Int],
+  posts: [Int],
+) -> Bool {
+  scores = scores_after(catchments, start, posts)
+  every clinic in 0..region.clinics.size {
+    if has_room(region, posts, clinic) {
+      reduction(region, scores, shares_at(catchments, clinic)) <= 0
+    }
+  }
+}
+
+// Returns how much a lift reduces one settlement's shortfall.
 pub spec fn own_reduction(region: Region, scores: [Int], at: Int, lift: Int) -> Int {
   people = region.populations.get(at) else 0
   score = scores.get(at) else 0
@@ -68,4 +122,45 @@ pub proof fn reduction_is_local(region: Region, scores: [Int], shares: [Share]) 
   } else {
     prove raised(scores, shares) == scores
   }
+}
+
+// A post never reduces the shortfall by more than it would have before some other post was placed.
+pub proof fn returns_diminish(region: Region, scores: [Int], placed: [Share], shares: [Share]) {
+  require scores.size == region.populations.size
+  claim reduction(region, raised(scores, placed), shares) <= reduction(region, scores, shares)
+
+  later = raised(scores, placed)
+  all = range_list(0, scores.size)
+  prove every at in 0..scores.size {
+    own_reduction(region, later, at, lift_for(shares, at))
+      <= own_reduction(region, scores, at, lift_for(shares, at))
+  } by {
+    own_returns_diminish(
+      region.populations[at],
+      scores[at],
+      later[at],
+      lift_for(shares, at),
+      region.target,
+    )
+  }
+
+  reduction_by_settlement(region, scores, shares)
+  reduction_by_settlement(region, later, shares)
+  sum_le(
+    all,
+    at => own_reduction(region, later, at, lift_for(shares, at)),
+    at => own_reduction(region, scores, at, lift_for(shares, at)),
+  )
+}
+
+proof fn reduction_by_settlement(region: Region, scores: [Int], shares: [Share]) {
+  require scores.size == region.populations.size
+  claim reduction(region, scores, shares)
+    == range_list(0, scores.size).sum(at => own_reduction(region, scores, at, lift_for(shares, at)))
+}
+
+proof fn own_returns_diminish(people: Int, low: Int, high: Int, lift: Int, target: Int) {
+  require people >= 0, low <= high, lift >= 0
+  claim own_shortfall(people, high, target) - own_shortfall(people, high + lift, target)
+    <= own_shortfall(people, low, target) - own_shortfall(people, low + lift, target)
 }

@@ -1,7 +1,7 @@
 // Places new posts one at a time, each where it most reduces the shortfall.
 
 import ./access { Catchment, Score }
-import ./greedy { own_reduction, reduction }
+import ./greedy { each_is_best, is_best, no_post_helps, own_reduction, reduction, scores_after }
 import ./region { Region }
 import ./shortage { relief }
 
@@ -11,6 +11,11 @@ type Candidate { gain: i128, clinic: Size }
 
 fn comes_first(a: Candidate, b: Candidate) -> Bool {
   a.gain > b.gain or (a.gain == b.gain and a.clinic < b.clinic)
+}
+
+// True if the queue can't overlook a clinic where a post would now gain this much.
+spec fn is_queued(queue: [Candidate], clinic: Int, gain: Int) -> Bool {
+  gain <= 0 or any candidate in queue { candidate.clinic == clinic and candidate.gain >= gain }
 }
 
 // Returns how much one more worker at this catchment's clinic would reduce the shortfall.
@@ -51,10 +56,21 @@ pub fn place(
   require catchments.size == region.clinics.size, scores.size == region.populations.size
   claim result.size <= offered
   claim every at, clinic in region.clinics { result.count_of(at) <= clinic.room }
+  claim each_is_best(region, catchments, old scores, result)
+  claim result.size == offered or no_post_helps(region, catchments, old scores, result)
+  claim scores == scores_after(catchments, old scores, result)
+  claim every at, score in scores { score >= (old scores)[at] }
 
   var room_left = region.clinics.map(clinic => clinic.room)
   var queue = Heap<Candidate>()
   for clinic, catchment in catchments {
+    invariant is_heap(queue.items(), comes_first)
+    invariant every done in 0..clinic {
+      if room_left[done] > 0 {
+        is_queued(queue.items(), done, reduction(region, scores, catchments[done].shares))
+      }
+    }
+
     if room_left[clinic] > 0 {
       queue.push(Candidate { gain: gain_of(region, catchment, scores), clinic }, comes_first)
     }
@@ -68,13 +84,32 @@ pub fn place(
       room_left[at] == clinic.room - posts.count_of(at)
     }
 
+    invariant is_heap(queue.items(), comes_first)
+    invariant scores == scores_after(catchments, old scores, posts)
+    invariant every at, score in scores { score >= (old scores)[at] }
+    invariant each_is_best(region, catchments, old scores, posts)
+    invariant every at, catchment in catchments {
+      if room_left[at] > 0 {
+        is_queued(queue.items(), at, reduction(region, scores, catchment.shares))
+      }
+    }
+
     first = queue.pop(comes_first) else break
     clinic = first.clinic
     gain = gain_of(region, catchments[clinic], scores)
     if gain == 0 { continue }
 
     if gain == first.gain {
+      prove is_best(region, catchments, old scores, posts, clinic)
+      spec before = scores
       catchments[clinic].add_workers(1, edit scores)
+      prove scores == greedy.raised(before, catchments[clinic].shares)
+      prove every other in catchments {
+        reduction(region, scores, other.shares) <= reduction(region, before, other.shares)
+      } by {
+        greedy.returns_diminish(region, before, catchments[clinic].shares, other.shares)
+      }
+
       room_left[clinic] -= 1
       posts.push(clinic)
     }

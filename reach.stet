@@ -2,6 +2,7 @@
 // deepest.
 
 import ./access { Score }
+import ./greedy { each_is_best, no_post_helps }
 import ./placement
 import ./region { Problem, Region }
 import ./report { Report, report_on, sets_unreached_apart }
@@ -44,6 +45,14 @@ export fn place_posts(region: Region, offered: u32, edit scores: [F64]) -> Plan 
     result.added.size == region.clinics.size and every at, added in result.added {
       added == result.posts.count_of(at) and added <= region.clinics[at].room
     }
+  }
+
+  // Each post goes where it most reduces the shortfall, and none that could help is held back.
+  claim if succeeds {
+    shared = access.catchments_of(region)
+    start = access.current_scores(region, shared)
+    each_is_best(region, shared, start, result.posts)
+      and (result.unplaced == 0 or no_post_helps(region, shared, start, result.posts))
   }
 
   claim if succeeds { sets_unreached_apart(result.after, region) }
