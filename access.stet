@@ -3,6 +3,8 @@
 // Scores are whole numbers of very small parts, and not floats, so that they add up exactly, and
 // the order of the trips can't change an answer.
 
+part proofs/access
+
 import ./region { Region, Trip, is_in_settlement_order }
 
 // A score of one worker for each 100,000 people is this many parts.
@@ -37,8 +39,24 @@ pub spec fn lift_for(shares: [Share], settlement: Int) -> Int {
   shares.sum(share => if share.settlement == settlement { share.lift } else { 0 })
 }
 
+spec fn people_in(region: Region, settlement: Int) -> Int {
+  region.populations.get(settlement) else 0
+}
+
+// True if these shares of a worker add up to one worker, and less than one part more for each
+// person.
+spec fn counts_a_worker_once(region: Region, shares: [Share]) -> Bool {
+  credited = shares.sum(share => share.lift * people_in(region, share.settlement))
+  people = shares.sum(share => people_in(region, share.settlement))
+  shares.size == 0 or 100_000_000_000_000 <= credited < 100_000_000_000_000 + people
+}
+
 // Returns each clinic's catchment, or fails if the region can't be used.
 pub fn catchments_of(region: Region) -> List<Catchment> {
+  claim if succeeds {
+    every catchment in result { counts_a_worker_once(region, catchment.shares) }
+  }
+
   trips_by_clinic = region.checked_trips_by_clinic()
   total_weights = region.total_weights()
 
@@ -48,8 +66,9 @@ pub fn catchments_of(region: Region) -> List<Catchment> {
 }
 
 // `trips` are those to one clinic.
-fn catchment_of(region: Region, trips: [Trip], total_weights: [Int]) -> Catchment {
+fn catchment_of(region: Region, trips: [Trip], total_weights: [Size]) -> Catchment {
   proved require is_in_settlement_order(trips)
+  claim counts_a_worker_once(region, result.shares)
 
   used = trips.filter(trip => region.weight(trip) > 0 and region.populations[trip.settlement] > 0)
 
@@ -58,8 +77,13 @@ fn catchment_of(region: Region, trips: [Trip], total_weights: [Int]) -> Catchmen
     i128(whole_demand) * region.weight(trip) / total_weights[trip.settlement]
   })
 
+  spec people = used.map(trip => people_in(region, trip.settlement))
   var demand: i128 = 0
-  for at, trip in used { demand += portions[at] * region.populations[trip.settlement] }
+  for at, trip in used {
+    invariant demand == dot(portions, people, at) and demand >= 0
+
+    demand += portions[at] * region.populations[trip.settlement]
+  }
 
   // This rounds up, or a settlement that just meets its target would seem short, and draw a post.
   shares = List.filled_by(used.size, at => Share {
@@ -67,6 +91,8 @@ fn catchment_of(region: Region, trips: [Trip], total_weights: [Int]) -> Catchmen
     lift: Int((portions[at] * whole_worker + demand - 1) / demand),
   })
 
+  prove shares.size == 0 or demand > 0
+  proof rounding_adds_little(region, shares, portions, people, demand, shares.size)
   Catchment { shares }
 }
 

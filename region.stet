@@ -83,11 +83,11 @@ pub spec fn can_reach_a_clinic(region: Region, settlement: Int) -> Bool {
 }
 
 // Returns the sum of each settlement's weights, which is 0 if it can't reach a clinic.
-pub fn Region.total_weights(self) -> List<Int> {
+pub fn Region.total_weights(self) -> List<Size> {
   claim result.size == @populations.size
   claim every settlement, total in result { (total != 0) == can_reach_a_clinic(self, settlement) }
 
-  var totals = List.filled(@populations.size, 0)
+  var totals = List.filled(@populations.size, Size(0))
   for at, trip in @trips {
     invariant every settlement, total in totals {
       total >= 0
