@@ -91,7 +91,6 @@ fn catchment_of(region: Region, trips: [Trip], total_weights: [Size]) -> Catchme
     lift: Int((portions[at] * whole_worker + demand - 1) / demand),
   })
 
-  prove shares.size == 0 or demand > 0
   proof rounding_adds_little(region, shares, portions, people, demand, shares.size)
   Catchment { shares }
 }

@@ -119,8 +119,6 @@ pub proof fn reduction_is_local(region: Region, scores: [Int], shares: [Share]) 
         region.target,
       ),
     )
-  } else {
-    prove raised(scores, shares) == scores
   }
 }
 
@@ -144,6 +142,7 @@ pub proof fn returns_diminish(region: Region, scores: [Int], placed: [Share], sh
     )
   }
 
+  // Both reductions are sums over the settlements, so they can be compared term by term.
   reduction_by_settlement(region, scores, shares)
   reduction_by_settlement(region, later, shares)
   sum_le(

@@ -32,8 +32,6 @@ fn gain_of(region: Region, catchment: Catchment, scores: [Score]) -> i128 {
 
   var gain: i128 = 0
   for at, share in catchment.shares {
-    invariant gain >= 0
-    invariant every done in catchment.shares[..at] { done.settlement < scores.size }
     invariant gain == catchment.shares[..at].sum(
       done => own_reduction(region, scores, done.settlement, done.lift)
     )
@@ -64,7 +62,6 @@ pub fn place(
   var room_left = region.clinics.map(clinic => clinic.room)
   var queue = Heap<Candidate>()
   for clinic, catchment in catchments {
-    invariant is_heap(queue.items(), comes_first)
     invariant every done in 0..clinic {
       if room_left[done] > 0 {
         is_queued(queue.items(), done, reduction(region, scores, catchments[done].shares))

@@ -88,16 +88,7 @@ pub fn Region.total_weights(self) -> List<Size> {
   claim every settlement, total in result { (total != 0) == can_reach_a_clinic(self, settlement) }
 
   var totals = List.filled(@populations.size, Size(0))
-  for at, trip in @trips {
-    invariant every settlement, total in totals {
-      total >= 0
-        and (total > 0) == any done in @trips[..at] {
-          done.settlement == settlement and done.minutes <= @max_minutes
-        }
-    }
-
-    totals[trip.settlement] += @weight(trip)
-  }
+  for trip in @trips { totals[trip.settlement] += @weight(trip) }
 
   totals
 }

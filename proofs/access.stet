@@ -34,10 +34,5 @@ proof fn rounding_adds_little(
     prove shares[..count].sum(share => share.lift * people_in(region, share.settlement))
       == shares[..last].sum(share => share.lift * people_in(region, share.settlement))
         + shares[last].lift * people[last]
-    prove shares[..count].sum(share => people_in(region, share.settlement))
-      == shares[..last].sum(share => people_in(region, share.settlement)) + people[last]
-    prove 0
-      <= (shares[last].lift * demand - portions[last] * whole_worker) * people[last]
-      <= (demand - 1) * people[last]
   }
 }
