@@ -104,3 +104,15 @@ test "a smaller offer gets the first posts of a larger one" (seed: u64, offered:
   sample = random_sample(seed)
   expect plan_of(sample, offered).posts == plan_of(sample, 255).posts.first_items(offered)
 }
+
+test "a target that's just met through several clinics draws no posts" {
+  // The first settlement sends a third of its demand to each clinic, and each has 1,000 people.
+  sample = Sample {
+    populations: [900, 700, 700, 700],
+    clinics: List.filled(3, clinic(4, 9)),
+    trips: [0, 1, 2].flat_map(at => [trip(0, u32(at), 7), trip(u32(at + 1), u32(at), 33)]),
+  }
+
+  expect plan_of(sample, 5).unplaced == 5
+  expect plan_of(Sample { ..sample, target: 401 }, 5).posts == [0, 1, 2]
+}

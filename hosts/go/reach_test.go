@@ -7,6 +7,7 @@ import (
 	"slices"
 	"sync"
 	"testing"
+	"unsafe"
 )
 
 // The settlements need 4, 2, 12 and 0.28 workers. The second is too far away, and the last has no trips.
@@ -121,5 +122,20 @@ func TestRefusals(t *testing.T) {
 		if scores[0] != -1 {
 			t.Errorf("%v changed the scores", c.want)
 		}
+	}
+}
+
+// The library stops a call whose scores overlap its region.
+func TestAStoppedCallIsAnError(t *testing.T) {
+	region, scores := sample(), make([]float64, 4)
+	region.Populations = unsafe.Slice((*uint32)(unsafe.Pointer(&scores[0])), 4)
+	if _, err := Assess(region, scores); !errors.Is(err, ErrStopped) {
+		t.Errorf("Assess gave %v", err)
+	}
+	if _, err := PlacePosts(region, 1, scores); !errors.Is(err, ErrStopped) {
+		t.Errorf("PlacePosts gave %v", err)
+	}
+	if _, err := Assess(sample(), scores); err != nil {
+		t.Errorf("the next call gave %v", err)
 	}
 }
