@@ -27,6 +27,7 @@ SPEC.md is a brief, so these were decided here. Each can change who gets a post.
 
 ## Other rules
 - Of two clinics where a post would do the same good, the one that's earlier in the list gets it.
+  That's judged on rounded scores, so rounding may settle a tie between places of different sizes.
 - The order of the trips makes no difference to an answer.
 - A settlement and a clinic may have only one trip between them, even if it's too long to count.
 - A settlement whose clinics have no staff is within reach. It scores 0, and is part of the average.
