@@ -61,6 +61,20 @@ pub fn unreached(sample: Sample) -> List<Int> {
   found
 }
 
+pub fn reached_population(sample: Sample) -> Int {
+  var people = sample.populations.sum(count => Int(count))
+  for settlement in unreached(sample) { people -= sample.populations[settlement] }
+  people
+}
+
+pub fn mean_score(sample: Sample) -> F64? {
+  if reached_population(sample) == 0 { return none }
+
+  var total = 0.0
+  for count in workers(sample) { total += count }
+  100_000.0 * total / F64(reached_population(sample))
+}
+
 pub data Totals { missing_workers: F64 = 0.0, shortfall: F64 = 0.0 }
 
 pub fn totals(sample: Sample) -> Totals {

@@ -63,11 +63,9 @@ test "a report agrees with the plain version" {
   expect is_close(found.missing_workers, expected.missing_workers)
   expect is_close(found.shortfall, expected.shortfall)
 
-  var workers = 0.0
-  for count in model.workers(sample) { workers += count }
-  if found.mean_score is some(mean) {
-    expect is_close(mean, 100_000.0 * workers / F64(found.reached_population))
-  }
+  expect found.reached_population == model.reached_population(sample)
+  expect (found.mean_score is none) == (model.mean_score(sample) is none)
+  expect is_close(found.mean_score else 0.0, model.mean_score(sample) else 0.0)
 }
 
 test "one more settlement that's out of reach changes only the list and its population" (

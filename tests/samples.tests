@@ -34,9 +34,13 @@ pub fn clinic(staff: u32, room: u32) -> Clinic { Clinic { staff, room } }
 pub fn random_sample(seed: u64) -> Sample {
   var rng = random.new(seed)
   sizes: List<u32> = [0, 1, 250, 1000, 1000, 3000, 7919, 50_000]
-  times: List<u32> = [0, 10, 10, 37, 60, 61]
+  limits: List<u16> = [0, 1, 25, 60, 60, 90, 1440, 65_535]
+  max_minutes = limits[rng.below(limits.size)]
+  edge = u32(max_minutes)
+  times: List<u32> = [0, edge / 6, edge / 6, edge * 37 / 60, edge, edge + 1]
 
-  var sample = Sample { populations: [], clinics: [], trips: [], target: u16(1 + rng.below(900)) }
+  target = u16(1 + rng.below(900))
+  var sample = Sample { populations: [], clinics: [], trips: [], max_minutes, target }
   for _ in 0..rng.below(9) { sample.populations.push(sizes[rng.below(sizes.size)]) }
   for _ in 0..rng.below(7) {
     sample.clinics.push(clinic(u32(rng.below(6)), u32(rng.below(8))))

@@ -26,6 +26,25 @@ test "a settlement sends more of its demand to the nearer clinic" {
   expect scores_of(sample) == [275.0, 500.0]
 }
 
+test "the time limit sets how much more a nearer clinic draws" {
+  sample = Sample {
+    populations: [4000, 1000],
+    clinics: [clinic(6, 0), clinic(9, 0)],
+    trips: [trip(0, 0, 1), trip(0, 1, 41), trip(1, 1, 20)],
+  }
+
+  // The weights are 50 and 10, so 667 people join the 1,000 at the second clinic.
+  narrow = scores_of(Sample { ..sample, max_minutes: 50 })
+  expect is_close(narrow[0], 240.0) and is_close(narrow[1], 540.0)
+
+  // The weights are 180 and 140, so 1,750 do.
+  wide = scores_of(Sample { ..sample, max_minutes: 180 })
+  expect is_close(wide[0], 150.0 + 225.0 * 7.0 / 11.0) and is_close(wide[1], 900.0 * 4.0 / 11.0)
+
+  // The second clinic is out of the first settlement's reach.
+  expect scores_of(Sample { ..sample, max_minutes: 40 }) == [150.0, 900.0]
+}
+
 test "a settlement with no people scores 0, and takes nothing from the others" {
   sample = Sample {
     populations: [0, 1000],
@@ -67,7 +86,9 @@ test "no worker is counted twice, or lost" (seed: u64) {
 
   for at, each_clinic in sample.clinics {
     is_used = sample.trips.any(row => {
-      row.clinic == at and row.minutes <= 60 and sample.populations[row.settlement] > 0
+      row.clinic == at
+        and row.minutes <= sample.max_minutes
+        and sample.populations[row.settlement] > 0
     })
 
     if is_used { in_reach += each_clinic.staff }
