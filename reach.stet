@@ -4,7 +4,7 @@
 import ./access { Score }
 import ./greedy { each_is_best, no_post_helps }
 import ./placement
-import ./region { Problem, Region }
+import ./region { Problem, Region, has_problem, is_valid }
 import ./report { Report, report_on, sets_unreached_apart }
 
 pub data Plan {
@@ -18,9 +18,27 @@ pub data Plan {
   after: Report,
 }
 
+spec fn is_valid_call(region: Region, score_count: Int) -> Bool {
+  is_valid(region) and score_count == region.populations.size
+}
+
+spec fn has_fault(region: Region, score_count: Int, problem: Problem) -> Bool {
+  if problem is :wrong_number_of_scores {
+    score_count != region.populations.size
+  } else {
+    has_problem(region, problem)
+  }
+}
+
 // Fills `scores` with each settlement's access, in workers for each 100,000 people. A call that
 // fails leaves them as they were.
 export fn assess(region: Region, edit scores: [F64]) -> Report fails Problem {
+  // A call is only refused for a fault that it has, and then it changes nothing.
+  claim succeeds == is_valid_call(region, (old scores).size)
+  claim if fails problem {
+    has_fault(region, (old scores).size, problem) and identical(scores, old scores)
+  }
+
   claim if succeeds { sets_unreached_apart(result, region) }
 
   if scores.size != region.populations.size { fail :wrong_number_of_scores }
@@ -33,6 +51,12 @@ export fn assess(region: Region, edit scores: [F64]) -> Report fails Problem {
 // Places up to `offered` new posts, and fills `scores` with the access that they would bring. A
 // call that fails leaves the scores as they were.
 export fn place_posts(region: Region, offered: u32, edit scores: [F64]) -> Plan fails Problem {
+  // A call is only refused for a fault that it has, and then it changes nothing.
+  claim succeeds == is_valid_call(region, (old scores).size)
+  claim if fails problem {
+    has_fault(region, (old scores).size, problem) and identical(scores, old scores)
+  }
+
   // No post is lost or made up.
   claim if succeeds {
     result.unplaced >= 0 and result.posts.size + result.unplaced == offered

@@ -1,5 +1,7 @@
 // What the planning tool knows about a region, and the checks that it has to pass.
 
+part proofs/region
+
 // `room` is how many more posts the clinic can take, on top of its `staff`.
 pub data Clinic { staff: u32, room: u32 }
 
@@ -30,15 +32,52 @@ pub type Problem =
   | repeated_trip(Int)
   | wrong_number_of_scores
 
+// Returns how many trips join the same two places as this one.
+pub spec fn times_listed(trips: [Trip], trip: Trip) -> Int {
+  trips.count(other => other.settlement == trip.settlement and other.clinic == trip.clinic)
+}
+
+// True if the library has to accept this region.
+pub spec fn is_valid(region: Region) -> Bool {
+  region.target > 0 and region.populations.sum() <= 30_000_000_000 and every trip in region.trips {
+    trip.settlement < region.populations.size
+      and trip.clinic < region.clinics.size
+      and times_listed(region.trips, trip) == 1
+  }
+}
+
+// True if the region has the fault that this problem names.
+pub spec fn has_problem(region: Region, problem: Problem) -> Bool {
+  trips = region.trips
+  match problem {
+    :no_target => region.target == 0
+    :too_many_people => region.populations.sum() > 30_000_000_000
+    :unknown_settlement(at) =>
+      trips.get(at) is some(trip) and trip.settlement >= region.populations.size
+    :unknown_clinic(at) => trips.get(at) is some(trip) and trip.clinic >= region.clinics.size
+    :repeated_trip(at) => trips.get(at) is some(trip) and times_listed(trips, trip) > 1
+    :wrong_number_of_scores => false
+  }
+}
+
 pub spec fn is_in_settlement_order(trips: [Trip]) -> Bool {
   every later in 0..trips.size, at in 0..later { trips[at].settlement < trips[later].settlement }
 }
 
+// True if `trips` are all of the region's trips to a clinic, in any order.
+pub spec fn are_trips_to(region: Region, clinic: Int, trips: [Trip]) -> Bool {
+  is_permutation(trips, region.trips.filter(trip => trip.clinic == clinic))
+}
+
 // Returns each clinic's trips, in order of settlement, or fails if the region can't be used.
 pub fn Region.checked_trips_by_clinic(self) -> List<List<Trip>> fails Problem {
+  claim succeeds == is_valid(self)
+  claim if fails problem { has_problem(self, problem) }
   claim if succeeds { result.size == @clinics.size }
   claim if succeeds {
-    every trips in result { is_in_settlement_order(trips) }
+    every clinic, trips in result {
+      are_trips_to(self, clinic, trips) and is_in_settlement_order(trips)
+    }
   }
 
   // A target that was left out would report that nobody is short of anything.
@@ -47,20 +86,32 @@ pub fn Region.checked_trips_by_clinic(self) -> List<List<Trip>> fails Problem {
 
   var by_clinic = List.filled(@clinics.size, List<Trip>())
   for at, trip in @trips {
+    invariant every clinic, trips in by_clinic {
+      trips == @trips[..at].filter(done => done.clinic == clinic)
+    }
+
     if trip.settlement >= @populations.size { fail :unknown_settlement(at) }
     if trip.clinic >= @clinics.size { fail :unknown_clinic(at) }
     by_clinic[trip.clinic].push(trip)
   }
 
-  for edit trips in by_clinic {
+  for clinic, edit trips in by_clinic {
+    invariant every other, own in by_clinic { are_trips_to(self, other, own) }
+    invariant every done in 0..clinic { is_in_settlement_order(by_clinic[done]) }
+
     trips.sort_by_int(trip => trip.settlement)
 
     // A second trip would double the clinic's pull, and we can't tell which time is right.
     for at in 1..trips.size {
       if trips[at - 1].settlement == trips[at].settlement {
+        proof neighbors_are_repeats(self, clinic, trips, at)
         fail :repeated_trip(@last_position_of(trips[at]))
       }
     }
+  }
+
+  prove every trip in @trips { times_listed(@trips, trip) == 1 } by {
+    listed_once(self, by_clinic[trip.clinic], trip)
   }
 
   by_clinic
