@@ -3,18 +3,14 @@
 // Scores are whole numbers of very small parts, and not floats, so that they add up exactly, and
 // the order of the trips can't change an answer.
 
-part proofs/access
-
 import ./region { Region, Trip, is_in_settlement_order }
+import ./rounding { Demand }
 
 // A score of one worker for each 100,000 people is this many parts.
 pub const parts_per_point = 1_000_000_000
 
 // The score of someone who has a worker all to themselves.
 pub const whole_worker = 100_000 * parts_per_point
-
-// All of one person's demand. It's so large that no clinic within reach gets a portion of 0.
-const whole_demand = 1_000_000_000_000_000_000
 
 pub type Score = i128 where it >= 0
 pub type Lift = Int where it >= 0
@@ -71,27 +67,17 @@ fn catchment_of(region: Region, trips: [Trip], total_weights: [Size]) -> Catchme
   claim counts_a_worker_once(region, result.shares)
 
   used = trips.filter(trip => region.weight(trip) > 0 and region.populations[trip.settlement] > 0)
-
-  // The portion of each person's demand that comes to this clinic.
-  portions = used.map(trip => {
-    i128(whole_demand) * region.weight(trip) / total_weights[trip.settlement]
+  demands = used.map(trip => Demand {
+    settlement: trip.settlement,
+    people: region.populations[trip.settlement],
+    weight: region.weight(trip),
+    total: total_weights[trip.settlement],
   })
 
-  spec people = used.map(trip => people_in(region, trip.settlement))
-  var demand: i128 = 0
-  for at, trip in used {
-    invariant demand == dot(portions, people, at) and demand >= 0
-
-    demand += portions[at] * region.populations[trip.settlement]
-  }
-
-  // This rounds up, or a settlement that just meets its target would seem short, and draw a post.
-  shares = List.filled_by(used.size, at => Share {
-    settlement: used[at].settlement,
-    lift: Int((portions[at] * whole_worker + demand - 1) / demand),
-  })
-
-  proof rounding_adds_little(region, shares, portions, people, demand, shares.size)
+  lifts = rounding.lifts_of(demands)
+  shares =
+    List.filled_by(used.size, at => Share { settlement: used[at].settlement, lift: lifts[at] })
+  proof rounding.lifts_add_up(demands, lifts)
   Catchment { shares }
 }
 

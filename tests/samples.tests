@@ -1,6 +1,7 @@
 // Regions for the tests to share.
 
 import random
+import /reach
 import /region { Clinic, Region, Trip }
 
 // A region that owns its lists.
@@ -23,6 +24,12 @@ pub fn Sample.region(self) -> Region {
 }
 
 pub fn Sample.blank_scores(self) -> List<F64> { List.filled(@populations.size, -1.0) }
+
+pub fn scores_of(sample: Sample) -> List<F64> {
+  var scores = sample.blank_scores()
+  _ = reach.assess(sample.region(), edit scores)
+  scores
+}
 
 pub fn trip(settlement: u32, clinic: u32, minutes: u32) -> Trip {
   Trip { settlement, clinic, minutes }

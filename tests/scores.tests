@@ -1,12 +1,6 @@
 import /reach
 import ./model
-import ./samples { Sample, clinic, is_close, random_sample, trip }
-
-fn scores_of(sample: Sample) -> List<F64> {
-  var scores = sample.blank_scores()
-  _ = reach.assess(sample.region(), edit scores)
-  scores
-}
+import ./samples { Sample, clinic, is_close, random_sample, scores_of, trip }
 
 test "settlements that share a clinic compete for its staff" {
   alone = Sample { populations: [1000, 3000], clinics: [clinic(4, 0)], trips: [trip(0, 0, 10)] }
@@ -34,8 +28,7 @@ test "the time limit sets how much more a nearer clinic draws" {
   }
 
   // The weights are 50 and 10, so 667 people join the 1,000 at the second clinic.
-  narrow = scores_of(Sample { ..sample, max_minutes: 50 })
-  expect is_close(narrow[0], 240.0) and is_close(narrow[1], 540.0)
+  expect scores_of(Sample { ..sample, max_minutes: 50 }) == [240.0, 540.0]
 
   // The weights are 180 and 140, so 1,750 do.
   wide = scores_of(Sample { ..sample, max_minutes: 180 })
