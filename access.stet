@@ -3,8 +3,14 @@
 // Scores are whole numbers of very small parts, and not floats, so that they add up exactly, and
 // the order of the trips can't change an answer.
 
-import ./region { Region, Trip, is_in_settlement_order }
+part proofs/access
+
+import ./proofs/sums { sum_of_listed }
+import ./region { Region, Trip, are_trips_to, is_in_settlement_order, is_valid }
 import ./rounding { Demand }
+import ./sharing {
+  are_scores, common_denominator, demand_on, lift, people_in, pull, sent, total_pull, trip_pull,
+}
 
 // A score of one worker for each 100,000 people is this many parts.
 pub const parts_per_point = 1_000_000_000
@@ -35,36 +41,44 @@ pub spec fn lift_for(shares: [Share], settlement: Int) -> Int {
   shares.sum(share => if share.settlement == settlement { share.lift } else { 0 })
 }
 
-spec fn people_in(region: Region, settlement: Int) -> Int {
-  region.populations.get(settlement) else 0
+// True if these shares give each settlement just what it's due from a worker at this clinic.
+pub spec fn are_shares_of(region: Region, clinic: Int, shares: [Share]) -> Bool {
+  shares.all(share => share.settlement < region.populations.size)
+    and every at in 0..region.populations.size { lift_for(shares, at) == lift(region, at, clinic) }
 }
 
-// True if these shares of a worker add up to one worker, and less than one part more for each
-// person.
-spec fn counts_a_worker_once(region: Region, shares: [Share]) -> Bool {
-  credited = shares.sum(share => share.lift * people_in(region, share.settlement))
-  people = shares.sum(share => people_in(region, share.settlement))
-  shares.size == 0 or 100_000_000_000_000 <= credited < 100_000_000_000_000 + people
+pub spec fn are_catchments_of(region: Region, catchments: [Catchment]) -> Bool {
+  catchments.size == region.clinics.size
+    and every clinic, catchment in catchments { are_shares_of(region, clinic, catchment.shares) }
 }
 
 // Returns each clinic's catchment, or fails if the region can't be used.
 pub fn catchments_of(region: Region) -> List<Catchment> {
-  claim if succeeds {
-    every catchment in result { counts_a_worker_once(region, catchment.shares) }
-  }
+  claim if succeeds { are_catchments_of(region, result) }
 
   trips_by_clinic = region.checked_trips_by_clinic()
   total_weights = region.total_weights()
 
   var catchments = List<Catchment>()
-  for trips in take trips_by_clinic { catchments.push(catchment_of(region, trips, total_weights)) }
+  for clinic, trips in take trips_by_clinic {
+    invariant catchments.size == clinic
+      and every done, catchment in catchments { are_shares_of(region, done, catchment.shares) }
+
+    catchments.push(catchment_of(region, proof_only(clinic), trips, total_weights))
+  }
+
   catchments
 }
 
-// `trips` are those to one clinic.
-fn catchment_of(region: Region, trips: [Trip], total_weights: [Size]) -> Catchment {
-  proved require is_in_settlement_order(trips)
-  claim counts_a_worker_once(region, result.shares)
+fn catchment_of(
+  region: Region,
+  clinic: ProofOnly<Int>,
+  trips: [Trip],
+  total_weights: [Size],
+) -> Catchment {
+  proved require are_trips_to(region, clinic, trips) and is_in_settlement_order(trips)
+  proved require every at, total in total_weights { total == total_pull(region, at) }
+  claim are_shares_of(region, clinic, result.shares)
 
   used = trips.filter(trip => region.weight(trip) > 0 and region.populations[trip.settlement] > 0)
   demands = used.map(trip => Demand {
@@ -77,7 +91,8 @@ fn catchment_of(region: Region, trips: [Trip], total_weights: [Size]) -> Catchme
   lifts = rounding.lifts_of(demands)
   shares =
     List.filled_by(used.size, at => Share { settlement: used[at].settlement, lift: lifts[at] })
-  proof rounding.lifts_add_up(demands, lifts)
+  prove are_demands_on(region, clinic, demands) by { pulls_of_trips(region, clinic, trips) }
+  proof lifts_match(region, clinic, demands, lifts)
   Catchment { shares }
 }
 
@@ -90,8 +105,16 @@ pub fn Catchment.add_workers(self, workers: u32, edit scores: [Score]) {
 
 // Returns each settlement's score with the staff that the clinics have now.
 pub fn current_scores(region: Region, catchments: [Catchment]) -> List<Score> {
+  proved require are_catchments_of(region, catchments)
+  claim are_scores(region, [], result)
+
   var scores = List.filled(region.populations.size, Score(0))
   for clinic, catchment in catchments {
+    invariant every at, score in scores {
+      score == range_list(0, clinic)
+        .sum(done => sharing.workers_at(region, [], done) * lift(region, at, done))
+    }
+
     catchment.add_workers(region.clinics[clinic].staff, edit scores)
   }
 

@@ -6,6 +6,7 @@ import ./greedy { each_is_best, no_post_helps }
 import ./placement
 import ./region { Problem, Region, has_problem, is_valid }
 import ./report { Report, report_on, sets_unreached_apart }
+import ./sharing { are_given_scores }
 
 pub data Plan {
   // The clinic of each post that was placed, in the order that they were chosen.
@@ -39,6 +40,7 @@ export fn assess(region: Region, edit scores: [F64]) -> Report fails Problem {
     has_fault(region, (old scores).size, problem) and identical(scores, old scores)
   }
 
+  claim if succeeds { are_given_scores(region, [], scores) }
   claim if succeeds { sets_unreached_apart(result, region) }
 
   if scores.size != region.populations.size { fail :wrong_number_of_scores }

@@ -2,6 +2,8 @@
 
 part proofs/region
 
+import ./sharing { total_pull }
+
 // `room` is how many more posts the clinic can take, on top of its `staff`.
 pub data Clinic { staff: u32, room: u32 }
 
@@ -136,6 +138,7 @@ pub spec fn can_reach_a_clinic(region: Region, settlement: Int) -> Bool {
 // Returns the sum of each settlement's weights, which is 0 if it can't reach a clinic.
 pub fn Region.total_weights(self) -> List<Size> {
   claim result.size == @populations.size
+  claim every settlement, total in result { total == total_pull(self, settlement) }
   claim every settlement, total in result { (total != 0) == can_reach_a_clinic(self, settlement) }
 
   var totals = List.filled(@populations.size, Size(0))

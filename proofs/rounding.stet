@@ -119,35 +119,3 @@ proof fn sure_estimate_is_exact(
   mul_monotonic(sum * estimate_pieces, most * fine, lift - 1)
   mul_monotonic((lift - 1) * most + 1, own * whole_worker, fine)
 }
-
-// Each lift is rounded up by less than one part, so their sum is too, for each person.
-pub proof fn lifts_add_up(demands: [Demand], lifts: [Int]) {
-  require are_exact(demands, lifts)
-
-  spec credited = range_list(0, lifts.size).sum(at => lifts[at] * demands[at].people)
-  claim demands.size == 0
-    or whole_worker <= credited < whole_worker + demands.sum(demand => demand.people)
-
-  if demands.size > 0 {
-    fine = product_of_totals(demands)
-    product_divides_evenly(demands)
-    portion_is_part_of_sum(fine, demands, 0)
-    rounding_adds_little(fine, demands, lifts, demands.size)
-  }
-}
-
-proof fn rounding_adds_little(fine: Int, demands: [Demand], lifts: [Int], count: Int) {
-  require are_lifts_at(fine, demands, lifts), 0 <= count <= demands.size
-
-  spec sum = sum_of_portions(fine, demands)
-  spec excess = sum * range_list(0, count).sum(at => lifts[at] * demands[at].people)
-    - whole_worker * sum_of_portions(fine, demands[..count])
-  claim 0 <= excess <= (sum - 1) * demands[..count].sum(demand => demand.people)
-
-  if count > 0 {
-    last = count - 1
-    rounding_adds_little(fine, demands, lifts, last)
-    own = lifts[last] * sum - portion(fine, demands[last]) * whole_worker
-    product_grows(own, demands[last].people, sum - 1, demands[last].people)
-  }
-}

@@ -1,0 +1,70 @@
+part of sharing
+
+proof fn denominator_is_common(region: Region, count: Int, settlement: Int) {
+  require 0 <= settlement < count
+  claim common_denominator(region, count) % max(1, total_pull(region, settlement)) == 0
+
+  total = max(1, total_pull(region, settlement))
+  rest = common_denominator(region, count - 1)
+  if settlement == count - 1 {
+    division_is_unique(common_denominator(region, count), total, rest, 0)
+  } else {
+    denominator_is_common(region, count - 1, settlement)
+    division_is_unique(
+      common_denominator(region, count),
+      total,
+      rest / total * max(1, total_pull(region, count - 1)),
+      0,
+    )
+  }
+}
+
+pub proof fn sent_is_exact(region: Region, settlement: Int, clinic: Int) {
+  require 0 <= settlement < region.populations.size
+
+  spec pieces = common_denominator(region, region.populations.size)
+  spec total = max(1, total_pull(region, settlement))
+  claim sent(region, settlement, clinic) * total == pieces * pull(region, settlement, clinic)
+
+  denominator_is_common(region, region.populations.size, settlement)
+  own = pull(region, settlement, clinic)
+  division_is_unique(pieces * own, total, pieces / total * own, 0)
+}
+
+pub proof fn pull_needs_a_trip(region: Region, settlement: Int, clinic: Int) {
+  claim (pull(region, settlement, clinic) > 0) == is_within_reach(region, settlement, clinic)
+  claim pull(region, settlement, clinic) <= total_pull(region, settlement)
+}
+
+// Each lift is rounded up by less than one part, so their sum is too, for each person.
+proof fn rounding_adds_little(region: Region, clinic: Int, count: Int) {
+  require 0 <= count <= region.populations.size, demand_on(region, clinic) > 0
+
+  spec demand = demand_on(region, clinic)
+  spec excess = demand * range_list(0, count)
+      .sum(at => people_in(region, at) * lift(region, at, clinic))
+    - one_worker * range_list(0, count).sum(at => people_in(region, at) * sent(region, at, clinic))
+  claim 0
+    <= excess
+    <= (demand - 1) * range_list(0, count).sum(at => people_within_reach(region, at, clinic))
+
+  if count > 0 {
+    last = count - 1
+    rounding_adds_little(region, clinic, last)
+    shares_need_reach(region, last, clinic)
+    sent_needs_reach(region, last, clinic)
+    own = lift(region, last, clinic) * demand - sent(region, last, clinic) * one_worker
+    if people_within_reach(region, last, clinic) > 0 {
+      prove 0 <= own < demand
+      product_grows(own, people_in(region, last), demand - 1, people_in(region, last))
+    }
+  }
+}
+
+proof fn sent_needs_reach(region: Region, settlement: Int, clinic: Int) {
+  require 0 <= settlement < region.populations.size
+  claim (sent(region, settlement, clinic) > 0) == is_within_reach(region, settlement, clinic)
+
+  pull_needs_a_trip(region, settlement, clinic)
+  sent_is_exact(region, settlement, clinic)
+}
