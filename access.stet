@@ -43,8 +43,10 @@ pub spec fn lift_for(shares: [Share], settlement: Int) -> Int {
 
 // True if these shares give each settlement just what it's due from a worker at this clinic.
 pub spec fn are_shares_of(region: Region, clinic: Int, shares: [Share]) -> Bool {
-  shares.all(share => share.settlement < region.populations.size)
-    and every at in 0..region.populations.size { lift_for(shares, at) == lift(region, at, clinic) }
+  shares.all(
+    share => share.settlement < region.populations.size
+      and share.lift == lift(region, share.settlement, clinic)
+  ) and every at in 0..region.populations.size { lift_for(shares, at) == lift(region, at, clinic) }
 }
 
 pub spec fn are_catchments_of(region: Region, catchments: [Catchment]) -> Bool {

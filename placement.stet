@@ -1,8 +1,9 @@
 // Places new posts one at a time, each where it most reduces the shortfall.
 
-import ./access { Catchment, Score }
-import ./greedy { each_is_best, is_best, no_post_helps, own_reduction, reduction, scores_after }
+import ./access { Catchment, Score, are_catchments_of }
+import ./greedy { each_is_best, is_best, no_post_helps, own_reduction, reduction }
 import ./region { Region }
+import ./sharing { are_scores }
 import ./shortage { relief }
 
 // A clinic that may get a post. `gain` is by how much one would have reduced the shortfall when
@@ -18,10 +19,20 @@ spec fn is_queued(queue: [Candidate], clinic: Int, gain: Int) -> Bool {
   gain <= 0 or any candidate in queue { candidate.clinic == clinic and candidate.gain >= gain }
 }
 
-// Returns how much one more worker at this catchment's clinic would reduce the shortfall.
-fn gain_of(region: Region, catchment: Catchment, scores: [Score]) -> i128 {
+// Returns how much one more worker at a clinic would reduce the shortfall. `scores` are those that
+// `posts` give.
+fn gain_of(
+  region: Region,
+  catchments: [Catchment],
+  clinic: Size,
+  scores: [Score],
+  posts: ProofOnly<List<Int>>,
+) -> i128 {
   require scores.size == region.populations.size
-  claim result >= 0 and result == reduction(region, scores, catchment.shares)
+  proved require are_catchments_of(region, catchments) and are_scores(region, posts, scores)
+  claim result >= 0 and result == reduction(region, posts, clinic)
+
+  catchment = catchments[clinic]
 
   // A catchment's settlements may be anywhere in the lists, so most of the time goes on loading
   // them.
@@ -32,15 +43,14 @@ fn gain_of(region: Region, catchment: Catchment, scores: [Score]) -> i128 {
 
   var gain: i128 = 0
   for at, share in catchment.shares {
-    invariant gain == catchment.shares[..at].sum(
-      done => own_reduction(region, scores, done.settlement, done.lift)
-    )
+    invariant gain
+      == catchment.shares[..at].sum(done => own_reduction(region, posts, clinic, done.settlement))
 
     people = region.populations[share.settlement]
     gain += relief(people, scores[share.settlement], share.lift, region.target)
   }
 
-  proof greedy.reduction_is_local(region, scores, catchment.shares)
+  proof greedy.reduction_is_local(region, posts, clinic, catchment.shares)
   gain
 }
 
@@ -52,59 +62,61 @@ pub fn place(
   edit scores: [Score],
 ) -> List<Int> {
   require catchments.size == region.clinics.size, scores.size == region.populations.size
+  proved require are_catchments_of(region, catchments) and are_scores(region, [], scores)
   claim result.size <= offered
   claim every at, clinic in region.clinics { result.count_of(at) <= clinic.room }
-  claim each_is_best(region, catchments, old scores, result)
-  claim result.size == offered or no_post_helps(region, catchments, old scores, result)
-  claim scores == scores_after(catchments, old scores, result)
+  claim each_is_best(region, result)
+  claim result.size == offered or no_post_helps(region, result)
+  claim are_scores(region, result, scores)
   claim every at, score in scores { score >= (old scores)[at] }
 
+  var posts = List<Int>()
   var room_left = region.clinics.map(clinic => clinic.room)
   var queue = Heap<Candidate>()
-  for clinic, catchment in catchments {
+  for clinic in 0..catchments.size {
     invariant every done in 0..clinic {
       if room_left[done] > 0 {
-        is_queued(queue.items(), done, reduction(region, scores, catchments[done].shares))
+        is_queued(queue.items(), done, reduction(region, posts, done))
       }
     }
 
     if room_left[clinic] > 0 {
-      queue.push(Candidate { gain: gain_of(region, catchment, scores), clinic }, comes_first)
+      gain = gain_of(region, catchments, clinic, scores, proof_only(posts))
+      queue.push(Candidate { gain, clinic }, comes_first)
     }
   }
 
   // A post can only lower what the next one would gain, at any clinic. So the gains in the queue
   // are upper bounds, and if the first is still right, no other clinic needs to be looked at.
-  var posts = List<Int>()
   while posts.size < offered {
     invariant every at, clinic in region.clinics {
       room_left[at] == clinic.room - posts.count_of(at)
     }
 
     invariant is_heap(queue.items(), comes_first)
-    invariant scores == scores_after(catchments, old scores, posts)
+    invariant are_scores(region, posts, scores)
     invariant every at, score in scores { score >= (old scores)[at] }
-    invariant each_is_best(region, catchments, old scores, posts)
-    invariant every at, catchment in catchments {
-      if room_left[at] > 0 {
-        is_queued(queue.items(), at, reduction(region, scores, catchment.shares))
-      }
+    invariant each_is_best(region, posts)
+    invariant every at in 0..catchments.size {
+      if room_left[at] > 0 { is_queued(queue.items(), at, reduction(region, posts, at)) }
     }
 
     first = queue.pop(comes_first) else break
     clinic = first.clinic
-    gain = gain_of(region, catchments[clinic], scores)
+    gain = gain_of(region, catchments, clinic, scores, proof_only(posts))
     if gain == 0 { continue }
 
     if gain == first.gain {
-      prove is_best(region, catchments, old scores, posts, clinic)
-      spec before = scores
+      prove is_best(region, posts, clinic)
       catchments[clinic].add_workers(1, edit scores)
-      prove scores == greedy.raised(before, catchments[clinic].shares)
-      prove every other in catchments {
-        reduction(region, scores, other.shares) <= reduction(region, before, other.shares)
+      prove every at, score in scores { score == sharing.score(region, posts + [clinic], at) } by {
+        sharing.one_more_post(region, posts, clinic, at)
+      }
+
+      prove every other in 0..catchments.size {
+        reduction(region, posts + [clinic], other) <= reduction(region, posts, other)
       } by {
-        greedy.returns_diminish(region, before, catchments[clinic].shares, other.shares)
+        greedy.returns_diminish(region, posts, clinic, other)
       }
 
       room_left[clinic] -= 1

@@ -74,13 +74,10 @@ export fn place_posts(region: Region, offered: u32, edit scores: [F64]) -> Plan 
   }
 
   // Each post goes where it most reduces the shortfall, and none that could help is held back.
-  claim if succeeds {
-    shared = access.catchments_of(region)
-    start = access.current_scores(region, shared)
-    each_is_best(region, shared, start, result.posts)
-      and (result.unplaced == 0 or no_post_helps(region, shared, start, result.posts))
-  }
+  claim if succeeds { each_is_best(region, result.posts) }
+  claim if succeeds { result.unplaced == 0 or no_post_helps(region, result.posts) }
 
+  claim if succeeds { are_given_scores(region, result.posts, scores) }
   claim if succeeds { sets_unreached_apart(result.after, region) }
 
   if scores.size != region.populations.size { fail :wrong_number_of_scores }

@@ -84,6 +84,8 @@ pub spec fn workers_at(region: Region, posts: [Int], clinic: Int) -> Int {
 
 // Returns a settlement's score once these posts are filled, in billionths.
 pub spec fn score(region: Region, posts: [Int], settlement: Int) -> Int {
+  opaque
+
   claim result >= 0
 
   clinics(region).sum(at => workers_at(region, posts, at) * lift(region, settlement, at))

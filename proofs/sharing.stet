@@ -68,3 +68,16 @@ proof fn sent_needs_reach(region: Region, settlement: Int, clinic: Int) {
   pull_needs_a_trip(region, settlement, clinic)
   sent_is_exact(region, settlement, clinic)
 }
+
+pub proof fn one_more_post(region: Region, posts: [Int], clinic: Int, settlement: Int) {
+  require 0 <= clinic < region.clinics.size
+  claim score(region, posts + [clinic], settlement)
+    == score(region, posts, settlement) + lift(region, settlement, clinic)
+
+  sum_differs_at(
+    clinics(region),
+    clinic,
+    at => workers_at(region, posts + [clinic], at) * lift(region, settlement, at),
+    at => workers_at(region, posts, at) * lift(region, settlement, at),
+  )
+}
