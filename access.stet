@@ -6,7 +6,7 @@
 part proofs/access
 
 import ./proofs/sums { sum_of_listed }
-import ./region { Region, Trip, are_trips_to, is_in_settlement_order, is_valid }
+import ./region { Region, Trip, are_trips_to, has_problem, is_in_settlement_order, is_valid }
 import ./rounding { Demand }
 import ./sharing {
   are_scores, common_denominator, demand_on, lift, people_in, pull, sent, total_pull, trip_pull,
@@ -56,6 +56,8 @@ pub spec fn are_catchments_of(region: Region, catchments: [Catchment]) -> Bool {
 
 // Returns each clinic's catchment, or fails if the region can't be used.
 pub fn catchments_of(region: Region) -> List<Catchment> {
+  claim succeeds == is_valid(region)
+  claim if fails problem { has_problem(region, problem) }
   claim if succeeds { are_catchments_of(region, result) }
 
   trips_by_clinic = region.checked_trips_by_clinic()

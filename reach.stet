@@ -5,7 +5,7 @@ import ./access { Score }
 import ./greedy { each_is_best, no_post_helps }
 import ./placement
 import ./region { Problem, Region, has_problem, is_valid }
-import ./report { Report, report_on, sets_unreached_apart }
+import ./report { Report, has_reached_mean, has_reached_shortage, report_on, sets_unreached_apart }
 import ./sharing { are_given_scores }
 
 pub data Plan {
@@ -41,13 +41,17 @@ export fn assess(region: Region, edit scores: [F64]) -> Report fails Problem {
   }
 
   claim if succeeds { are_given_scores(region, [], scores) }
+
+  // Settlements that can't reach a clinic are listed, and are in no average or total.
   claim if succeeds { sets_unreached_apart(result, region) }
+  claim if succeeds { has_reached_mean(result, region, []) }
+  claim if succeeds { has_reached_shortage(result, region, []) }
 
   if scores.size != region.populations.size { fail :wrong_number_of_scores }
 
   exact_scores = access.current_scores(region, access.catchments_of(region))
   write_points(exact_scores, edit scores)
-  report_on(region, exact_scores)
+  report_on(region, exact_scores, proof_only([]))
 }
 
 // Places up to `offered` new posts, and fills `scores` with the access that they would bring. A
@@ -78,7 +82,11 @@ export fn place_posts(region: Region, offered: u32, edit scores: [F64]) -> Plan 
   claim if succeeds { result.unplaced == 0 or no_post_helps(region, result.posts) }
 
   claim if succeeds { are_given_scores(region, result.posts, scores) }
+
+  // Settlements that can't reach a clinic are listed, and are in no average or total.
   claim if succeeds { sets_unreached_apart(result.after, region) }
+  claim if succeeds { has_reached_mean(result.after, region, result.posts) }
+  claim if succeeds { has_reached_shortage(result.after, region, result.posts) }
 
   if scores.size != region.populations.size { fail :wrong_number_of_scores }
 
@@ -89,7 +97,8 @@ export fn place_posts(region: Region, offered: u32, edit scores: [F64]) -> Plan 
 
   added = count_by_clinic(posts, region.clinics.size)
   unplaced = offered - posts.size
-  Plan { posts, added, unplaced, after: report_on(region, exact_scores) }
+  after = report_on(region, exact_scores, proof_only(posts))
+  Plan { posts, added, unplaced, after }
 }
 
 fn count_by_clinic(posts: [Int], clinic_count: Size) -> List<Int> {

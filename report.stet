@@ -1,7 +1,9 @@
 // Sums up a region's scores, and keeps apart the settlements that can't reach a clinic.
 
 import ./access { Score }
-import ./region { Region, can_reach_a_clinic }
+import ./greedy { own_gap, own_shortfall, reached_people, total_shortfall }
+import ./region { Region, can_reach_a_clinic, is_valid }
+import ./sharing { are_scores, as_float, from_billionths, score, settlements }
 import ./shortage
 
 pub data Report {
@@ -29,25 +31,63 @@ pub spec fn sets_unreached_apart(report: Report, region: Region) -> Bool {
     and report.reached_population + report.unreached_population == region.populations.sum()
 }
 
-pub fn report_on(region: Region, scores: [Score]) -> Report {
+// True if the mean is over just the people who can reach a clinic, and is missing only if none can.
+pub spec fn has_reached_mean(report: Report, region: Region, posts: [Int]) -> Bool {
+  people = settlements(region).sum(at => reached_people(region, at))
+  total = settlements(region).sum(at => reached_people(region, at) * score(region, posts, at))
+  if report.mean_score is some(mean) {
+    people > 0 and identical(mean, from_billionths(total) / as_float(people))
+  } else {
+    people == 0
+  }
+}
+
+// True if the missing workers and the shortfall are those of just the same people.
+pub spec fn has_reached_shortage(report: Report, region: Region, posts: [Int]) -> Bool {
+  gaps = settlements(region)
+    .sum(at => reached_people(region, at) * own_gap(score(region, posts, at), region.target))
+  region.target > 0
+    and identical(report.missing_workers, as_float(gaps) / 1e14)
+    and identical(
+      report.shortfall,
+      as_float(total_shortfall(region, posts) / (region.target * 1_000_000_000)) / 1e14,
+    )
+}
+
+// `scores` are those that `posts` give.
+pub fn report_on(region: Region, scores: [Score], posts: ProofOnly<List<Int>>) -> Report {
+  proved require is_valid(region) and are_scores(region, posts, scores)
   claim sets_unreached_apart(result, region)
+  claim has_reached_mean(result, region, posts)
+  claim has_reached_shortage(result, region, posts)
 
   var unreached = List<Int>(), unreached_population = 0, reached_population = 0
   var score_sum: i128 = 0, gap_sum: i128 = 0, shortfall: i128 = 0
   total_weights = region.total_weights()
 
   for settlement, people in region.populations {
+    spec done = range_list(0, settlement)
+
+    invariant reached_population == done.sum(at => reached_people(region, at))
+    invariant score_sum == done.sum(at => reached_people(region, at) * score(region, posts, at))
+    invariant gap_sum == done.sum(
+      at => reached_people(region, at) * own_gap(score(region, posts, at), region.target)
+    )
+    invariant shortfall == done.sum(
+      at => own_shortfall(reached_people(region, at), score(region, posts, at), region.target)
+    )
+
     if total_weights[settlement] == 0 {
       unreached.push(settlement)
       unreached_population += people
       continue
     }
 
-    score = scores[settlement]
+    own = scores[settlement]
     reached_population += people
-    score_sum += score * people
-    gap_sum += i128(shortage.gap(score, region.target)) * people
-    shortfall += shortage.shortfall(people, score, region.target)
+    score_sum += own * people
+    gap_sum += i128(shortage.gap(own, region.target)) * people
+    shortfall += shortage.shortfall(people, own, region.target)
   }
 
   Report {

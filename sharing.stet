@@ -96,9 +96,14 @@ pub spec fn are_scores(region: Region, posts: [Int], scores: [Int]) -> Bool {
     and every at, found in scores { found == score(region, posts, at) }
 }
 
-pub spec fn from_billionths(count: Int) -> F64 { F64(count) / 1e9 }
+// Only a number that fits in 128 bits can be converted, so any other becomes infinity.
+pub spec fn as_float(count: Int) -> F64 {
+  if 0 <= count < 1 << 127 { F64(count) } else { F64.infinity() }
+}
 
-// The same, for the floats that a caller receives.
+pub spec fn from_billionths(count: Int) -> F64 { as_float(count) / 1e9 }
+
+// True if these floats are the scores, in workers for each 100,000 people.
 pub spec fn are_given_scores(region: Region, posts: [Int], scores: [F64]) -> Bool {
   scores.size == region.populations.size
     and every at, given in scores { identical(given, from_billionths(score(region, posts, at))) }
