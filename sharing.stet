@@ -163,3 +163,40 @@ pub proof fn worker_is_counted_once(region: Region, clinic: Int) {
     rounding_adds_little(region, clinic, region.populations.size)
   }
 }
+
+// Returns the workers that all the region's people are credited with, in parts.
+pub spec fn total_credit(region: Region, posts: [Int]) -> Int {
+  settlements(region).sum(at => people_in(region, at) * score(region, posts, at))
+}
+
+// True if that's the staff of the clinics that somebody can reach, apart from rounding.
+pub spec fn counts_each_worker_once(region: Region, posts: [Int]) -> Bool {
+  staff = clinics(region)
+    .sum(at => if people_near(region, at) > 0 { workers_at(region, posts, at) } else { 0 })
+  rounding = clinics(region).sum(at => workers_at(region, posts, at) * people_near(region, at))
+  0 <= total_credit(region, posts) - staff * one_worker <= rounding
+}
+
+pub proof fn no_worker_is_counted_twice(region: Region, posts: [Int]) {
+  claim counts_each_worker_once(region, posts)
+
+  credit_by_clinic(region, posts)
+  prove every at in clinics(region) {
+    workers = workers_at(region, posts, at)
+    staff = if people_near(region, at) > 0 { workers } else { 0 }
+    0 <= workers * credit_for(region, at) - staff * one_worker <= workers * people_near(region, at)
+  } by {
+    worker_is_counted_once(region, at)
+  }
+}
+
+// Filling more posts, at any clinics, leaves each score at least as high.
+pub proof fn posts_lower_no_score(region: Region, posts: [Int], more: [Int], settlement: Int) {
+  claim score(region, posts + more, settlement) >= score(region, posts, settlement)
+
+  sum_le(
+    clinics(region),
+    at => workers_at(region, posts, at) * lift(region, settlement, at),
+    at => workers_at(region, posts + more, at) * lift(region, settlement, at),
+  )
+}

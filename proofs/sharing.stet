@@ -81,3 +81,45 @@ pub proof fn one_more_post(region: Region, posts: [Int], clinic: Int, settlement
     at => workers_at(region, posts, at) * lift(region, settlement, at),
   )
 }
+
+proof fn credit_by_clinic(region: Region, posts: [Int]) {
+  claim total_credit(region, posts)
+    == clinics(region).sum(at => workers_at(region, posts, at) * credit_for(region, at))
+
+  prove every settlement in settlements(region) {
+    people_in(region, settlement) * score(region, posts, settlement)
+      == clinics(region).sum(at => own_credit(region, posts, settlement, at))
+  } by {
+    sum_scaled(
+      clinics(region),
+      people_in(region, settlement),
+      at => workers_at(region, posts, at) * lift(region, settlement, at),
+      at => own_credit(region, posts, settlement, at),
+    )
+  }
+
+  prove every clinic in clinics(region) {
+    workers_at(region, posts, clinic) * credit_for(region, clinic)
+      == settlements(region).sum(at => own_credit(region, posts, at, clinic))
+  } by {
+    sum_scaled(
+      settlements(region),
+      workers_at(region, posts, clinic),
+      at => people_in(region, at) * lift(region, at, clinic),
+      at => own_credit(region, posts, at, clinic),
+    )
+  }
+
+  sum_by_rows_or_columns(
+    settlements(region),
+    clinics(region),
+    (settlement, clinic) => own_credit(region, posts, settlement, clinic),
+    settlement => people_in(region, settlement) * score(region, posts, settlement),
+    clinic => workers_at(region, posts, clinic) * credit_for(region, clinic),
+  )
+}
+
+spec fn own_credit(region: Region, posts: [Int], settlement: Int, clinic: Int) -> Int {
+  people_in(region, settlement) * workers_at(region, posts, clinic)
+    * lift(region, settlement, clinic)
+}

@@ -1,0 +1,34 @@
+// Rules that compare the answers of two calls. Nothing calls these, and no build includes them.
+
+import ./reach
+import ./region { Region, is_valid }
+import ./sharing { from_billionths, score }
+
+// No score that `place_posts` gives is lower than the one that `assess` does. For the floats, the
+// prover can only show that up to 2^63 billionths, which is over 90,000 workers for each person.
+pub fn a_plan_lowers_no_score(region: Region, offered: u32) -> ProofOnly<Bool> {
+  claim if is_valid(region) { succeeds and result }
+
+  var before = List.filled(region.populations.size, 0.0)
+  var after = List.filled(region.populations.size, 0.0)
+  _ = reach.assess(region, edit before)
+  plan = reach.place_posts(region, offered, edit after)
+
+  prove every at in 0..after.size {
+    if score(region, plan.posts, at) < 1 << 63 { after[at] >= before[at] }
+  } by {
+    sharing.posts_lower_no_score(region, [], plan.posts, at)
+    floats_keep_order(score(region, [], at), score(region, plan.posts, at))
+  }
+
+  proof_only(
+    every at in 0..after.size {
+      if score(region, plan.posts, at) < 1 << 63 { after[at] >= before[at] }
+    }
+  )
+}
+
+proof fn floats_keep_order(low: Int, high: Int) {
+  require 0 <= low <= high < 1 << 63
+  claim from_billionths(low) <= from_billionths(high)
+}
