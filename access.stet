@@ -5,6 +5,7 @@
 
 part proofs/access
 
+import ./proofs/bounds
 import ./proofs/sums { sum_of_listed }
 import ./region { Region, Trip, are_trips_to, has_problem, is_in_settlement_order, is_valid }
 import ./rounding { Demand }
@@ -56,6 +57,7 @@ pub spec fn are_catchments_of(region: Region, catchments: [Catchment]) -> Bool {
 
 // Returns each clinic's catchment, or fails if the region can't be used.
 pub fn catchments_of(region: Region) -> List<Catchment> {
+  claim never panics except ["deep recursion"]
   claim succeeds == is_valid(region)
   claim if fails problem { has_problem(region, problem) }
   claim if succeeds { are_catchments_of(region, result) }
@@ -80,11 +82,22 @@ fn catchment_of(
   trips: [Trip],
   total_weights: [Size],
 ) -> Catchment {
+  proved require is_valid(region) and total_weights.size == region.populations.size
   proved require are_trips_to(region, clinic, trips) and is_in_settlement_order(trips)
   proved require every at, total in total_weights { total == total_pull(region, at) }
+  claim never panics except ["deep recursion"]
   claim are_shares_of(region, clinic, result.shares)
 
+  prove every trip in trips {
+    region.trips.has(trip) and trip.settlement < region.populations.size
+  }
+
   used = trips.filter(trip => region.weight(trip) > 0 and region.populations[trip.settlement] > 0)
+  prove every trip in used { region.weight(trip) <= total_weights[trip.settlement] } by {
+    pulls_of_trips(region, clinic, trips)
+    sharing.pull_needs_a_trip(region, trip.settlement, clinic)
+  }
+
   demands = used.map(trip => Demand {
     settlement: trip.settlement,
     people: region.populations[trip.settlement],
@@ -92,16 +105,22 @@ fn catchment_of(
     total: total_weights[trip.settlement],
   })
 
+  prove are_demands_on(region, clinic, demands) by { pulls_of_trips(region, clinic, trips) }
+  proof bounds.listed_people_fit(region, demands, demand => Int(demand.settlement))
   lifts = rounding.lifts_of(demands)
   shares =
     List.filled_by(used.size, at => Share { settlement: used[at].settlement, lift: lifts[at] })
-  prove are_demands_on(region, clinic, demands) by { pulls_of_trips(region, clinic, trips) }
   proof lifts_match(region, clinic, demands, lifts)
   Catchment { shares }
 }
 
 // Raises the scores by what some more workers at this catchment's clinic would add.
 pub fn Catchment.add_workers(self, workers: u32, edit scores: [Score]) {
+  proved require every share in @shares {
+    share.settlement < scores.size and scores[share.settlement] + share.lift * workers <= 1 << 112
+  }
+
+  claim never panics
   claim every at, score in scores { score == (old scores)[at] + workers * lift_for(@shares, at) }
 
   for share in @shares { scores[share.settlement] += i128(share.lift) * workers }
@@ -109,7 +128,8 @@ pub fn Catchment.add_workers(self, workers: u32, edit scores: [Score]) {
 
 // Returns each settlement's score with the staff that the clinics have now.
 pub fn current_scores(region: Region, catchments: [Catchment]) -> List<Score> {
-  proved require are_catchments_of(region, catchments)
+  proved require is_valid(region) and are_catchments_of(region, catchments)
+  claim never panics
   claim are_scores(region, [], result)
 
   var scores = List.filled(region.populations.size, Score(0))
@@ -117,6 +137,12 @@ pub fn current_scores(region: Region, catchments: [Catchment]) -> List<Score> {
     invariant every at, score in scores {
       score == range_list(0, clinic)
         .sum(done => sharing.workers_at(region, [], done) * lift(region, at, done))
+    }
+
+    prove every share in catchment.shares {
+      scores[share.settlement] + share.lift * region.clinics[clinic].staff <= 1 << 112
+    } by {
+      partial_score_fits(region, share.settlement, clinic + 1)
     }
 
     catchment.add_workers(region.clinics[clinic].staff, edit scores)

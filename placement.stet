@@ -2,9 +2,10 @@
 
 import ./access { Catchment, Score, are_catchments_of }
 import ./greedy { each_is_best, is_best, no_post_helps, own_reduction, reduction }
-import ./region { Region }
-import ./sharing { are_scores }
-import ./shortage { relief }
+import ./proofs/bounds
+import ./region { Region, is_valid }
+import ./sharing { are_scores, people_in }
+import ./shortage { most_shortfall, relief }
 
 // A clinic that may get a post. `gain` is by how much one would have reduced the shortfall when
 // that was last worked out.
@@ -19,6 +20,10 @@ spec fn is_queued(queue: [Candidate], clinic: Int, gain: Int) -> Bool {
   gain <= 0 or any candidate in queue { candidate.clinic == clinic and candidate.gain >= gain }
 }
 
+spec fn entries(queue: [Candidate], clinic: Int) -> Int {
+  queue.count(candidate => candidate.clinic == clinic)
+}
+
 // Returns how much one more worker at a clinic would reduce the shortfall. `scores` are those that
 // `posts` give.
 fn gain_of(
@@ -29,7 +34,9 @@ fn gain_of(
   posts: ProofOnly<List<Int>>,
 ) -> i128 {
   require scores.size == region.populations.size
+  proved require is_valid(region) and clinic < catchments.size
   proved require are_catchments_of(region, catchments) and are_scores(region, posts, scores)
+  claim never panics
   claim result >= 0 and result == reduction(region, posts, clinic)
 
   catchment = catchments[clinic]
@@ -41,10 +48,14 @@ fn gain_of(
     region.populations.prefetch(share.settlement)
   }
 
+  proof bounds.listed_people_fit(region, catchment.shares, share => Int(share.settlement))
   var gain: i128 = 0
   for at, share in catchment.shares {
     invariant gain
       == catchment.shares[..at].sum(done => own_reduction(region, posts, clinic, done.settlement))
+    invariant 0
+      <= gain
+      <= most_shortfall * catchment.shares[..at].sum(done => people_in(region, done.settlement))
 
     people = region.populations[share.settlement]
     gain += relief(people, scores[share.settlement], share.lift, region.target)
@@ -62,7 +73,10 @@ pub fn place(
   edit scores: [Score],
 ) -> List<Int> {
   require catchments.size == region.clinics.size, scores.size == region.populations.size
+  proved require is_valid(region)
   proved require are_catchments_of(region, catchments) and are_scores(region, [], scores)
+  claim never panics
+  claim every clinic in result { 0 <= clinic < catchments.size }
   claim result.size <= offered
   claim every at, clinic in region.clinics { result.count_of(at) <= clinic.room }
   claim each_is_best(region, result)
@@ -74,6 +88,10 @@ pub fn place(
   var room_left = region.clinics.map(clinic => clinic.room)
   var queue = Heap<Candidate>()
   for clinic in 0..catchments.size {
+    invariant every at, room in room_left {
+      entries(queue.items(), at) <= if at < clinic { min(1, room) } else { 0 }
+    }
+
     invariant every done in 0..clinic {
       if room_left[done] > 0 {
         is_queued(queue.items(), done, reduction(region, posts, done))
@@ -93,6 +111,7 @@ pub fn place(
       room_left[at] == clinic.room - posts.count_of(at)
     }
 
+    invariant every at, room in room_left { entries(queue.items(), at) <= min(1, room) }
     invariant is_heap(queue.items(), comes_first)
     invariant are_scores(region, posts, scores)
     invariant every at, score in scores { score >= (old scores)[at] }
@@ -108,6 +127,13 @@ pub fn place(
 
     if gain == first.gain {
       prove is_best(region, posts, clinic)
+      prove every share in catchments[clinic].shares {
+        scores[share.settlement] + share.lift <= 1 << 112
+      } by {
+        sharing.one_more_post(region, posts, clinic, share.settlement)
+        bounds.score_fits(region, posts + [clinic], share.settlement)
+      }
+
       catchments[clinic].add_workers(1, edit scores)
       prove every at, score in scores { score == sharing.score(region, posts + [clinic], at) } by {
         sharing.one_more_post(region, posts, clinic, at)

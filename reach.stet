@@ -34,6 +34,9 @@ spec fn has_fault(region: Region, score_count: Int, problem: Problem) -> Bool {
 // Fills `scores` with each settlement's access, in workers for each 100,000 people. A call that
 // fails leaves them as they were.
 export fn assess(region: Region, edit scores: [F64]) -> Report fails Problem {
+  // Every sum fits, and every index is in range. The only recursion is in the package `big`.
+  claim never panics except ["deep recursion"]
+
   // A call is only refused for a fault that it has, and then it changes nothing.
   claim succeeds == is_valid_call(region, (old scores).size)
   claim if fails problem {
@@ -57,6 +60,9 @@ export fn assess(region: Region, edit scores: [F64]) -> Report fails Problem {
 // Places up to `offered` new posts, and fills `scores` with the access that they would bring. A
 // call that fails leaves the scores as they were.
 export fn place_posts(region: Region, offered: u32, edit scores: [F64]) -> Plan fails Problem {
+  // Every sum fits, and every index is in range. The only recursion is in the package `big`.
+  claim never panics except ["deep recursion"]
+
   // A call is only refused for a fault that it has, and then it changes nothing.
   claim succeeds == is_valid_call(region, (old scores).size)
   claim if fails problem {
@@ -102,6 +108,8 @@ export fn place_posts(region: Region, offered: u32, edit scores: [F64]) -> Plan 
 }
 
 fn count_by_clinic(posts: [Int], clinic_count: Size) -> List<Int> {
+  proved require every clinic in posts { 0 <= clinic < clinic_count }
+  claim never panics
   claim result.size == clinic_count and result.sum() == posts.size
   claim every clinic, count in result { count == posts.count_of(clinic) }
 
@@ -111,5 +119,8 @@ fn count_by_clinic(posts: [Int], clinic_count: Size) -> List<Int> {
 }
 
 fn write_points(exact_scores: [Score], edit scores: [F64]) {
+  proved require scores.size == exact_scores.size
+  claim never panics
+
   for settlement, score in exact_scores { scores[settlement] = access.points(score) }
 }

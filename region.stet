@@ -2,7 +2,8 @@
 
 part proofs/region
 
-import ./sharing { total_pull }
+import ./proofs/bounds
+import ./sharing { total_pull, trip_pull }
 
 // `room` is how many more posts the clinic can take, on top of its `staff`.
 pub data Clinic { staff: u32, room: u32 }
@@ -73,6 +74,7 @@ pub spec fn are_trips_to(region: Region, clinic: Int, trips: [Trip]) -> Bool {
 
 // Returns each clinic's trips, in order of settlement, or fails if the region can't be used.
 pub fn Region.checked_trips_by_clinic(self) -> List<List<Trip>> fails Problem {
+  claim never panics
   claim succeeds == is_valid(self)
   claim if fails problem { has_problem(self, problem) }
   claim if succeeds { result.size == @clinics.size }
@@ -137,12 +139,25 @@ pub spec fn can_reach_a_clinic(region: Region, settlement: Int) -> Bool {
 
 // Returns the sum of each settlement's weights, which is 0 if it can't reach a clinic.
 pub fn Region.total_weights(self) -> List<Size> {
+  proved require is_valid(self)
+  claim never panics
   claim result.size == @populations.size
   claim every settlement, total in result { total == total_pull(self, settlement) }
   claim every settlement, total in result { (total != 0) == can_reach_a_clinic(self, settlement) }
 
   var totals = List.filled(@populations.size, Size(0))
-  for trip in @trips { totals[trip.settlement] += @weight(trip) }
+  for at, trip in @trips {
+    invariant every settlement, total in totals {
+      total == @trips[..at].sum(done => if done.settlement == settlement {
+        trip_pull(self, done.minutes)
+      } else {
+        0
+      })
+    }
+
+    proof bounds.total_pull_fits(self, trip.settlement)
+    totals[trip.settlement] += @weight(trip)
+  }
 
   totals
 }

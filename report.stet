@@ -2,6 +2,7 @@
 
 import ./access { Score }
 import ./greedy { own_gap, own_shortfall, reached_people, total_shortfall }
+import ./proofs/bounds
 import ./region { Region, can_reach_a_clinic, is_valid }
 import ./sharing { are_scores, as_float, from_billionths, score, settlements }
 import ./shortage
@@ -57,6 +58,8 @@ pub spec fn has_reached_shortage(report: Report, region: Region, posts: [Int]) -
 // `scores` are those that `posts` give.
 pub fn report_on(region: Region, scores: [Score], posts: ProofOnly<List<Int>>) -> Report {
   proved require is_valid(region) and are_scores(region, posts, scores)
+  proved require region.target > 0 and posts.size <= 1 << 32
+  claim never panics
   claim sets_unreached_apart(result, region)
   claim has_reached_mean(result, region, posts)
   claim has_reached_shortage(result, region, posts)
@@ -76,14 +79,21 @@ pub fn report_on(region: Region, scores: [Score], posts: ProofOnly<List<Int>>) -
     invariant shortfall == done.sum(
       at => own_shortfall(reached_people(region, at), score(region, posts, at), region.target)
     )
+    invariant reached_population + unreached_population == region.populations[..settlement].sum()
+    invariant 0 <= gap_sum <= 65_535_000_000_000 * reached_population
+    invariant 0 <= shortfall <= shortage.most_shortfall * reached_population
 
+    prove region.populations[..settlement].sum() + people <= 30_000_000_000
     if total_weights[settlement] == 0 {
       unreached.push(settlement)
       unreached_population += people
       continue
     }
 
+    proof bounds.partial_credit_fits(region, posts, settlement + 1)
     own = scores[settlement]
+    prove own * people == reached_people(region, settlement) * score(region, posts, settlement)
+    prove score_sum >= 0 and score_sum + own * people <= 1 << 112
     reached_population += people
     score_sum += own * people
     gap_sum += i128(shortage.gap(own, region.target)) * people

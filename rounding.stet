@@ -51,6 +51,8 @@ pub spec fn are_exact(demands: [Demand], lifts: [Int]) -> Bool {
 }
 
 pub fn lifts_of(demands: [Demand]) -> List<Lift> {
+  proved require demands.sum(demand => demand.people) <= 30_000_000_000
+  claim never panics except ["deep recursion"]
   claim are_exact(demands, result)
 
   estimated_lifts(demands) else exact_lifts(demands)
@@ -59,16 +61,23 @@ pub fn lifts_of(demands: [Demand]) -> List<Lift> {
 // Returns the lifts, or none if 128 bits aren't enough to be sure of them. That happens when one is
 // a whole number of parts, or very nearly.
 fn estimated_lifts(demands: [Demand]) -> List<Lift>? {
+  proved require demands.sum(demand => demand.people) <= 30_000_000_000
+  claim never panics
   claim if result is some(lifts) { are_exact(demands, lifts) }
 
   portions = demands.map(demand => i128(estimate_pieces) * demand.weight / demand.total)
 
   // Each portion has lost less than one piece, so the true sum is between these.
+  prove every own in portions { 0 < own <= estimate_pieces }
   var least: i128 = 0, most: i128 = 0
   for at, demand in demands {
     invariant least == sum_of_portions(estimate_pieces, demands[..at])
     invariant most == least + demands[..at].sum(done => done.people)
+    invariant 0 <= least <= estimate_pieces * demands[..at].sum(done => done.people)
+    invariant every done in 0..at { portions[done] <= least }
 
+    prove demands[..at].sum(done => done.people) + demand.people <= 30_000_000_000
+    proof product_grows(portions[at], demand.people, estimate_pieces, demand.people)
     least += portions[at] * demand.people
     most += (portions[at] + 1) * demand.people
   }
@@ -81,6 +90,8 @@ fn estimated_lifts(demands: [Demand]) -> List<Lift>? {
     }
 
     lift = (own * whole_worker + least - 1) / least
+    prove 0 < lift <= whole_worker and (lift - 1) * least < own * whole_worker
+    prove (lift - 1) * (most - least) <= whole_worker * 30_000_000_000
     is_enough = lift * least >= (own + 1) * whole_worker
     is_needed = (lift - 1) * most < own * whole_worker
     if not (is_enough and is_needed) { return none }
@@ -94,6 +105,7 @@ fn estimated_lifts(demands: [Demand]) -> List<Lift>? {
 
 // Returns the lifts by cutting a person's demand into so many pieces that every portion is whole.
 fn exact_lifts(demands: [Demand]) -> List<Lift> {
+  claim never panics except ["deep recursion"]
   claim are_exact(demands, result)
 
   var pieces = Integer.from_int(1)

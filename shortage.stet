@@ -3,6 +3,9 @@
 import ./access { Lift, Score, parts_per_point, whole_worker }
 import ./greedy { own_shortfall }
 
+// No one person's shortfall is more than this, which is the square of the largest gap.
+pub const most_shortfall: i128 = 65_535_000_000_000 * 65_535_000_000_000
+
 // Returns how far a score is below the target, which is in workers for each 100,000 people.
 pub fn gap(score: Score, target: u16) -> Int {
   wanted = Int(target) * parts_per_point
@@ -12,6 +15,7 @@ pub fn gap(score: Score, target: u16) -> Int {
 // Returns one settlement's shortfall. The gap is squared so that a deep shortage counts for more
 // than a shallow one that's spread over more people.
 pub fn shortfall(people: u32, score: Score, target: u16) -> i128 {
+  claim 0 <= result <= most_shortfall * people
   claim result == own_shortfall(people, score, target)
 
   below = gap(score, target)
@@ -20,7 +24,7 @@ pub fn shortfall(people: u32, score: Score, target: u16) -> i128 {
 
 // Returns by how much one settlement's shortfall drops if its score rises by `lift`.
 pub fn relief(people: u32, score: Score, lift: Lift, target: u16) -> i128 {
-  claim result >= 0
+  claim 0 <= result <= most_shortfall * people
   claim result == own_shortfall(people, score, target) - own_shortfall(people, score + lift, target)
 
   before = gap(score, target)

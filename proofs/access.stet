@@ -97,3 +97,22 @@ proof fn lift_is_rounded_up(region: Region, settlement: Int, clinic: Int, found:
   require rounding.is_rounded_up(found, sent(region, settlement, clinic), demand_on(region, clinic))
   claim found == lift(region, settlement, clinic)
 }
+
+proof fn partial_score_fits(region: Region, settlement: Int, count: Int) {
+  require is_valid(region),
+    0 <= settlement < region.populations.size,
+    0 <= count <= region.clinics.size
+  claim range_list(0, count)
+      .sum(at => sharing.workers_at(region, [], at) * lift(region, settlement, at))
+    <= 1 << 112
+
+  bounds.score_fits(region, [], settlement)
+  prove every at in 0..region.clinics.size {
+    sharing.workers_at(region, [], at) * lift(region, settlement, at) >= 0
+  }
+
+  prove range_list(count, region.clinics.size)
+      .sum(at => sharing.workers_at(region, [], at) * lift(region, settlement, at))
+    >= 0
+  unfold sharing.score(region, [], settlement)
+}

@@ -82,7 +82,7 @@ pub proof fn one_more_post(region: Region, posts: [Int], clinic: Int, settlement
   )
 }
 
-proof fn credit_by_clinic(region: Region, posts: [Int]) {
+pub proof fn credit_by_clinic(region: Region, posts: [Int]) {
   claim total_credit(region, posts)
     == clinics(region).sum(at => workers_at(region, posts, at) * credit_for(region, at))
 

@@ -1,0 +1,94 @@
+// Shows why the sums over a valid region fit their types.
+
+import /greedy { reached_people }
+import /region { Region, is_valid, times_listed }
+import /sharing {
+  clinics, credit_for, lift, people_in, people_near, score, settlements, total_credit, total_pull,
+  trip_pull, workers_at,
+}
+import ./sums { sum_of_listed }
+
+// A trip names its clinic in 32 bits, so no more than this many can be reached.
+const most_clinics = 1 << 32
+
+// A settlement has at most one trip to each clinic.
+pub proof fn total_pull_fits(region: Region, settlement: Int) {
+  require is_valid(region)
+  claim total_pull(region, settlement) <= 1 << 48
+
+  own = region.trips.filter(trip => trip.settlement == settlement)
+  prove every later in 0..own.size, at in 0..later { own[at].clinic != own[later].clinic } by {
+    prove times_listed(region.trips, own[at]) == 1
+    prove times_listed(own, own[at]) <= 1
+  }
+
+  pigeonhole_in_range(own, trip => Int(trip.clinic), 0, most_clinics)
+  sum_bounds(own, trip => trip_pull(region, trip.minutes), 0, 1 << 16)
+  filter_sum(
+    region.trips,
+    trip => trip.settlement == settlement,
+    trip => trip_pull(region, trip.minutes),
+  )
+}
+
+pub proof fn people_fit(region: Region) {
+  require is_valid(region)
+  claim settlements(region).sum(at => people_in(region, at)) <= 30_000_000_000
+}
+
+// The same is true of some of the settlements, if none is repeated.
+pub proof fn listed_people_fit<T: Exact>(region: Region, items: [T], key: fn(T) -> Int) {
+  require is_valid(region), items.all_distinct(key)
+  require every item in items { 0 <= key(item) < region.populations.size }
+  claim items.sum(item => people_in(region, key(item))) <= 30_000_000_000
+
+  people_fit(region)
+  sum_of_listed(items, key, region.populations.size, at => people_in(region, at))
+}
+
+// Each clinic has under 2^33 workers, and each of those is credited with under 2^47 parts.
+pub proof fn credit_fits(region: Region, posts: [Int]) {
+  require is_valid(region), posts.size <= 1 << 32
+  claim total_credit(region, posts) <= 1 << 112
+
+  sharing.credit_by_clinic(region, posts)
+  clinics_credit_fits(region, posts, region.clinics.size)
+}
+
+proof fn clinics_credit_fits(region: Region, posts: [Int], count: Int) {
+  require is_valid(region), posts.size <= 1 << 32, count >= 0
+  claim range_list(0, count).sum(at => workers_at(region, posts, at) * credit_for(region, at))
+    <= min(count, most_clinics) * (1 << 80)
+
+  if count > 0 {
+    last = count - 1
+    clinics_credit_fits(region, posts, last)
+    people_fit(region)
+    sharing.worker_is_counted_once(region, last)
+    prove people_near(region, last) <= if last < most_clinics { 30_000_000_000 } else { 0 }
+    product_grows(workers_at(region, posts, last), credit_for(region, last), 1 << 33, 1 << 47)
+  }
+}
+
+pub proof fn score_fits(region: Region, posts: [Int], settlement: Int) {
+  require is_valid(region), posts.size <= 1 << 32, 0 <= settlement < region.populations.size
+  claim score(region, posts, settlement) <= 1 << 112
+
+  credit_fits(region, posts)
+  prove people_in(region, settlement) * score(region, posts, settlement)
+    <= total_credit(region, posts)
+}
+
+pub proof fn partial_credit_fits(region: Region, posts: [Int], count: Int) {
+  require is_valid(region), posts.size <= 1 << 32, 0 <= count <= region.populations.size
+  claim 0
+    <= range_list(0, count).sum(at => reached_people(region, at) * score(region, posts, at))
+    <= 1 << 112
+
+  credit_fits(region, posts)
+  sum_le(
+    range_list(0, count),
+    at => reached_people(region, at) * score(region, posts, at),
+    at => people_in(region, at) * score(region, posts, at),
+  )
+}
