@@ -75,6 +75,7 @@ pub fn place(
   require catchments.size == region.clinics.size, scores.size == region.populations.size
   proved require is_valid(region)
   proved require are_catchments_of(region, catchments) and are_scores(region, [], scores)
+  claim terminates
   claim never panics
   claim every clinic in result { 0 <= clinic < catchments.size }
   claim result.size <= offered
@@ -107,6 +108,9 @@ pub fn place(
   // A post can only lower what the next one would gain, at any clinic. So the gains in the queue
   // are upper bounds, and if the first is still right, no other clinic needs to be looked at.
   while posts.size < offered {
+    // Each pass places a post, drops a clinic, or lowers the gain that's queued for one.
+    decreases (offered - posts.size, queue.items().sum(candidate => candidate.gain + 1))
+    invariant every candidate in queue.items() { candidate.gain >= 0 }
     invariant every at, clinic in region.clinics {
       room_left[at] == clinic.room - posts.count_of(at)
     }
