@@ -49,6 +49,28 @@ func TestPlacePosts(t *testing.T) {
 	}
 }
 
+// Each settlement sends about a 196,000th of its demand to the only clinic with staff.
+func TestScoresAreExactAtTheLongestLimit(t *testing.T) {
+	region := Region{
+		Populations: []uint32{1, 1},
+		Clinics:     []Clinic{{Staff: 1}, {}, {}, {}},
+		Trips: []Trip{
+			{0, 0, 65535}, {0, 1, 62}, {0, 2, 29}, {0, 3, 58},
+			{1, 0, 65535}, {1, 1, 74}, {1, 2, 78}, {1, 3, 34},
+		},
+		MaxMinutes: 65535,
+		Target:     65535,
+	}
+	scores := make([]float64, 2)
+	report, err := Assess(region, scores)
+	if err != nil || !slices.Equal(scores, []float64{49995.291219015, 50004.708780986}) {
+		t.Fatalf("got %v, %v", scores, err)
+	}
+	if math.Abs(report.MissingWorkers-0.3107) > 1e-13 {
+		t.Errorf("%v workers are missing", report.MissingWorkers)
+	}
+}
+
 func TestGoroutinesShareARegion(t *testing.T) {
 	region := sample()
 	var group sync.WaitGroup

@@ -79,3 +79,41 @@ func TestALargeCountry(t *testing.T) {
 		t.Errorf("%v workers were credited, and there are %v", credited, staff)
 	}
 }
+
+// Settlements come in pairs with their times swapped, so a clinic draws just 1,000 people from each
+// pair. A district's first pair is halfway between its two clinics, and their shares are whole
+// numbers of billionths, so every clinic needs the library's slow, exact arithmetic.
+func TestALargeCountryOfRoundNumbers(t *testing.T) {
+	const settlements, perDistrict = 1_000_000, 500
+	rng := rand.New(rand.NewSource(1))
+	region := Region{MaxMinutes: 90, Target: 445}
+
+	for range 2 * settlements / perDistrict {
+		region.Clinics = append(region.Clinics, Clinic{Staff: 750})
+	}
+	for first := uint32(0); first < settlements; first += 2 {
+		clinic := first / perDistrict * 2
+		a, b := uint32(rng.Intn(91)), uint32(rng.Intn(91))
+		if first%perDistrict == 0 {
+			b = a
+		}
+		region.Populations = append(region.Populations, 1000, 1000)
+		region.Trips = append(region.Trips,
+			Trip{first, clinic, a}, Trip{first, clinic + 1, b},
+			Trip{first + 1, clinic, b}, Trip{first + 1, clinic + 1, a})
+	}
+
+	scores := make([]float64, settlements)
+	start := time.Now()
+	if _, err := Assess(region, scores); err != nil {
+		t.Fatal(err)
+	}
+	t.Logf("assessed %d trips in %v", len(region.Trips), time.Since(start))
+
+	// A score is 300, or a billionth more for each of 750 workers if the two shares aren't whole.
+	for i, score := range scores {
+		if score != 300 && (score != 300.00000075 || i%perDistrict < 2) {
+			t.Fatalf("settlement %d scores %v", i, score)
+		}
+	}
+}
