@@ -57,7 +57,7 @@ pub spec fn are_catchments_of(region: Region, catchments: [Catchment]) -> Bool {
 
 // Returns each clinic's catchment, or fails if the region can't be used.
 pub fn catchments_of(region: Region) -> List<Catchment> {
-  claim never panics except ["deep recursion"]
+  claim never panics
   claim succeeds == is_valid(region)
   claim if fails problem { has_problem(region, problem) }
   claim if succeeds { are_catchments_of(region, result) }
@@ -85,7 +85,7 @@ fn catchment_of(
   proved require is_valid(region) and total_weights.size == region.populations.size
   proved require are_trips_to(region, clinic, trips) and is_in_settlement_order(trips)
   proved require every at, total in total_weights { total == total_pull(region, at) }
-  claim never panics except ["deep recursion"]
+  claim never panics
   claim are_shares_of(region, clinic, result.shares)
 
   prove every trip in trips {

@@ -34,9 +34,9 @@ spec fn has_fault(region: Region, score_count: Int, problem: Problem) -> Bool {
 // Fills `scores` with each settlement's access, in workers for each 100,000 people. A call that
 // fails leaves them as they were.
 export fn assess(region: Region, edit scores: [F64]) -> Report fails Problem {
-  // Every call ends, and every sum and index fits. The only recursion is in the package `big`.
+  // Every call ends, and every sum and index fits.
   claim terminates
-  claim never panics except ["deep recursion"]
+  claim never panics
 
   // A call is only refused for a fault that it has, and then it changes nothing.
   claim succeeds == is_valid_call(region, (old scores).size)
@@ -61,9 +61,9 @@ export fn assess(region: Region, edit scores: [F64]) -> Report fails Problem {
 // Places up to `offered` new posts, and fills `scores` with the access that they would bring. A
 // call that fails leaves the scores as they were.
 export fn place_posts(region: Region, offered: u32, edit scores: [F64]) -> Plan fails Problem {
-  // Every call ends, and every sum and index fits. The only recursion is in the package `big`.
+  // Every call ends, and every sum and index fits.
   claim terminates
-  claim never panics except ["deep recursion"]
+  claim never panics
 
   // A call is only refused for a fault that it has, and then it changes nothing.
   claim succeeds == is_valid_call(region, (old scores).size)

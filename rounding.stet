@@ -4,7 +4,7 @@
 
 part proofs/rounding
 
-import big { Integer }
+import big { Integer, NatDivision }
 import ./access { Lift, whole_worker }
 
 // Each of a settlement's people sends `weight / total` of their demand to the clinic.
@@ -52,7 +52,7 @@ pub spec fn are_exact(demands: [Demand], lifts: [Int]) -> Bool {
 
 pub fn lifts_of(demands: [Demand]) -> List<Lift> {
   proved require demands.sum(demand => demand.people) <= 30_000_000_000
-  claim never panics except ["deep recursion"]
+  claim never panics
   claim are_exact(demands, result)
 
   estimated_lifts(demands) else exact_lifts(demands)
@@ -105,7 +105,7 @@ fn estimated_lifts(demands: [Demand]) -> List<Lift>? {
 
 // Returns the lifts by cutting a person's demand into so many pieces that every portion is whole.
 fn exact_lifts(demands: [Demand]) -> List<Lift> {
-  claim never panics except ["deep recursion"]
+  claim never panics
   claim are_exact(demands, result)
 
   var pieces = Integer.from_int(1)
@@ -122,7 +122,8 @@ fn exact_lifts(demands: [Demand]) -> List<Lift> {
   for at, demand in demands {
     invariant sum.value() == sum_of_portions(pieces.value(), demands[..at])
 
-    sum = sum.add(portion_of(pieces, demand).quotient.mul_int(demand.people))
+    own = portion_of(pieces, demand).quotient.to_integer()
+    sum = sum.add(own.mul_int(demand.people))
   }
 
   var lifts = List<Lift>()
@@ -132,8 +133,10 @@ fn exact_lifts(demands: [Demand]) -> List<Lift> {
     }
 
     proof portion_is_part_of_sum(pieces.value(), demands, at)
-    lift = portion_of(pieces, demand).quotient.mul_int(whole_worker).div_rounded(sum, :ceiling)
-    lifts.push(lift?.to_int() else panic("nobody gets more than the whole worker"))
+    own = portion_of(pieces, demand).quotient.to_integer()
+    lift = divide(own.mul_int(whole_worker).add(sum).add_int(-1), sum).quotient.to_integer()
+    proof rounded_quotient(own.value(), sum.value())
+    lifts.push(lift.to_int() else panic("nobody gets more than the whole worker"))
   }
 
   proof product_divides_evenly(demands)
@@ -141,10 +144,19 @@ fn exact_lifts(demands: [Demand]) -> List<Lift> {
   lifts
 }
 
-fn portion_of(pieces: Integer, demand: Demand) -> big.Division {
-  claim if pieces.value() > 0 { result.quotient.value() == portion(pieces.value(), demand) }
-  claim result.quotient.value() * demand.total + result.remainder.value()
-    == pieces.value() * demand.weight
+fn portion_of(pieces: Integer, demand: Demand) -> NatDivision {
+  proved require pieces.value() > 0
+  claim result.quotient.value() == portion(pieces.value(), demand)
+  claim result.remainder.value() == pieces.value() * demand.weight % demand.total
 
-  pieces.mul_int(demand.weight).div_rem_floor(Integer.from_int(demand.total)) else never
+  divide(pieces.mul_int(demand.weight), Integer.from_int(demand.total))
+}
+
+// The package's other divisions are recursive, and would need a megabyte of the host's stack.
+fn divide(dividend: Integer, divisor: Integer) -> NatDivision {
+  proved require dividend.value() >= 0 and divisor.value() > 0
+  claim result.quotient.value() == dividend.value() / divisor.value()
+  claim result.remainder.value() == dividend.value() % divisor.value()
+
+  dividend.magnitude.long_div_rem(divisor.magnitude) else panic("the divisor is positive")
 }

@@ -32,6 +32,13 @@ proof fn portion_is_part_of_sum(pieces: Int, demands: [Demand], at: Int) {
   claim 0 < portion(pieces, demands[at]) <= sum_of_portions(pieces, demands)
 }
 
+proof fn rounded_quotient(own: Int, sum: Int) {
+  require 0 < own <= sum
+
+  spec lift = (own * whole_worker + sum - 1) / sum
+  claim 0 < lift <= whole_worker and is_rounded_up(lift, own, sum)
+}
+
 // A lift is a ratio of portions, so it doesn't depend on the size of the pieces.
 pub proof fn any_even_division_will_do(a: Int, b: Int, demands: [Demand], lifts: [Int]) {
   require divides_evenly(a, demands), divides_evenly(b, demands), are_lifts_at(a, demands, lifts)
