@@ -24,6 +24,8 @@ spec fn entries(queue: [Candidate], clinic: Int) -> Int {
   queue.count(candidate => candidate.clinic == clinic)
 }
 
+spec fn queued_gains(queue: [Candidate]) -> Int { queue.sum(candidate => candidate.gain + 1) }
+
 // Returns how much one more worker at a clinic would reduce the shortfall. `scores` are those that
 // `posts` give.
 fn gain_of(
@@ -109,8 +111,13 @@ pub fn place(
   // are upper bounds, and if the first is still right, no other clinic needs to be looked at.
   while posts.size < offered {
     // Each pass places a post, drops a clinic, or lowers the gain that's queued for one.
-    decreases (offered - posts.size, queue.items().sum(candidate => candidate.gain + 1))
-    invariant every candidate in queue.items() { candidate.gain >= 0 }
+    decreases (offered - posts.size, queued_gains(queue.items()))
+
+    // Left to find this by itself, the prover sometimes misses it.
+    invariant every candidate in queue.items() {
+      candidate.gain >= 0 and candidate.clinic < catchments.size
+    }
+
     invariant every at, clinic in region.clinics {
       room_left[at] == clinic.room - posts.count_of(at)
     }
@@ -124,10 +131,16 @@ pub fn place(
       if room_left[at] > 0 { is_queued(queue.items(), at, reduction(region, posts, at)) }
     }
 
+    spec queued = queued_gains(queue.items())
     first = queue.pop(comes_first) else break
+    prove 0 <= queued_gains(queue.items())
+      and queued_gains(queue.items()) == queued - first.gain - 1
     clinic = first.clinic
     gain = gain_of(region, catchments, clinic, scores, proof_only(posts))
     if gain == 0 { continue }
+
+    // This is why the loop ends.
+    prove gain <= first.gain
 
     if gain == first.gain {
       prove is_best(region, posts, clinic)
