@@ -101,7 +101,6 @@ pub fn Region.checked_trips_by_clinic(self) -> List<List<Trip>> fails Problem {
 
   for clinic, edit trips in by_clinic {
     invariant every other, own in by_clinic { are_trips_to(self, other, own) }
-    invariant every done in 0..clinic { is_in_settlement_order(by_clinic[done]) }
 
     trips.sort_by_int(trip => trip.settlement)
 

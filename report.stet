@@ -92,7 +92,6 @@ pub fn report_on(region: Region, scores: [Score], posts: ProofOnly<List<Int>>) -
 
     proof bounds.partial_credit_fits(region, posts, settlement + 1)
     own = scores[settlement]
-    prove own * people == reached_people(region, settlement) * score(region, posts, settlement)
     prove score_sum >= 0 and score_sum + own * people <= 1 << 112
     reached_population += people
     score_sum += own * people

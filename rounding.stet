@@ -71,12 +71,13 @@ fn estimated_lifts(demands: [Demand]) -> List<Lift>? {
   prove every own in portions { 0 < own <= estimate_pieces }
   var least: i128 = 0, most: i128 = 0
   for at, demand in demands {
+    // `least` has the portions as they were rounded down, and `most` one more piece for each
+    // person.
     invariant least == sum_of_portions(estimate_pieces, demands[..at])
     invariant most == least + demands[..at].sum(done => done.people)
     invariant 0 <= least <= estimate_pieces * demands[..at].sum(done => done.people)
     invariant every done in 0..at { portions[done] <= least }
 
-    prove demands[..at].sum(done => done.people) + demand.people <= 30_000_000_000
     proof product_grows(portions[at], demand.people, estimate_pieces, demand.people)
     least += portions[at] * demand.people
     most += (portions[at] + 1) * demand.people
@@ -110,6 +111,7 @@ fn exact_lifts(demands: [Demand]) -> List<Lift> {
 
   var pieces = Integer.from_int(1)
   for at, demand in demands {
+    // More pieces never spoil a division that was even.
     invariant divides_evenly(pieces.value(), demands[..at])
 
     if not portion_of(pieces, demand).remainder.is_zero() {

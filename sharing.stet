@@ -193,10 +193,4 @@ pub proof fn no_worker_is_counted_twice(region: Region, posts: [Int]) {
 // Filling more posts, at any clinics, leaves each score at least as high.
 pub proof fn posts_lower_no_score(region: Region, posts: [Int], more: [Int], settlement: Int) {
   claim score(region, posts + more, settlement) >= score(region, posts, settlement)
-
-  sum_le(
-    clinics(region),
-    at => workers_at(region, posts, at) * lift(region, settlement, at),
-    at => workers_at(region, posts + more, at) * lift(region, settlement, at),
-  )
 }

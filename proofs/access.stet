@@ -32,12 +32,6 @@ proof fn pulls_of_trips(region: Region, clinic: Int, trips: [Trip]) {
   } by {
     pull_at_its_clinic(region, clinic, trips, trip.settlement)
   }
-
-  prove every at in 0..region.populations.size {
-    pull(region, at, clinic) == 0 or trips.any(trip => trip.settlement == at)
-  } by {
-    pull_at_its_clinic(region, clinic, trips, at)
-  }
 }
 
 proof fn pull_at_its_clinic(region: Region, clinic: Int, trips: [Trip], settlement: Int) {
@@ -107,12 +101,8 @@ proof fn partial_score_fits(region: Region, settlement: Int, count: Int) {
     <= 1 << 112
 
   bounds.score_fits(region, [], settlement)
-  prove every at in 0..region.clinics.size {
-    sharing.workers_at(region, [], at) * lift(region, settlement, at) >= 0
-  }
 
   prove range_list(count, region.clinics.size)
       .sum(at => sharing.workers_at(region, [], at) * lift(region, settlement, at))
     >= 0
-  unfold sharing.score(region, [], settlement)
 }

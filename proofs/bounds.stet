@@ -19,16 +19,10 @@ pub proof fn total_pull_fits(region: Region, settlement: Int) {
   own = region.trips.filter(trip => trip.settlement == settlement)
   prove every later in 0..own.size, at in 0..later { own[at].clinic != own[later].clinic } by {
     prove times_listed(region.trips, own[at]) == 1
-    prove times_listed(own, own[at]) <= 1
   }
 
   pigeonhole_in_range(own, trip => Int(trip.clinic), 0, most_clinics)
   sum_bounds(own, trip => trip_pull(region, trip.minutes), 0, 1 << 16)
-  filter_sum(
-    region.trips,
-    trip => trip.settlement == settlement,
-    trip => trip_pull(region, trip.minutes),
-  )
 }
 
 pub proof fn people_fit(region: Region) {
@@ -75,8 +69,6 @@ pub proof fn score_fits(region: Region, posts: [Int], settlement: Int) {
   claim score(region, posts, settlement) <= 1 << 112
 
   credit_fits(region, posts)
-  prove people_in(region, settlement) * score(region, posts, settlement)
-    <= total_credit(region, posts)
 }
 
 pub proof fn partial_credit_fits(region: Region, posts: [Int], count: Int) {

@@ -63,9 +63,10 @@ pub proof fn returns_diminish(region: Region, posts: [Int], placed: Int, clinic:
     )
   }
 
-  // Both reductions are sums over the settlements, so they can be compared term by term.
   reduction_by_settlement(region, posts, clinic)
   reduction_by_settlement(region, later, clinic)
+
+  // Both reductions are sums over the settlements, so they can be compared term by term.
   sum_le(
     settlements(region),
     at => own_reduction(region, later, clinic, at),

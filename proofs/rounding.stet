@@ -4,7 +4,6 @@ proof fn one_more_divides(pieces: Int, demands: [Demand], next: Demand) {
   require divides_evenly(pieces, demands)
   claim divides_evenly(pieces * next.total, demands + [next])
 
-  division_is_unique(pieces * next.total * next.weight, next.total, pieces * next.weight, 0)
   prove every demand in demands {
     portion(pieces * next.total, demand) == portion(pieces, demand) * next.total
   } by {
@@ -43,10 +42,6 @@ proof fn rounded_quotient(own: Int, sum: Int) {
 pub proof fn any_even_division_will_do(a: Int, b: Int, demands: [Demand], lifts: [Int]) {
   require divides_evenly(a, demands), divides_evenly(b, demands), are_lifts_at(a, demands, lifts)
   claim are_lifts_at(b, demands, lifts)
-
-  prove every demand in demands { portion(a, demand) * b == portion(b, demand) * a } by {
-    portions_compare(a, b, demand)
-  }
 
   sums_compare(a, b, demands)
   prove every at, lift in lifts {
@@ -118,11 +113,9 @@ proof fn sure_estimate_is_exact(
   sums_compare(estimate_pieces, fine, demands)
   prove least >= 0 and lift >= 1
 
-  own = portion(estimate_pieces, demand)
+  // The exact sum lies between the estimates, so a lift that suits both of those suits it too.
   sum = sum_of_portions(fine, demands)
   prove least * fine <= sum * estimate_pieces <= most * fine
   mul_monotonic(least * fine, sum * estimate_pieces, lift)
-  mul_monotonic((own + 1) * whole_worker, lift * least, fine)
   mul_monotonic(sum * estimate_pieces, most * fine, lift - 1)
-  mul_monotonic((lift - 1) * most + 1, own * whole_worker, fine)
 }

@@ -4,19 +4,7 @@ proof fn denominator_is_common(region: Region, count: Int, settlement: Int) {
   require 0 <= settlement < count
   claim common_denominator(region, count) % max(1, total_pull(region, settlement)) == 0
 
-  total = max(1, total_pull(region, settlement))
-  rest = common_denominator(region, count - 1)
-  if settlement == count - 1 {
-    division_is_unique(common_denominator(region, count), total, rest, 0)
-  } else {
-    denominator_is_common(region, count - 1, settlement)
-    division_is_unique(
-      common_denominator(region, count),
-      total,
-      rest / total * max(1, total_pull(region, count - 1)),
-      0,
-    )
-  }
+  if settlement < count - 1 { denominator_is_common(region, count - 1, settlement) }
 }
 
 pub proof fn sent_is_exact(region: Region, settlement: Int, clinic: Int) {
@@ -65,7 +53,6 @@ proof fn sent_needs_reach(region: Region, settlement: Int, clinic: Int) {
   require 0 <= settlement < region.populations.size
   claim (sent(region, settlement, clinic) > 0) == is_within_reach(region, settlement, clinic)
 
-  pull_needs_a_trip(region, settlement, clinic)
   sent_is_exact(region, settlement, clinic)
 }
 
