@@ -92,6 +92,12 @@ fn catchment_of(
     region.trips.has(trip) and trip.settlement < region.populations.size
   }
 
+  // A clinic's settlements may be anywhere in the lists, and loading them is most of the work.
+  for trip in trips {
+    region.populations.prefetch(trip.settlement)
+    total_weights.prefetch(trip.settlement)
+  }
+
   used = trips.filter(trip => region.weight(trip) > 0 and region.populations[trip.settlement] > 0)
   prove every trip in used { region.weight(trip) <= total_weights[trip.settlement] } by {
     pulls_of_trips(region, clinic, trips)
@@ -101,7 +107,7 @@ fn catchment_of(
   demands = used.map(trip => Demand {
     settlement: trip.settlement,
     people: region.populations[trip.settlement],
-    weight: region.weight(trip),
+    weight: u32(region.weight(trip)),
     total: total_weights[trip.settlement],
   })
 

@@ -8,12 +8,12 @@ import big { Integer, NatDivision }
 import ./access { Lift, whole_worker }
 
 // Each of a settlement's people sends `weight / total` of their demand to the clinic.
-pub data Demand { settlement: u32, people: u32, weight: Size, total: Size }
+pub data Demand { settlement: u32, people: u32, weight: u32, total: Size }
   where people > 0 and 0 < weight <= total
 
-// An estimate cuts one person's demand into this many pieces. It's more than any total weight, so
-// no clinic within reach gets none.
-const estimate_pieces = 1_000_000_000_000_000_000
+// An estimate cuts one person's demand into this many pieces, which is about the most that fit. The
+// more there are, the less often it's in doubt.
+const estimate_pieces: i128 = 1_000_000_000_000_000_000_000_000
 
 // True if `pieces` can be divided among each of these settlements' clinics with nothing left over.
 pub spec fn divides_evenly(pieces: Int, demands: [Demand]) -> Bool {
@@ -65,7 +65,7 @@ fn estimated_lifts(demands: [Demand]) -> List<Lift>? {
   claim never panics
   claim if result is some(lifts) { are_exact(demands, lifts) }
 
-  portions = demands.map(demand => i128(estimate_pieces) * demand.weight / demand.total)
+  portions = demands.map(demand => estimate_pieces * demand.weight / demand.total)
 
   // Each portion has lost less than one piece, so the true sum is between these.
   prove every own in portions { 0 < own <= estimate_pieces }
@@ -84,6 +84,7 @@ fn estimated_lifts(demands: [Demand]) -> List<Lift>? {
   }
 
   var lifts = List<Lift>()
+  lifts.reserve(portions.size)
   spec fine = product_of_totals(demands)
   for at, own in portions {
     invariant lifts.size == at and every done, lift in lifts {
