@@ -22,8 +22,10 @@ SPEC.md is a brief, so these were decided here. Each can change who gets a post.
 4. No post is held back while a clinic with room could use it to reduce the shortfall.
 5. Every settlement that can't reach a clinic is listed, and none is part of an average.
 6. No worker is counted twice: the staff that settlements are credited with add up to the staff of
-   the clinics that somebody can reach.
+   the clinics that somebody can reach, apart from rounding.
 7. A new post never lowers anyone's score.
+8. A share is only ever rounded up, so a settlement that meets its target never seems short.
+9. A valid region always gets an answer, and a call that's refused changes nothing.
 
 ## Other rules
 - Of two clinics where a post would do the same good, the one that's earlier in the list gets it.

@@ -62,36 +62,61 @@ func main() {
 ```
 
 hosts/go/reach.go describes each field. A call is refused if the target is 0, a trip is repeated or
-names an unknown place, `scores` has the wrong length, or there are over 30 billion people. Scores are
-rounded up, by at most about a billionth for each worker within reach.
+names an unknown place, `scores` has the wrong length, or there are over 30 billion people.
+
+What one worker adds to a score is the exact fraction, rounded up to a billionth. So a score is never
+too low, and is too high by less than a billionth for each worker within reach. It's then converted to
+a float64, which keeps about 16 digits.
 
 A country of a million settlements, 40,000 clinics and nine million trips is assessed in about a
 second, and 500,000 posts are placed in about eight, in under 500 MB. Placing is slower in a dense
 table, where each post affects every clinic: about 10 ms a post if 2,000 settlements all reach 1,000
-clinics. A plan lists every post, so its size grows with them.
+clinics. A plan lists every post, so its size grows with them. A clinic where a share is a whole number
+of billionths, as round numbers can make it, is worked out in big integers. If every clinic is, two
+million trips take about a second, and longer if their settlements' weights have thousands of
+different totals.
 
 ## What's proved
-For every call that returns an answer:
-- Placed and unplaced posts add up exactly to the number offered.
-- No clinic gets more posts than it has room for.
-- Each post goes to the clinic with room where it most reduces the shortfall that the earlier posts
-  left, and a tie goes to the earlier clinic. A post is placed only if it reduces the shortfall, and
-  is left unplaced only if no clinic with room could. No post lowers anyone's score.
-- The settlements that are listed as unreached are exactly those with no trip within the time limit,
-  and their people are counted apart from the reached population.
-- If a clinic's workers are shared out at all, each one's shares add up to one worker, apart from the
-  rounding above.
+These hold for every input to the two functions in reach.stet. The claims judge an answer by
+sharing.stet and greedy.stet, which define scores and the shortfall from the region alone, in exact
+arithmetic, and call none of the code that works them out.
 
-The proofs are about the rounded whole numbers that scores are kept in. Those about where posts go
-take the shares and the starting scores as given.
+- **Refusals.** A call is refused if it has one of the faults above, and never otherwise. The problem
+  that it names is one that it has, and `scores` is left alone.
+- **No crashes.** Every call ends, and none overflows, indexes out of range or divides by zero.
+- **Scores.** Each score is what steps 1 and 2 give, at any time limit, rounded as above. A plan's
+  scores are those that filling its posts would give.
+- **No worker is counted twice.** Everyone who can reach a clinic has a share of its workers, and
+  nobody else has. A worker's shares add up to one worker, and so the region's scores add up to the
+  staff that somebody can reach, apart from that rounding.
+- **Posts.** Placed and unplaced posts add up exactly to the number offered, and no clinic gets more
+  than it has room for.
+- **Where they go.** Each post goes to the clinic with room where it most reduces the shortfall that
+  the earlier posts left, and a tie goes to the earlier clinic. A post is placed only if it reduces the
+  shortfall, and is left unplaced only if no clinic with room could.
+- **No post lowers anyone's score.** No float that a plan gives is lower than the one that assessing
+  the region does.
+- **Settlements out of reach.** Those that are listed are exactly those with no trip within the time
+  limit, and their people are counted apart. The mean, the missing workers and the shortfall are those
+  of just the other settlements, and the mean is missing only if those have no people.
+
+### Where the proofs stop
+- Posts, sums and the report are judged on the rounded scores, so rounding can settle a near tie.
+- Each float is proved to be a whole number, converted and divided by its unit, or for the mean by the
+  people too. No claim bounds the rounding in those steps, so what's said above about adding up is of
+  the whole numbers. That floats are never lower is proved for scores below 9 billion, which is 90,000
+  workers for each person. Above that, it's proved of the whole numbers.
+- They assume that memory doesn't run out, and that Stet's `std` and `big` keep their own claims.
+- They end at the library's C interface, and say nothing about speed.
 
 ## What's only tested
-- Who gets which share, the starting scores and the floats that Go receives, and the report's mean,
-  missing workers and shortfall. They're compared with a slow, plain version on generated regions.
-- That unreached settlements don't affect the mean, and that the scores and report of a plan are what
-  hiring its posts would give.
-- Which inputs are refused, and that a refusal leaves the scores alone.
-- The Go package, including calls from several goroutines, and the large country above.
+- That the definitions are the method that's described here. Answers are compared with examples that
+  were worked by hand, with a plain version in floats, and with exact fractions to the last billionth,
+  on generated regions with time limits from 0 to 65,535 minutes.
+- That the order of the trips makes no difference, and that a smaller offer gets the first posts of a
+  larger one.
+- The Go package, including calls from several goroutines, and the large countries above.
 
-Overflow and indexes are checked as the library runs. If such a check failed, the call would return
-`ErrStopped`, and `scores` might be partly filled.
+## What's checked at run time
+A call whose `scores` overlap its region returns `ErrStopped`. So does one that runs out of memory,
+and then `scores` might be partly filled.
