@@ -1,6 +1,7 @@
 package reach
 
 import (
+	"io/fs"
 	"os"
 	"os/exec"
 	"path/filepath"
@@ -54,5 +55,19 @@ func vendoringModule(t *testing.T) string {
 func TestAVendoredCopyRuns(t *testing.T) {
 	if output := runGo(t, vendoringModule(t), "run", "-mod=vendor", "."); output != "8 <nil>" {
 		t.Errorf("the caller printed %q", output)
+	}
+}
+
+// A file can be missed and the caller still build, as with the licenses that a release has to ship.
+func TestVendoringKeepsEveryFileOfTheLibrary(t *testing.T) {
+	vendored := filepath.Join(vendoringModule(t), "vendor", "reach")
+	err := filepath.WalkDir("lib", func(path string, _ fs.DirEntry, err error) error {
+		if _, missing := os.Stat(filepath.Join(vendored, path)); missing != nil {
+			t.Errorf("%s wasn't vendored", path)
+		}
+		return err
+	})
+	if err != nil {
+		t.Fatal(err)
 	}
 }
