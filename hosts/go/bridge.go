@@ -8,17 +8,18 @@ package reach
 import "C"
 
 import (
-	_ "embed"
+	"embed"
 	"fmt"
 	"math"
 	"runtime"
 	"unsafe"
 )
 
-// Go's build cache doesn't look at an archive in LDFLAGS. This makes it notice a new one.
+// Go ignores a folder of C files unless it's embedded. This makes the build cache notice a new
+// library, and `go mod vendor` copy all of it. The linker leaves the unused copy out.
 //
-//go:embed lib/libreach.a
-var _ string
+//go:embed lib
+var _ embed.FS
 
 var maxPopulation = int64(C.max_population())
 
