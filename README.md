@@ -118,5 +118,7 @@ arithmetic, and call none of the code that works them out.
 - The Go package, including calls from several goroutines, and the large countries above.
 
 ## What's checked at run time
-A call whose `scores` overlap its region returns `ErrStopped`. So does one that runs out of memory,
-and then `scores` might be partly filled.
+A call whose `scores` overlap its region returns `ErrStopped`. So does one where the library is refused
+memory, and then `scores` might have changed. Running out can also end the whole program, if it happens
+while Go copies the answer, or if the system kills it. A plan takes 16 to 24 bytes for each post that
+it places, so don't leave both the offer and a clinic's room unlimited.

@@ -17,7 +17,8 @@ var (
 	ErrRepeatedTrip      = errors.New("another trip joins the same settlement and clinic")
 )
 
-// ErrStopped means that the library ran out of memory, or met a bug of its own.
+// ErrStopped means that the scores overlap the region, or that the library was refused memory or met
+// a bug of its own. If it's Go that runs out of memory, the program ends instead.
 var ErrStopped = errors.New("reach: the call was stopped")
 
 // TripError says which row of the travel-time table was refused.

@@ -17,7 +17,8 @@ type Trip struct {
 	Minutes    uint32
 }
 
-// Region is the input to a call, which reads it in place and never changes it.
+// Region is the input to a call, which reads it in place and never changes it. Nothing else may
+// change its slices until the call returns.
 type Region struct {
 	Populations []uint32 // How many people live in each settlement.
 	Clinics     []Clinic
