@@ -69,12 +69,14 @@ too low, and is too high by less than a billionth for each worker within reach. 
 a float64, which keeps about 16 digits.
 
 A country of a million settlements, 40,000 clinics and nine million trips is assessed in about a
-second, and 500,000 posts are placed in about eight, in under 500 MB. Placing is slower in a dense
-table, where each post affects every clinic: about 10 ms a post if 2,000 settlements all reach 1,000
-clinics. A plan lists every post, so its size grows with them. A clinic where a share is a whole number
-of billionths, as round numbers can make it, is worked out in big integers. If every clinic is, two
-million trips take about a second, and longer if their settlements' weights have thousands of
-different totals.
+second, and 500,000 posts are placed in about eight, in under 500 MB. Two things are slower:
+
+- **A post where many trips meet.** It takes 5 to 10 ms if 2,000 settlements all reach 1,000 clinics,
+  or if a million reach one. Adding a capital where 2,000 settlements all reach 500 clinics takes
+  that country's plan to half a minute.
+- **A share that's a whole number of billionths,** as round numbers can make it. Its clinic is worked
+  out in big integers. If every clinic is, two million trips take about a second. A table that was
+  built to be slow, with a time limit of 65,535 minutes, took 100 seconds.
 
 ## What's proved
 These hold for every input to the two functions in reach.stet. The claims judge an answer by
@@ -101,7 +103,10 @@ arithmetic, and call none of the code that works them out.
   of just the other settlements, and the mean is missing only if those have no people.
 
 ### Where the proofs stop
-- Posts, sums and the report are judged on the rounded scores, so rounding can settle a near tie.
+- Posts, sums and the report are judged on the rounded scores. So rounding can settle a tie or a near
+  one, and can hide a small shortage, which then draws no post. At a target of 445, that's under a
+  twentieth of a worker where 30 million people share their clinics, but can be a whole one from about
+  150 million.
 - Each float is proved to be a whole number, converted and divided by its unit, or for the mean by the
   people too. No claim bounds the rounding in those steps, so what's said above about adding up is of
   the whole numbers. That floats are never lower is proved for scores below 9 billion, which is 90,000
@@ -115,7 +120,8 @@ arithmetic, and call none of the code that works them out.
   on generated regions with time limits from 0 to 65,535 minutes.
 - That the order of the trips makes no difference, and that a smaller offer gets the first posts of a
   larger one.
-- The Go package, including calls from several goroutines, and the large countries above.
+- The Go package, including calls from several goroutines, a vendored copy, and the countries of nine
+  million and two million trips above. The times were measured by hand.
 
 ## What's checked at run time
 A call whose `scores` overlap its region returns `ErrStopped`. So does one where the library is refused
