@@ -9,8 +9,9 @@ new posts where shortages are deepest. Road routing and hiring stay with the cal
    fraction of their settlement's need that's unmet. New posts go one at a time to the clinic with
    room where they reduce it most. That's the best next post each time, and not always the best set.
 
-Settlements that can't reach any clinic are listed apart, with their population. They score 0, and
-are in neither the mean nor the shortfall. NOTES.md has the choices behind this method.
+A clinic with no staff and no room is **closed**. It takes no demand, and puts nobody within reach.
+Settlements that can't reach an open clinic are listed apart, with their population. They score 0, and
+are in neither the mean nor the shortfall. NOTES.md has the finer rules.
 
 ## Try it
 You need Stet, Go 1.22 or later, and a C compiler for cgo.

@@ -3,10 +3,13 @@
 part proofs/region
 
 import ./proofs/bounds
-import ./sharing { total_pull, trip_pull }
+import ./sharing { is_usable, total_pull, trip_pull }
 
 // `room` is how many more posts the clinic can take, on top of its `staff`.
 pub data Clinic { staff: u32, room: u32 }
+
+// A register may still list a clinic that has shut, and can never serve anyone.
+fn Clinic.is_closed(self) -> Bool { @staff == 0 and @room == 0 }
 
 // One row of the travel-time table. `settlement` and `clinic` are positions in the region's lists.
 pub data Trip { settlement: u32, clinic: u32, minutes: u32 }
@@ -125,15 +128,16 @@ fn Region.last_position_of(self, trip: Trip) -> Int {
 }
 
 // Returns how strongly a trip's clinic draws its settlement. That falls in a straight line with the
-// time, and is 0 for a clinic that's out of reach.
+// time, and is 0 for a clinic that's too far away or closed.
 pub fn Region.weight(self, trip: Trip) -> Int {
-  if trip.minutes > @max_minutes { 0 } else { Int(@max_minutes) + 1 - trip.minutes }
+  proved require trip.clinic < @clinics.size
+
+  if trip.minutes > @max_minutes or @clinics[trip.clinic].is_closed() { return 0 }
+  Int(@max_minutes) + 1 - trip.minutes
 }
 
 pub spec fn can_reach_a_clinic(region: Region, settlement: Int) -> Bool {
-  any trip in region.trips {
-    trip.settlement == settlement and trip.minutes <= region.max_minutes
-  }
+  any trip in region.trips { trip.settlement == settlement and is_usable(region, trip) }
 }
 
 // Returns the sum of each settlement's weights, which is 0 if it can't reach a clinic.
@@ -148,7 +152,7 @@ pub fn Region.total_weights(self) -> List<Size> {
   for at, trip in @trips {
     invariant every settlement, total in totals {
       total == @trips[..at].sum(done => if done.settlement == settlement {
-        trip_pull(self, done.minutes)
+        trip_pull(self, done)
       } else {
         0
       })

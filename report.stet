@@ -8,8 +8,8 @@ import ./sharing { are_scores, as_float, from_billionths, score, settlements }
 import ./shortage
 
 pub data Report {
-  // The settlements that can't reach a clinic, in order. No post can help them, and they're left
-  // out of the mean, the missing workers and the shortfall.
+  // The settlements that can't reach an open clinic, in order. No post can help them, and they're
+  // left out of the mean, the missing workers and the shortfall.
   unreached: List<Int>,
   unreached_population: Int,
   reached_population: Int,

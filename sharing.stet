@@ -3,7 +3,7 @@
 
 part proofs/sharing
 
-import ./region { Region }
+import ./region { Region, Trip }
 
 // One worker for one person, in billionths of a worker for each 100,000 people.
 pub const one_worker = 100_000 * 1_000_000_000
@@ -15,17 +15,21 @@ pub spec fn people_in(region: Region, settlement: Int) -> Int {
   region.populations.get(settlement) else 0
 }
 
-pub spec fn trip_pull(region: Region, minutes: Int) -> Int {
-  max(0, region.max_minutes + 1 - minutes)
+pub spec fn is_open(region: Region, clinic: Int) -> Bool {
+  region.clinics.get(clinic) is some(listed) and (listed.staff > 0 or listed.room > 0)
 }
 
-// Returns how strongly a clinic draws a settlement, which is 0 if it's out of reach.
+pub spec fn trip_pull(region: Region, trip: Trip) -> Int {
+  if is_open(region, trip.clinic) { max(0, region.max_minutes + 1 - trip.minutes) } else { 0 }
+}
+
+// Returns how strongly a clinic draws a settlement, which is 0 if it's too far away or closed.
 pub spec fn pull(region: Region, settlement: Int, clinic: Int) -> Int {
   claim result >= 0
 
   region.trips.sum(trip => {
     if trip.settlement == settlement and trip.clinic == clinic {
-      trip_pull(region, trip.minutes)
+      trip_pull(region, trip)
     } else {
       0
     }
@@ -35,11 +39,7 @@ pub spec fn pull(region: Region, settlement: Int, clinic: Int) -> Int {
 pub spec fn total_pull(region: Region, settlement: Int) -> Int {
   claim result >= 0
 
-  region.trips.sum(trip => if trip.settlement == settlement {
-    trip_pull(region, trip.minutes)
-  } else {
-    0
-  })
+  region.trips.sum(trip => if trip.settlement == settlement { trip_pull(region, trip) } else { 0 })
 }
 
 // Returns a number that the first `count` settlements' total pulls all divide. A person's demand is
@@ -111,9 +111,14 @@ pub spec fn are_given_scores(region: Region, posts: [Int], scores: [F64]) -> Boo
 
 // What follows holds whatever the pulls are, and is worded without them.
 
+// True if a trip puts its clinic within its settlement's reach.
+pub spec fn is_usable(region: Region, trip: Trip) -> Bool {
+  trip.minutes <= region.max_minutes and is_open(region, trip.clinic)
+}
+
 pub spec fn is_within_reach(region: Region, settlement: Int, clinic: Int) -> Bool {
   any trip in region.trips {
-    trip.settlement == settlement and trip.clinic == clinic and trip.minutes <= region.max_minutes
+    trip.settlement == settlement and trip.clinic == clinic and is_usable(region, trip)
   }
 }
 

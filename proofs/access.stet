@@ -20,7 +20,7 @@ spec fn are_demands_on(region: Region, clinic: Int, demands: [Demand]) -> Bool {
 proof fn pulls_of_trips(region: Region, clinic: Int, trips: [Trip]) {
   require are_trips_to(region, clinic, trips), is_in_settlement_order(trips)
   claim every trip in trips {
-    pull(region, trip.settlement, clinic) == trip_pull(region, trip.minutes)
+    pull(region, trip.settlement, clinic) == trip_pull(region, trip)
   }
 
   claim every at in 0..region.populations.size {
@@ -28,7 +28,7 @@ proof fn pulls_of_trips(region: Region, clinic: Int, trips: [Trip]) {
   }
 
   prove every trip in trips {
-    pull(region, trip.settlement, clinic) == trip_pull(region, trip.minutes)
+    pull(region, trip.settlement, clinic) == trip_pull(region, trip)
   } by {
     pull_at_its_clinic(region, clinic, trips, trip.settlement)
   }
@@ -36,11 +36,8 @@ proof fn pulls_of_trips(region: Region, clinic: Int, trips: [Trip]) {
 
 proof fn pull_at_its_clinic(region: Region, clinic: Int, trips: [Trip], settlement: Int) {
   require are_trips_to(region, clinic, trips)
-  claim pull(region, settlement, clinic) == trips.sum(trip => if trip.settlement == settlement {
-    trip_pull(region, trip.minutes)
-  } else {
-    0
-  })
+  claim pull(region, settlement, clinic)
+    == trips.sum(trip => if trip.settlement == settlement { trip_pull(region, trip) } else { 0 })
 }
 
 // The lifts that a clinic's demands give are those that the whole region does.

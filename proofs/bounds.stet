@@ -22,7 +22,7 @@ pub proof fn total_pull_fits(region: Region, settlement: Int) {
   }
 
   pigeonhole_in_range(own, trip => Int(trip.clinic), 0, most_clinics)
-  sum_bounds(own, trip => trip_pull(region, trip.minutes), 0, 1 << 16)
+  sum_bounds(own, trip => trip_pull(region, trip), 0, 1 << 16)
 }
 
 pub proof fn people_fit(region: Region) {

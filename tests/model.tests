@@ -3,7 +3,13 @@
 
 import ./samples { Sample }
 
+fn is_closed(sample: Sample, clinic: Int) -> Bool {
+  sample.clinics[clinic].staff == 0 and sample.clinics[clinic].room == 0
+}
+
 fn weight(sample: Sample, settlement: Int, clinic: Int) -> F64 {
+  if is_closed(sample, clinic) { return 0.0 }
+
   for trip in sample.trips {
     if trip.settlement == settlement and trip.clinic == clinic {
       return max(0.0, F64(sample.max_minutes) + 1.0 - F64(trip.minutes))
@@ -52,7 +58,9 @@ pub fn unreached(sample: Sample) -> List<Int> {
   var found = List<Int>()
   for settlement in 0..sample.populations.size {
     is_reached = sample.trips.any(trip => {
-      trip.settlement == settlement and trip.minutes <= sample.max_minutes
+      trip.settlement == settlement
+        and trip.minutes <= sample.max_minutes
+        and not is_closed(sample, trip.clinic)
     })
 
     if not is_reached { found.push(settlement) }

@@ -12,7 +12,7 @@ test "settlements that are out of reach are listed, and those with an empty clin
   // They need 4, 2, 12 and 0.28 workers.
   sample = Sample {
     populations: [1000, 500, 3000, 70, 0],
-    clinics: [clinic(2, 0), clinic(0, 0)],
+    clinics: [clinic(2, 0), clinic(0, 1)],
     trips: [trip(0, 0, 60), trip(1, 0, 61), trip(2, 1, 5)],
   }
 
@@ -46,7 +46,7 @@ test "there's no mean if nobody can reach a clinic" {
 test "the largest shortfall fits" {
   sample = Sample {
     populations: List.filled(10, u32(3_000_000_000)),
-    clinics: [clinic(0, 0)],
+    clinics: [clinic(0, 1)],
     trips: List.filled_by(10, at => trip(u32(at), 0, 0)),
     max_minutes: 65_535,
     target: 65_535,

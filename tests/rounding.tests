@@ -22,6 +22,7 @@ fn Fraction.plus(self, other: Fraction) -> Fraction {
 fn demands(sample: Sample, settlement: Int) -> List<Fraction> {
   var weights = List.filled(sample.clinics.size, 0)
   for row in sample.trips.filter(row => row.settlement == settlement) {
+    if sample.clinics[row.clinic] == clinic(0, 0) { continue }
     weights[row.clinic] = max(0, Int(sample.max_minutes) + 1 - row.minutes)
   }
 
@@ -56,7 +57,7 @@ fn remote_sample(seed: u64) -> Sample {
   var sample = Sample { populations: [], clinics: [], trips: [], max_minutes: 65_535 }
   for _ in 0..=rng.below(3) { sample.populations.push(sizes[rng.below(sizes.size)]) }
   for to in 0..=rng.below(12) {
-    sample.clinics.push(clinic(u32(rng.below(2)), 0))
+    sample.clinics.push(clinic(u32(rng.below(2)), 1))
     nearest = if rng.below(3) == 0 { 65_533 } else { 0 }
     for from in 0..sample.populations.size {
       sample.trips.push(trip(u32(from), u32(to), u32(min(65_535, nearest + rng.below(99)))))
@@ -75,7 +76,7 @@ test "each worker's share is the exact fraction, rounded up to a billionth" {
 test "a sliver of demand for a distant clinic isn't rounded down" {
   sample = Sample {
     populations: [1, 1],
-    clinics: [clinic(1, 0), clinic(0, 0), clinic(0, 0), clinic(0, 0)],
+    clinics: [clinic(1, 0), clinic(0, 1), clinic(0, 1), clinic(0, 1)],
     trips: [
       trip(0, 0, 65_535),
       trip(0, 1, 62),

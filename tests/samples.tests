@@ -37,7 +37,7 @@ pub fn trip(settlement: u32, clinic: u32, minutes: u32) -> Trip {
 
 pub fn clinic(staff: u32, room: u32) -> Clinic { Clinic { staff, room } }
 
-// Returns a small region with ties, empty places and trips at the edge of reach.
+// Returns a small region with ties, empty places, closed clinics and trips at the edge of reach.
 pub fn random_sample(seed: u64) -> Sample {
   var rng = random.new(seed)
   sizes: List<u32> = [0, 1, 250, 1000, 1000, 3000, 7919, 50_000]
@@ -50,6 +50,7 @@ pub fn random_sample(seed: u64) -> Sample {
   var sample = Sample { populations: [], clinics: [], trips: [], max_minutes, target }
   for _ in 0..rng.below(9) { sample.populations.push(sizes[rng.below(sizes.size)]) }
   for _ in 0..rng.below(7) {
+    if rng.below(4) == 0 { sample.clinics.push(clinic(0, 0)) }
     sample.clinics.push(clinic(u32(rng.below(6)), u32(rng.below(8))))
   }
 

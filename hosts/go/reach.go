@@ -4,7 +4,8 @@
 // It keeps no state, so any number of goroutines may call it at once, each with its own scores.
 package reach
 
-// Clinic is a place where health workers are posted.
+// Clinic is a place where health workers are posted. One with no staff and no room is closed: it
+// takes no demand and puts nobody within reach, though its trips are still checked.
 type Clinic struct {
 	Staff uint32 // How many work there now.
 	Room  uint32 // How many more posts it can take.
@@ -29,8 +30,8 @@ type Region struct {
 
 // Report sums up a region's scores.
 type Report struct {
-	// The settlements that can't reach a clinic, in order. No post can help them, and they're left
-	// out of MeanScore, MissingWorkers and Shortfall.
+	// The settlements that can't reach an open clinic, in order. No post can help them, and they're
+	// left out of MeanScore, MissingWorkers and Shortfall.
 	Unreached           []int
 	UnreachedPopulation int64
 	ReachedPopulation   int64

@@ -49,11 +49,24 @@ func TestPlacePosts(t *testing.T) {
 	}
 }
 
+func TestAClosedClinicPutsNobodyWithinReach(t *testing.T) {
+	region, scores := sample(), make([]float64, 4)
+	region.Clinics[1] = Clinic{}
+	report, err := Assess(region, scores)
+	want := Report{
+		Unreached: []int{1, 2, 3}, UnreachedPopulation: 3570, ReachedPopulation: 1000,
+		MeanScore: 200, MissingWorkers: 2, Shortfall: 1,
+	}
+	if err != nil || !reflect.DeepEqual(report, want) || !slices.Equal(scores, []float64{200, 0, 0, 0}) {
+		t.Fatalf("got %+v, %v, %v", report, scores, err)
+	}
+}
+
 // Each settlement sends about a 196,000th of its demand to the only clinic with staff.
 func TestScoresAreExactAtTheLongestLimit(t *testing.T) {
 	region := Region{
 		Populations: []uint32{1, 1},
-		Clinics:     []Clinic{{Staff: 1}, {}, {}, {}},
+		Clinics:     []Clinic{{Staff: 1}, {Room: 1}, {Room: 1}, {Room: 1}},
 		Trips: []Trip{
 			{0, 0, 65535}, {0, 1, 62}, {0, 2, 29}, {0, 3, 58},
 			{1, 0, 65535}, {1, 1, 74}, {1, 2, 78}, {1, 3, 34},
