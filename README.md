@@ -79,6 +79,38 @@ second, and 500,000 posts are placed in about eight, in under 500 MB. Two things
   out in big integers. If every clinic is, two million trips take about a second. A table that was
   built to be slow, with a time limit of 65,535 minutes, took 100 seconds.
 
+## Set a least gain
+Once the clinics in need are full, `PlacePosts` sends the remaining posts wherever they help at all,
+even to a well-staffed town for the sake of a sliver. To have those back, give a **least gain**, in
+thousandths of a worker. A post is then placed only if it reduces the shortfall by that much or more.
+In the program above:
+
+```go
+plan, err = reach.PlacePostsWithLeastGain(region, 8, 1200, scores) // 1.2 workers
+fmt.Println(scores, plan.Added, plan.Unplaced)                     // [175 175 0] [3] 5
+```
+
+That's the same plan, cut just before its first post that gains less. With 0, any help is enough.
+
+A post gains about twice the unmet fraction of the need of those it serves: nearly 2,000 in a town with
+nobody, 1,000 in one at half its target, and 100 at 95%. Any part of it that serves people who are over
+their target gains nothing. Start with 10, and compare `plan.Unplaced` and `plan.After.MissingWorkers`
+with those of a plan that has none.
+
+| Least gain | A large place stops getting posts at | So at a target of 445, a city of a million still lacks |
+|-:|-:|-:|
+| 10 | 99.5% of its target | 22 workers |
+| 100 | 95% | 222 |
+| 500 | 75% | 1,112 |
+
+- **The last posts of a large city gain little too.** A least gain can't tell them from slivers, so it
+  leaves the city short, as the table shows.
+- **So does a post for a tiny village,** which can't gain more than the village needs. At a target of
+  445, a clinic that serves only 60 people gets no post if the least gain is over 267, even if it has
+  nobody.
+- The comparison is exact, on the rounded scores. So a gain that's just the least on paper may fall a
+  hair short.
+
 ## What's proved
 These hold for every input to the two functions in reach.stet. The claims judge an answer by
 sharing.stet and greedy.stet, which define scores and the shortfall from the region alone, in exact

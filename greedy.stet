@@ -7,7 +7,7 @@ part proofs/greedy
 import ./access { Share, are_shares_of, has_no_repeats, lift_for }
 import ./proofs/sums { sum_of_listed }
 import ./region { Region, can_reach_a_clinic }
-import ./sharing { lift, people_in, score, settlements }
+import ./sharing { lift, one_worker, people_in, score, settlements }
 
 pub spec fn own_gap(score: Int, target: Int) -> Int { max(0, target * 1_000_000_000 - score) }
 
@@ -52,9 +52,20 @@ pub spec fn each_is_best(region: Region, posts: [Int]) -> Bool {
   every at, chosen in posts { is_best(region, posts[..at], chosen) }
 }
 
-// True if one more post wouldn't reduce the shortfall at any clinic that has room for it.
-pub spec fn no_post_helps(region: Region, posts: [Int]) -> Bool {
+// True if one more post at a clinic reduces the shortfall, and by at least `least_gain` thousandths
+// of a worker.
+pub spec fn gains_enough(region: Region, posts: [Int], clinic: Int, least_gain: Int) -> Bool {
+  gain = reduction(region, posts, clinic)
+  gain > 0 and 1000 * gain >= least_gain * region.target * 1_000_000_000 * one_worker
+}
+
+pub spec fn each_gains_enough(region: Region, posts: [Int], least_gain: Int) -> Bool {
+  every at, chosen in posts { gains_enough(region, posts[..at], chosen, least_gain) }
+}
+
+// True if one more post wouldn't gain enough at any clinic that has room for it.
+pub spec fn no_post_gains_enough(region: Region, posts: [Int], least_gain: Int) -> Bool {
   every clinic in 0..region.clinics.size {
-    if has_room(region, posts, clinic) { reduction(region, posts, clinic) <= 0 }
+    if has_room(region, posts, clinic) { not gains_enough(region, posts, clinic, least_gain) }
   }
 }

@@ -1,11 +1,13 @@
 // Places new posts one at a time, each where it most reduces the shortfall.
 
 import ./access { Catchment, Score, are_catchments_of }
-import ./greedy { each_is_best, is_best, no_post_helps, own_reduction, reduction }
+import ./greedy {
+  each_gains_enough, each_is_best, is_best, no_post_gains_enough, own_reduction, reduction,
+}
 import ./proofs/bounds
 import ./region { Region, is_valid }
 import ./sharing { are_scores, people_in }
-import ./shortage { most_shortfall, relief }
+import ./shortage { most_shortfall, relief, shortfall_from_thousandths }
 
 // A clinic that may get a post. `gain` is by how much one would have reduced the shortfall when
 // that was last worked out.
@@ -15,9 +17,10 @@ fn comes_first(a: Candidate, b: Candidate) -> Bool {
   a.gain > b.gain or (a.gain == b.gain and a.clinic < b.clinic)
 }
 
-// True if the queue can't overlook a clinic where a post would now gain this much.
-spec fn is_queued(queue: [Candidate], clinic: Int, gain: Int) -> Bool {
-  gain <= 0 or any candidate in queue { candidate.clinic == clinic and candidate.gain >= gain }
+// True if the queue can't overlook a clinic where a post would now gain this much, unless that's
+// less than `enough`.
+spec fn is_queued(queue: [Candidate], clinic: Int, gain: Int, enough: Int) -> Bool {
+  gain < enough or any candidate in queue { candidate.clinic == clinic and candidate.gain >= gain }
 }
 
 spec fn entries(queue: [Candidate], clinic: Int) -> Int {
@@ -72,6 +75,7 @@ pub fn place(
   region: Region,
   catchments: [Catchment],
   offered: u32,
+  least_gain: u32,
   edit scores: [Score],
 ) -> List<Int> {
   require catchments.size == region.clinics.size, scores.size == region.populations.size
@@ -83,9 +87,13 @@ pub fn place(
   claim result.size <= offered
   claim every at, clinic in region.clinics { result.count_of(at) <= clinic.room }
   claim each_is_best(region, result)
-  claim result.size == offered or no_post_helps(region, result)
+  claim each_gains_enough(region, result, least_gain)
+  claim result.size == offered or no_post_gains_enough(region, result, least_gain)
   claim are_scores(region, result, scores)
   claim every at, score in scores { score >= (old scores)[at] }
+
+  // A post has to gain something, even if the least gain is 0.
+  enough = max(1, shortfall_from_thousandths(least_gain, region.target))
 
   var posts = List<Int>()
   var room_left = region.clinics.map(clinic => clinic.room)
@@ -97,7 +105,7 @@ pub fn place(
 
     invariant every done in 0..clinic {
       if room_left[done] > 0 {
-        is_queued(queue.items(), done, reduction(region, posts, done))
+        is_queued(queue.items(), done, reduction(region, posts, done), enough)
       }
     }
 
@@ -127,8 +135,11 @@ pub fn place(
     invariant are_scores(region, posts, scores)
     invariant every at, score in scores { score >= (old scores)[at] }
     invariant each_is_best(region, posts)
+    invariant each_gains_enough(region, posts, least_gain)
     invariant every at in 0..catchments.size {
-      if room_left[at] > 0 { is_queued(queue.items(), at, reduction(region, posts, at)) }
+      if room_left[at] > 0 {
+        is_queued(queue.items(), at, reduction(region, posts, at), enough)
+      }
     }
 
     spec queued = queued_gains(queue.items())
@@ -137,7 +148,7 @@ pub fn place(
       and queued_gains(queue.items()) == queued - first.gain - 1
     clinic = first.clinic
     gain = gain_of(region, catchments, clinic, scores, proof_only(posts))
-    if gain == 0 { continue }
+    if gain < enough { continue }
 
     // This is why the loop ends.
     prove gain <= first.gain

@@ -6,13 +6,13 @@ import ./sharing { from_billionths, score }
 
 // No score that `place_posts` gives is lower than the one that `assess` does. For the floats, the
 // prover can only show that up to 2^63 billionths, which is over 90,000 workers for each person.
-pub fn a_plan_lowers_no_score(region: Region, offered: u32) -> ProofOnly<Bool> {
+pub fn a_plan_lowers_no_score(region: Region, offered: u32, least_gain: u32) -> ProofOnly<Bool> {
   claim if is_valid(region) { succeeds and result }
 
   var before = List.filled(region.populations.size, 0.0)
   var after = List.filled(region.populations.size, 0.0)
   _ = reach.assess(region, edit before)
-  plan = reach.place_posts(region, offered, edit after)
+  plan = reach.place_posts(region, offered, edit after, least_gain)
 
   prove every at in 0..after.size {
     if score(region, plan.posts, at) < 1 << 63 { after[at] >= before[at] }

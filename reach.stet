@@ -2,7 +2,7 @@
 // deepest.
 
 import ./access { Score }
-import ./greedy { each_is_best, no_post_helps }
+import ./greedy { each_gains_enough, each_is_best, no_post_gains_enough }
 import ./placement
 import ./region { Problem, Region, has_problem, is_valid }
 import ./report { Report, has_reached_mean, has_reached_shortage, report_on, sets_unreached_apart }
@@ -13,7 +13,7 @@ pub data Plan {
   posts: List<Int>,
   // How many posts each clinic got.
   added: List<Int>,
-  // The posts that were left when no clinic with room could reduce the shortfall.
+  // The posts that were left when no clinic with room could reduce the shortfall enough.
   unplaced: Int,
   // The region as it would be with the new posts filled.
   after: Report,
@@ -58,9 +58,11 @@ export fn assess(region: Region, edit scores: [F64]) -> Report fails Problem {
   report_on(region, exact_scores, proof_only([]))
 }
 
-// Places up to `offered` new posts, and fills `scores` with the access that they would bring. A
-// call that fails leaves the scores as they were.
-export fn place_posts(region: Region, offered: u32, edit scores: [F64]) -> Plan fails Problem {
+// Places up to `offered` new posts, and fills `scores` with the access that they would bring. Each
+// has to reduce the shortfall, and by at least `least_gain` thousandths of a worker. A call that
+// fails leaves the scores as they were.
+export fn place_posts(region: Region, offered: u32, edit scores: [F64], least_gain: u32 = 0) -> Plan
+    fails Problem {
   // Every call ends, and every sum and index fits.
   claim terminates
   claim never panics
@@ -85,9 +87,14 @@ export fn place_posts(region: Region, offered: u32, edit scores: [F64]) -> Plan 
     }
   }
 
-  // Each post goes where it most reduces the shortfall, and none that could help is held back.
+  // Each post goes where it most reduces the shortfall.
   claim if succeeds { each_is_best(region, result.posts) }
-  claim if succeeds { result.unplaced == 0 or no_post_helps(region, result.posts) }
+
+  // Each post gains enough, and none that could is held back.
+  claim if succeeds { each_gains_enough(region, result.posts, least_gain) }
+  claim if succeeds {
+    result.unplaced == 0 or no_post_gains_enough(region, result.posts, least_gain)
+  }
 
   claim if succeeds { are_given_scores(region, result.posts, scores) }
 
@@ -100,7 +107,7 @@ export fn place_posts(region: Region, offered: u32, edit scores: [F64]) -> Plan 
 
   catchments = access.catchments_of(region)
   var exact_scores = access.current_scores(region, catchments)
-  posts = placement.place(region, catchments, offered, edit exact_scores)
+  posts = placement.place(region, catchments, offered, least_gain, edit exact_scores)
   write_points(exact_scores, edit scores)
 
   added = count_by_clinic(posts, region.clinics.size)

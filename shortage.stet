@@ -32,6 +32,12 @@ pub fn relief(people: u32, score: Score, lift: Lift, target: u16) -> i128 {
   i128(before - after) * (before + after) * people
 }
 
+// Converts thousandths of a worker to the units that `shortfall` and `relief` use, with no
+// rounding.
+pub fn shortfall_from_thousandths(thousandths: u32, target: u16) -> i128 {
+  i128(thousandths) * (whole_worker / 1000) * target * parts_per_point
+}
+
 // Converts a sum of people's gaps to the number of workers that would close them.
 pub fn gaps_in_workers(total: i128) -> F64 { F64(total) / F64(whole_worker) }
 

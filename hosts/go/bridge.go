@@ -91,12 +91,12 @@ func assess(region Region, scores []float64) (Report, error) {
 	return goReport((*C.reach_Report)(unsafe.Pointer(&result.anon0))), nil
 }
 
-func placePosts(region Region, offered uint32, scores []float64) (Plan, error) {
+func placePosts(region Region, offered, leastGain uint32, scores []float64) (Plan, error) {
 	c := beginCall()
 	defer c.end()
 
 	var result C.reach_PlanOrProblem
-	status := C.reach_try_place_posts(c.heap, c.region(region), C.uint32_t(offered), c.scores(scores), &result)
+	status := C.reach_try_place_posts(c.heap, c.region(region), C.uint32_t(offered), c.scores(scores), C.uint32_t(leastGain), &result)
 	if status != C.reach_RETURNED {
 		return Plan{}, stopError()
 	}

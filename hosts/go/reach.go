@@ -48,7 +48,7 @@ type Report struct {
 type Plan struct {
 	Posts    []int  // The clinic of each post that was placed, in the order that they were chosen.
 	Added    []int  // How many posts each clinic got.
-	Unplaced int    // The posts that were left when no clinic with room could reduce the shortfall.
+	Unplaced int    // The posts that were left when no clinic with room could reduce the shortfall enough.
 	After    Report // The region as it would be with the new posts filled.
 }
 
@@ -61,5 +61,12 @@ func Assess(region Region, scores []float64) (Report, error) {
 // PlacePosts places up to offered new posts, one at a time, each where it most reduces the
 // shortfall. It fills scores as Assess would once those posts were filled.
 func PlacePosts(region Region, offered uint32, scores []float64) (Plan, error) {
-	return placePosts(region, offered, scores)
+	return placePosts(region, offered, 0, scores)
+}
+
+// PlacePostsWithLeastGain is PlacePosts, but it stops once no post would reduce the shortfall by at
+// least leastGain thousandths of a worker, and leaves the rest unplaced. With 0, any help is enough.
+// The last posts of a large city gain little too, so see README.md for how to choose it.
+func PlacePostsWithLeastGain(region Region, offered, leastGain uint32, scores []float64) (Plan, error) {
+	return placePosts(region, offered, leastGain, scores)
 }

@@ -49,6 +49,48 @@ func TestPlacePosts(t *testing.T) {
 	}
 }
 
+// The first four posts would gain 1.75, 1.25, 0.75 and 0.25.
+func TestPlacePostsWithLeastGain(t *testing.T) {
+	region := Region{
+		Populations: []uint32{1000},
+		Clinics:     []Clinic{{Room: 10}},
+		Trips:       []Trip{{0, 0, 5}},
+		MaxMinutes:  60,
+		Target:      400,
+	}
+	for _, c := range []struct {
+		leastGain        uint32
+		placed           int
+		score, shortfall float64
+	}{
+		{0, 4, 400, 0},
+		{750, 3, 300, 0.25},
+		{751, 2, 200, 1},
+		{1751, 0, 0, 4},
+		{math.MaxUint32, 0, 0, 4},
+	} {
+		scores := []float64{-1}
+		plan, err := PlacePostsWithLeastGain(region, 10, c.leastGain, scores)
+		if err != nil || len(plan.Posts) != c.placed || plan.Unplaced != 10-c.placed ||
+			scores[0] != c.score || plan.After.Shortfall != c.shortfall {
+			t.Errorf("a least gain of %d gave %+v, %v, %v", c.leastGain, plan, scores, err)
+		}
+	}
+}
+
+// The post gains a ten-thousandth of a worker, which is less than any least gain but 0.
+func TestPlacePostsTakesAnyHelp(t *testing.T) {
+	region := Region{
+		Populations: []uint32{2_500_000},
+		Clinics:     []Clinic{{Staff: 9999, Room: 5}},
+		Trips:       []Trip{{0, 0, 0}},
+		Target:      400,
+	}
+	if plan, err := PlacePosts(region, 5, make([]float64, 1)); err != nil || plan.Unplaced != 4 {
+		t.Fatalf("got %+v, %v", plan, err)
+	}
+}
+
 func TestAClosedClinicPutsNobodyWithinReach(t *testing.T) {
 	region, scores := sample(), make([]float64, 4)
 	region.Clinics[1] = Clinic{}
