@@ -89,7 +89,9 @@ fn catchment_of(
   claim are_shares_of(region, clinic, result.shares)
 
   prove every trip in trips {
-    region.trips.has(trip) and trip.settlement < region.populations.size
+    region.trips.has(trip)
+      and trip.settlement < region.populations.size
+      and trip.clinic < region.clinics.size
   }
 
   // A clinic's settlements may be anywhere in the lists, and loading them is most of the work.
@@ -117,6 +119,7 @@ fn catchment_of(
   shares =
     List.filled_by(used.size, at => Share { settlement: used[at].settlement, lift: lifts[at] })
   proof lifts_match(region, clinic, demands, lifts)
+  proof shares_match(region, clinic, demands, shares)
   Catchment { shares }
 }
 

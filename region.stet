@@ -130,8 +130,6 @@ fn Region.last_position_of(self, trip: Trip) -> Int {
 // Returns how strongly a trip's clinic draws its settlement. That falls in a straight line with the
 // time, and is 0 for a clinic that's too far away or closed.
 pub fn Region.weight(self, trip: Trip) -> Int {
-  proved require trip.clinic < @clinics.size
-
   if trip.minutes > @max_minutes or @clinics[trip.clinic].is_closed() { return 0 }
   Int(@max_minutes) + 1 - trip.minutes
 }

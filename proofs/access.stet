@@ -83,6 +83,21 @@ proof fn lifts_match(region: Region, clinic: Int, demands: [Demand], lifts: [Int
   }
 }
 
+// A settlement has one share if it has a demand, and is due nothing if it hasn't.
+proof fn shares_match(region: Region, clinic: Int, demands: [Demand], shares: [Share]) {
+  require has_no_repeats(shares), shares.size == demands.size
+  require every at, share in shares {
+    share.settlement == demands[at].settlement
+      and share.lift == lift(region, share.settlement, clinic)
+  }
+
+  require every at in 0..region.populations.size {
+    lift(region, at, clinic) == 0 or demands.any(demand => demand.settlement == at)
+  }
+
+  claim every at in 0..region.populations.size { lift_for(shares, at) == lift(region, at, clinic) }
+}
+
 proof fn lift_is_rounded_up(region: Region, settlement: Int, clinic: Int, found: Int) {
   require people_in(region, settlement) > 0
   require rounding.is_rounded_up(found, sent(region, settlement, clinic), demand_on(region, clinic))
