@@ -38,11 +38,11 @@ pub spec fn has_room(region: Region, posts: [Int], clinic: Int) -> Bool {
   0 <= clinic < region.clinics.size and posts.count_of(clinic) < region.clinics[clinic].room
 }
 
-// True if a post at `chosen` reduces the shortfall that the earlier posts left, by more than at any
-// earlier clinic with room, and by at least as much as at any later one.
+// True if `chosen` has room, and a post there reduces the shortfall that the earlier posts left, by
+// more than at any earlier clinic with room, and by at least as much as at any later one.
 pub spec fn is_best(region: Region, earlier: [Int], chosen: Int) -> Bool {
   best = reduction(region, earlier, chosen)
-  best > 0 and every other in 0..region.clinics.size {
+  has_room(region, earlier, chosen) and best > 0 and every other in 0..region.clinics.size {
     rival = reduction(region, earlier, other)
     if has_room(region, earlier, other) { rival < best or (rival == best and chosen <= other) }
   }
@@ -68,4 +68,20 @@ pub spec fn no_post_gains_enough(region: Region, posts: [Int], least_gain: Int) 
   every clinic in 0..region.clinics.size {
     if has_room(region, posts, clinic) { not gains_enough(region, posts, clinic, least_gain) }
   }
+}
+
+// True if these posts follow all the rules above, for this offer.
+pub spec fn is_plan(region: Region, posts: [Int], offered: Int, least_gain: Int) -> Bool {
+  posts.size <= offered
+    and each_is_best(region, posts)
+    and each_gains_enough(region, posts, least_gain)
+    and (posts.size == offered or no_post_gains_enough(region, posts, least_gain))
+}
+
+// True if `cut` is the posts of `whole` that come before its first one that doesn't gain enough.
+pub spec fn is_cut_from(region: Region, cut: [Int], whole: [Int], least_gain: Int) -> Bool {
+  cut.size <= whole.size
+    and cut == whole[..cut.size]
+    and each_gains_enough(region, cut, least_gain)
+    and (cut.size == whole.size or not gains_enough(region, cut, whole[cut.size], least_gain))
 }

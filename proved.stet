@@ -1,5 +1,6 @@
 // Rules that compare the answers of two calls. Nothing calls these, and no build includes them.
 
+import ./greedy { is_cut_from }
 import ./reach
 import ./region { Region, is_valid }
 import ./sharing { from_billionths, score }
@@ -31,4 +32,20 @@ pub fn a_plan_lowers_no_score(region: Region, offered: u32, least_gain: u32) -> 
 proof fn floats_keep_order(low: Int, high: Int) {
   require 0 <= low <= high < 1 << 63
   claim from_billionths(low) <= from_billionths(high)
+}
+
+// A plan with a least gain is the plan without one, cut just before its first post that gains less.
+pub fn a_least_gain_cuts_the_plan(
+  region: Region,
+  offered: u32,
+  least_gain: u32,
+) -> ProofOnly<Bool> {
+  claim if is_valid(region) { succeeds and result }
+
+  var scores = List.filled(region.populations.size, 0.0)
+  whole = reach.place_posts(region, offered, edit scores)
+  cut = reach.place_posts(region, offered, edit scores, least_gain)
+
+  proof greedy.stricter_plan_is_cut(region, offered, cut.posts, least_gain, whole.posts, 0)
+  proof_only(is_cut_from(region, cut.posts, whole.posts, least_gain))
 }

@@ -79,3 +79,38 @@ proof fn own_returns_diminish(people: Int, low: Int, high: Int, rise: Int, targe
   claim own_shortfall(people, high, target) - own_shortfall(people, high + rise, target)
     <= own_shortfall(people, low, target) - own_shortfall(people, low + rise, target)
 }
+
+// Only one clinic can be the best, so two lists of best posts agree as far as both go.
+proof fn best_posts_agree(region: Region, a: [Int], b: [Int], count: Int) {
+  require each_is_best(region, a), each_is_best(region, b), 0 <= count <= min(a.size, b.size)
+  claim a[..count] == b[..count]
+
+  if count > 0 {
+    last = count - 1
+    best_posts_agree(region, a, b, last)
+    prove is_best(region, a[..last], a[last]) and is_best(region, a[..last], b[last])
+    prove a[last] == b[last]
+  }
+}
+
+// A plan is cut from any that has the same offer and asks no more of a post.
+pub proof fn stricter_plan_is_cut(
+  region: Region,
+  offered: Int,
+  cut: [Int],
+  high: Int,
+  whole: [Int],
+  low: Int,
+) {
+  require is_plan(region, cut, offered, high), is_plan(region, whole, offered, low), low <= high
+  claim is_cut_from(region, cut, whole, high)
+
+  best_posts_agree(region, cut, whole, min(cut.size, whole.size))
+  if whole.size < cut.size {
+    prove is_best(region, whole, cut[whole.size])
+    prove gains_enough(region, whole, cut[whole.size], high)
+    prove gains_enough(region, whole, cut[whole.size], low)
+  }
+
+  if cut.size < whole.size { prove is_best(region, cut, whole[cut.size]) }
+}
