@@ -1,9 +1,10 @@
 // Rules that compare the answers of two calls. Nothing calls these, and no build includes them.
 
 import ./greedy { is_cut_from }
+import ./proofs/closed
 import ./reach
 import ./region { Region, is_valid }
-import ./sharing { from_billionths, score }
+import ./sharing { from_billionths, is_open, score }
 
 // No score that `place_posts` gives is lower than the one that `assess` does. For the floats, the
 // prover can only show that up to 2^63 billionths, which is over 90,000 workers for each person.
@@ -48,4 +49,51 @@ pub fn a_least_gain_cuts_the_plan(
 
   proof greedy.stricter_plan_is_cut(region, offered, cut.posts, least_gain, whole.posts, 0)
   proof_only(is_cut_from(region, cut.posts, whole.posts, least_gain))
+}
+
+// Deleting a closed clinic's trips from a valid region changes no score, and nothing in the report.
+pub fn closed_trips_change_no_report(region: Region, clinic: u32) -> ProofOnly<Bool> {
+  proved require is_valid(region) and not is_open(region, clinic)
+  claim succeeds and result
+
+  trips = region.trips.filter(trip => trip.clinic != clinic)
+  trimmed = Region { ..region, trips }
+  proof closed.stays_valid(region, clinic, trimmed)
+
+  var scores = List.filled(region.populations.size, 0.0)
+  var trimmed_scores = List.filled(region.populations.size, 0.0)
+  report = reach.assess(region, edit scores)
+  trimmed_report = reach.assess(trimmed, edit trimmed_scores)
+
+  proof closed.same_scores(region, clinic, trimmed, [], scores, trimmed_scores)
+  proof closed.same_report(region, clinic, trimmed, [], report, trimmed_report)
+  proof_only(identical(trimmed_report, report) and identical(trimmed_scores, scores))
+}
+
+// Nor does it change a plan, or the scores that go with it.
+pub fn closed_trips_change_no_plan(
+  region: Region,
+  clinic: u32,
+  offered: u32,
+  least_gain: u32,
+) -> ProofOnly<Bool> {
+  proved require is_valid(region) and not is_open(region, clinic)
+  claim succeeds and result
+
+  trips = region.trips.filter(trip => trip.clinic != clinic)
+  trimmed = Region { ..region, trips }
+  proof closed.stays_valid(region, clinic, trimmed)
+
+  var scores = List.filled(region.populations.size, 0.0)
+  var trimmed_scores = List.filled(region.populations.size, 0.0)
+  plan = reach.place_posts(region, offered, edit scores, least_gain)
+  trimmed_plan = reach.place_posts(trimmed, offered, edit trimmed_scores, least_gain)
+
+  proof closed.same_posts(
+    region, clinic, trimmed, offered, least_gain, plan.posts, trimmed_plan.posts,
+  )
+  proof closed.same_scores(region, clinic, trimmed, plan.posts, scores, trimmed_scores)
+  proof closed.same_report(region, clinic, trimmed, plan.posts, plan.after, trimmed_plan.after)
+  prove trimmed_plan.added == plan.added
+  proof_only(identical(trimmed_plan, plan) and identical(trimmed_scores, scores))
 }

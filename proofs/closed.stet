@@ -1,0 +1,207 @@
+// Shows that nothing that an answer is judged by depends on a closed clinic's trips.
+
+import /greedy {
+  gains_enough, has_room, own_gap, is_best, is_plan, reached_people, reduction, total_shortfall,
+}
+import /region { Region, can_reach_a_clinic, is_valid, times_listed }
+import /report { Report, has_reached_mean, has_reached_shortage, sets_unreached_apart }
+import /sharing {
+  are_given_scores, common_denominator, demand_on, is_open, lift, people_in, pull, score, sent,
+  settlements, total_pull,
+}
+
+// True if `trimmed` is the region with the trips to one closed clinic deleted.
+pub spec fn is_trimmed(region: Region, closed: Int, trimmed: Region) -> Bool {
+  not is_open(region, closed)
+    and trimmed.trips == region.trips.filter(trip => trip.clinic != closed)
+    and trimmed.populations == region.populations
+    and trimmed.clinics == region.clinics
+    and trimmed.max_minutes == region.max_minutes
+    and trimmed.target == region.target
+}
+
+pub proof fn stays_valid(region: Region, closed: Int, trimmed: Region) {
+  require is_trimmed(region, closed, trimmed), is_valid(region)
+  claim is_valid(trimmed)
+}
+
+proof fn same_pulls(region: Region, closed: Int, trimmed: Region, settlement: Int, clinic: Int) {
+  require is_trimmed(region, closed, trimmed)
+  claim pull(trimmed, settlement, clinic) == pull(region, settlement, clinic)
+  claim total_pull(trimmed, settlement) == total_pull(region, settlement)
+}
+
+proof fn same_denominator(region: Region, closed: Int, trimmed: Region, count: Int) {
+  require is_trimmed(region, closed, trimmed)
+  claim common_denominator(trimmed, count) == common_denominator(region, count)
+
+  if count > 0 {
+    same_denominator(region, closed, trimmed, count - 1)
+    same_pulls(region, closed, trimmed, count - 1, closed)
+  }
+}
+
+proof fn same_sent(region: Region, closed: Int, trimmed: Region, settlement: Int, clinic: Int) {
+  require is_trimmed(region, closed, trimmed)
+  claim sent(trimmed, settlement, clinic) == sent(region, settlement, clinic)
+
+  same_denominator(region, closed, trimmed, region.populations.size)
+  same_pulls(region, closed, trimmed, settlement, clinic)
+}
+
+proof fn same_lift(region: Region, closed: Int, trimmed: Region, settlement: Int, clinic: Int) {
+  require is_trimmed(region, closed, trimmed)
+  claim lift(trimmed, settlement, clinic) == lift(region, settlement, clinic)
+
+  prove every at in settlements(region) {
+    sent(trimmed, at, clinic) == sent(region, at, clinic)
+  } by {
+    same_sent(region, closed, trimmed, at, clinic)
+  }
+
+  prove demand_on(trimmed, clinic) == demand_on(region, clinic)
+
+  same_sent(region, closed, trimmed, settlement, clinic)
+}
+
+proof fn same_score(region: Region, closed: Int, trimmed: Region, posts: [Int], settlement: Int) {
+  require is_trimmed(region, closed, trimmed)
+  claim score(trimmed, posts, settlement) == score(region, posts, settlement)
+
+  prove every at in sharing.clinics(region) {
+    lift(trimmed, settlement, at) == lift(region, settlement, at)
+  } by {
+    same_lift(region, closed, trimmed, settlement, at)
+  }
+}
+
+proof fn same_access(region: Region, closed: Int, trimmed: Region, posts: [Int]) {
+  require is_trimmed(region, closed, trimmed)
+  claim every at in settlements(region) {
+    can_reach_a_clinic(trimmed, at) == can_reach_a_clinic(region, at)
+  }
+
+  claim every at in settlements(region) {
+    score(trimmed, posts, at) == score(region, posts, at)
+  } by {
+    same_score(region, closed, trimmed, posts, at)
+  }
+
+  claim total_shortfall(trimmed, posts) == total_shortfall(region, posts)
+}
+
+proof fn same_reduction(region: Region, closed: Int, trimmed: Region, posts: [Int], clinic: Int) {
+  require is_trimmed(region, closed, trimmed)
+  claim reduction(trimmed, posts, clinic) == reduction(region, posts, clinic)
+
+  same_access(region, closed, trimmed, posts)
+  same_access(region, closed, trimmed, posts + [clinic])
+}
+
+proof fn same_reductions(region: Region, closed: Int, trimmed: Region, posts: [Int]) {
+  require is_trimmed(region, closed, trimmed)
+  claim every at in 0..region.clinics.size {
+    reduction(trimmed, posts, at) == reduction(region, posts, at)
+  } by {
+    same_reduction(region, closed, trimmed, posts, at)
+  }
+}
+
+proof fn is_still_a_plan(
+  region: Region,
+  closed: Int,
+  trimmed: Region,
+  posts: [Int],
+  offered: Int,
+  least_gain: Int,
+) {
+  require is_trimmed(region, closed, trimmed), is_plan(trimmed, posts, offered, least_gain)
+  claim is_plan(region, posts, offered, least_gain)
+
+  same_reductions(region, closed, trimmed, posts)
+  prove every at, chosen in posts {
+    is_best(region, posts[..at], chosen) and gains_enough(region, posts[..at], chosen, least_gain)
+  } by {
+    same_reductions(region, closed, trimmed, posts[..at])
+  }
+}
+
+pub proof fn same_posts(
+  region: Region,
+  closed: Int,
+  trimmed: Region,
+  offered: Int,
+  least_gain: Int,
+  posts: [Int],
+  trimmed_posts: [Int],
+) {
+  require is_trimmed(region, closed, trimmed)
+  require is_plan(region, posts, offered, least_gain),
+    is_plan(trimmed, trimmed_posts, offered, least_gain)
+  claim trimmed_posts == posts
+
+  is_still_a_plan(region, closed, trimmed, trimmed_posts, offered, least_gain)
+  greedy.stricter_plan_is_cut(region, offered, posts, least_gain, trimmed_posts, least_gain)
+  greedy.stricter_plan_is_cut(region, offered, trimmed_posts, least_gain, posts, least_gain)
+}
+
+pub proof fn same_scores(
+  region: Region,
+  closed: Int,
+  trimmed: Region,
+  posts: [Int],
+  scores: [F64],
+  trimmed_scores: [F64],
+) {
+  require is_trimmed(region, closed, trimmed)
+  require are_given_scores(region, posts, scores), are_given_scores(trimmed, posts, trimmed_scores)
+  claim identical(trimmed_scores, scores)
+
+  same_access(region, closed, trimmed, posts)
+}
+
+spec fn is_report_on(report: Report, region: Region, posts: [Int]) -> Bool {
+  sets_unreached_apart(report, region)
+    and has_reached_mean(report, region, posts)
+    and has_reached_shortage(report, region, posts)
+}
+
+pub proof fn same_report(
+  region: Region,
+  closed: Int,
+  trimmed: Region,
+  posts: [Int],
+  report: Report,
+  trimmed_report: Report,
+) {
+  require is_trimmed(region, closed, trimmed)
+  require is_report_on(report, region, posts), is_report_on(trimmed_report, trimmed, posts)
+  claim identical(trimmed_report, report)
+
+  same_access(region, closed, trimmed, posts)
+  all = settlements(region)
+  filter_same(
+    all,
+    at => not can_reach_a_clinic(trimmed, at),
+    at => not can_reach_a_clinic(region, at),
+  )
+  sum_same(
+    all,
+    at => if can_reach_a_clinic(trimmed, at) { 0 } else { people_in(trimmed, at) },
+    at => if can_reach_a_clinic(region, at) { 0 } else { people_in(region, at) },
+  )
+  sum_same(
+    all,
+    at => reached_people(trimmed, at) * own_gap(score(trimmed, posts, at), trimmed.target),
+    at => reached_people(region, at) * own_gap(score(region, posts, at), region.target),
+  )
+  prove trimmed_report.unreached == report.unreached
+  prove trimmed_report.unreached_population == report.unreached_population
+  prove settlements(trimmed).sum(at => reached_people(trimmed, at))
+    == settlements(region).sum(at => reached_people(region, at))
+  prove settlements(trimmed).sum(at => reached_people(trimmed, at) * score(trimmed, posts, at))
+    == settlements(region).sum(at => reached_people(region, at) * score(region, posts, at))
+  prove identical(trimmed_report.mean_score, report.mean_score)
+  prove identical(trimmed_report.missing_workers, report.missing_workers)
+  prove identical(trimmed_report.shortfall, report.shortfall)
+}
