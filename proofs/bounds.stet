@@ -78,6 +78,21 @@ pub proof fn partial_credit_fits(region: Region, posts: [Int], count: Int) {
     <= 1 << 112
 
   credit_fits(region, posts)
+
+  // Left to find this by itself, the prover sometimes misses it.
+  prove range_list(0, count).sum(at => people_in(region, at) * score(region, posts, at))
+      <= total_credit(region, posts) by {
+    prove range_list(count, region.populations.size)
+        .sum(at => people_in(region, at) * score(region, posts, at))
+      >= 0
+  }
+
+  prove every at in 0..count {
+    0
+      <= reached_people(region, at) * score(region, posts, at)
+      <= people_in(region, at) * score(region, posts, at)
+  }
+
   sum_le(
     range_list(0, count),
     at => reached_people(region, at) * score(region, posts, at),
