@@ -132,6 +132,8 @@ pub fn place(
 
     invariant every at, room in room_left { entries(queue.items(), at) <= min(1, room) }
     invariant is_heap(queue.items(), comes_first)
+
+    // The posts so far follow the rules, and the queue overlooks no clinic that could be next.
     invariant are_scores(region, posts, scores)
     invariant every at, score in scores { score >= (old scores)[at] }
     invariant each_is_best(region, posts)

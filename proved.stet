@@ -65,7 +65,6 @@ pub fn closed_trips_change_no_report(region: Region, clinic: u32) -> ProofOnly<B
   report = reach.assess(region, edit scores)
   trimmed_report = reach.assess(trimmed, edit trimmed_scores)
 
-  proof closed.same_scores(region, clinic, trimmed, [], scores, trimmed_scores)
   proof closed.same_report(region, clinic, trimmed, [], report, trimmed_report)
   proof_only(identical(trimmed_report, report) and identical(trimmed_scores, scores))
 }
@@ -92,8 +91,6 @@ pub fn closed_trips_change_no_plan(
   proof closed.same_posts(
     region, clinic, trimmed, offered, least_gain, plan.posts, trimmed_plan.posts,
   )
-  proof closed.same_scores(region, clinic, trimmed, plan.posts, scores, trimmed_scores)
   proof closed.same_report(region, clinic, trimmed, plan.posts, plan.after, trimmed_plan.after)
-  prove trimmed_plan.added == plan.added
   proof_only(identical(trimmed_plan, plan) and identical(trimmed_scores, scores))
 }

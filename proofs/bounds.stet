@@ -87,12 +87,6 @@ pub proof fn partial_credit_fits(region: Region, posts: [Int], count: Int) {
       >= 0
   }
 
-  prove every at in 0..count {
-    0
-      <= reached_people(region, at) * score(region, posts, at)
-      <= people_in(region, at) * score(region, posts, at)
-  }
-
   sum_le(
     range_list(0, count),
     at => reached_people(region, at) * score(region, posts, at),

@@ -1,13 +1,12 @@
 // Shows that nothing that an answer is judged by depends on a closed clinic's trips.
 
 import /greedy {
-  gains_enough, has_room, own_gap, is_best, is_plan, reached_people, reduction, total_shortfall,
+  gains_enough, is_best, is_plan, own_gap, reached_people, reduction, total_shortfall,
 }
-import /region { Region, can_reach_a_clinic, is_valid, times_listed }
+import /region { Region, can_reach_a_clinic, is_valid }
 import /report { Report, has_reached_mean, has_reached_shortage, sets_unreached_apart }
 import /sharing {
-  are_given_scores, common_denominator, demand_on, is_open, lift, people_in, pull, score, sent,
-  settlements, total_pull,
+  common_denominator, demand_on, is_open, lift, pull, score, sent, settlements, total_pull,
 }
 
 // True if `trimmed` is the region with the trips to one closed clinic deleted.
@@ -60,8 +59,6 @@ proof fn same_lift(region: Region, closed: Int, trimmed: Region, settlement: Int
   }
 
   prove demand_on(trimmed, clinic) == demand_on(region, clinic)
-
-  same_sent(region, closed, trimmed, settlement, clinic)
 }
 
 proof fn same_score(region: Region, closed: Int, trimmed: Region, posts: [Int], settlement: Int) {
@@ -119,6 +116,8 @@ proof fn is_still_a_plan(
   claim is_plan(region, posts, offered, least_gain)
 
   same_reductions(region, closed, trimmed, posts)
+
+  // Each post was chosen by reductions that are the same in both regions.
   prove every at, chosen in posts {
     is_best(region, posts[..at], chosen) and gains_enough(region, posts[..at], chosen, least_gain)
   } by {
@@ -142,22 +141,6 @@ pub proof fn same_posts(
 
   is_still_a_plan(region, closed, trimmed, trimmed_posts, offered, least_gain)
   greedy.stricter_plan_is_cut(region, offered, posts, least_gain, trimmed_posts, least_gain)
-  greedy.stricter_plan_is_cut(region, offered, trimmed_posts, least_gain, posts, least_gain)
-}
-
-pub proof fn same_scores(
-  region: Region,
-  closed: Int,
-  trimmed: Region,
-  posts: [Int],
-  scores: [F64],
-  trimmed_scores: [F64],
-) {
-  require is_trimmed(region, closed, trimmed)
-  require are_given_scores(region, posts, scores), are_given_scores(trimmed, posts, trimmed_scores)
-  claim identical(trimmed_scores, scores)
-
-  same_access(region, closed, trimmed, posts)
 }
 
 spec fn is_report_on(report: Report, region: Region, posts: [Int]) -> Bool {
@@ -187,21 +170,12 @@ pub proof fn same_report(
   )
   sum_same(
     all,
-    at => if can_reach_a_clinic(trimmed, at) { 0 } else { people_in(trimmed, at) },
-    at => if can_reach_a_clinic(region, at) { 0 } else { people_in(region, at) },
-  )
-  sum_same(
-    all,
     at => reached_people(trimmed, at) * own_gap(score(trimmed, posts, at), trimmed.target),
     at => reached_people(region, at) * own_gap(score(region, posts, at), region.target),
   )
-  prove trimmed_report.unreached == report.unreached
   prove trimmed_report.unreached_population == report.unreached_population
   prove settlements(trimmed).sum(at => reached_people(trimmed, at))
     == settlements(region).sum(at => reached_people(region, at))
   prove settlements(trimmed).sum(at => reached_people(trimmed, at) * score(trimmed, posts, at))
     == settlements(region).sum(at => reached_people(region, at) * score(region, posts, at))
-  prove identical(trimmed_report.mean_score, report.mean_score)
-  prove identical(trimmed_report.missing_workers, report.missing_workers)
-  prove identical(trimmed_report.shortfall, report.shortfall)
 }

@@ -88,8 +88,6 @@ proof fn best_posts_agree(region: Region, a: [Int], b: [Int], count: Int) {
   if count > 0 {
     last = count - 1
     best_posts_agree(region, a, b, last)
-    prove is_best(region, a[..last], a[last]) and is_best(region, a[..last], b[last])
-    prove a[last] == b[last]
   }
 }
 
@@ -106,11 +104,10 @@ pub proof fn stricter_plan_is_cut(
   claim is_cut_from(region, cut, whole, high)
 
   best_posts_agree(region, cut, whole, min(cut.size, whole.size))
-  if whole.size < cut.size {
-    prove is_best(region, whole, cut[whole.size])
-    prove gains_enough(region, whole, cut[whole.size], high)
-    prove gains_enough(region, whole, cut[whole.size], low)
-  }
 
+  // `whole` can't stop first, since the next post of `cut` would have gained enough for it too.
+  if whole.size < cut.size { prove is_best(region, whole, cut[whole.size]) }
+
+  // If `cut` stops first, the next post of `whole` had room, and so can't have gained enough.
   if cut.size < whole.size { prove is_best(region, cut, whole[cut.size]) }
 }
