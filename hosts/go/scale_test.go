@@ -3,6 +3,7 @@ package reach
 import (
 	"math"
 	"math/rand"
+	"slices"
 	"testing"
 	"time"
 )
@@ -77,6 +78,21 @@ func TestALargeCountry(t *testing.T) {
 	excess := credited - staff
 	if excess < 0 || excess > 1e-14*2500*float64(before.ReachedPopulation) {
 		t.Errorf("%v workers were credited, and there are %v", credited, staff)
+	}
+
+	start = time.Now()
+	cut, err := PlacePostsWithLeastGain(region, offered, 1000, scores)
+	if err != nil {
+		t.Fatal(err)
+	}
+	placed := len(cut.Posts)
+	t.Logf("placed %d posts that each gain a worker in %v", placed, time.Since(start))
+
+	if placed == 0 || placed >= offered || !slices.Equal(cut.Posts, plan.Posts[:placed]) {
+		t.Errorf("the %d posts that each gain a worker aren't a first part of the plan", placed)
+	}
+	if gained := before.Shortfall - cut.After.Shortfall; gained < float64(placed) {
+		t.Errorf("%d posts gained only %v workers", placed, gained)
 	}
 }
 
