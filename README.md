@@ -70,7 +70,8 @@ too low, and is too high by less than a billionth for each worker within reach. 
 a float64, which keeps about 16 digits.
 
 A country of a million settlements, 40,000 clinics and nine million trips is assessed in about a
-second, and 500,000 posts are placed in about eight, in under 500 MB. Two things are slower:
+second, and 500,000 posts are placed in about eight. With the Go caller's own tables, that peaks at
+450 to 650 MB. Two things are slower:
 
 - **A post where many trips meet.** It takes 5 to 10 ms if 2,000 settlements all reach 1,000 clinics,
   or if a million reach one. Adding a capital where 2,000 settlements all reach 500 clinics takes
@@ -107,7 +108,7 @@ with those of a plan that has none.
   leaves the city short, as the table shows.
 - **So does a post for a tiny village,** which can't gain more than the village needs. At a target of
   445, a clinic that serves only 60 people gets no post if the least gain is over 267, even if it has
-  nobody.
+  no staff.
 - The comparison is exact, on the rounded scores. So a gain that's just the least on paper may fall a
   hair short.
 
@@ -121,19 +122,24 @@ arithmetic, and call none of the code that works them out.
 - **No crashes.** Every call ends, and none overflows, indexes out of range or divides by zero.
 - **Scores.** Each score is what steps 1 and 2 give, at any time limit, rounded as above. A plan's
   scores are those that filling its posts would give.
-- **No worker is counted twice.** Everyone who can reach a clinic has a share of its workers, and
+- **Closed clinics.** Deleting a closed clinic's trips from a valid region changes no score, report or
+  plan.
+- **No worker is counted twice.** Everyone who can reach an open clinic has a share of its workers, and
   nobody else has. A worker's shares add up to one worker, and so the region's scores add up to the
   staff that somebody can reach, apart from that rounding.
 - **Posts.** Placed and unplaced posts add up exactly to the number offered, and no clinic gets more
   than it has room for.
 - **Where they go.** Each post goes to the clinic with room where it most reduces the shortfall that
   the earlier posts left, and a tie goes to the earlier clinic. A post is placed only if it reduces the
-  shortfall, and is left unplaced only if no clinic with room could.
+  shortfall, and by at least the least gain. It's left unplaced only if no clinic with room could do so.
+- **A least gain only cuts a plan short.** Its posts are those of the plan without one, up to the first
+  that gains less.
 - **No post lowers anyone's score.** No float that a plan gives is lower than the one that assessing
   the region does.
-- **Settlements out of reach.** Those that are listed are exactly those with no trip within the time
-  limit, and their people are counted apart. The mean, the missing workers and the shortfall are those
-  of just the other settlements, and the mean is missing only if those have no people.
+- **Settlements out of reach.** Those that are listed are exactly those with no trip to an open
+  clinic within the time limit, and their people are counted apart. The mean, the missing workers and
+  the shortfall are those of just the other settlements, and the mean is missing only if those have no
+  people.
 
 ### Where the proofs stop
 - Posts, sums and the report are judged on the rounded scores. So rounding can settle a tie or a near
@@ -153,6 +159,7 @@ arithmetic, and call none of the code that works them out.
   on generated regions with time limits from 0 to 65,535 minutes.
 - That the order of the trips makes no difference, and that a smaller offer gets the first posts of a
   larger one.
+- The figures above for choosing a least gain.
 - The Go package, including calls from several goroutines, a vendored copy, and the countries of nine
   million and two million trips above. The times were measured by hand.
 
