@@ -1,10 +1,16 @@
 # Notes
 
 ## Open questions
-None.
+- Rule 10 used to cover every closed clinic. A site is a closed clinic that's chosen by its trips, so
+  the rule now leaves out one that the plan opens. Is that the reading that you want? Taken to the
+  letter, the old wording would let no site open.
 
 ## Rules that must always hold
-1. No post is lost or made up: placed and unplaced posts add up exactly to the number offered.
+A **team** is the staff that a site opens with. It comes out of the posts offered, but isn't a post in
+rules 2 to 4, 7 and 11. Where a plan opens clinics, rules 2 to 8 are about the region with those open.
+
+1. No post is lost or made up: teams, placed posts and unplaced posts add up exactly to the number
+   offered.
 2. No clinic gets more posts than it has room for.
 3. Each post goes where it most reduces the shortfall that the earlier posts left.
 4. A post is placed only if it reduces the shortfall, and by at least the plan's least gain. None is
@@ -16,8 +22,13 @@ None.
 7. A new post never lowers anyone's score.
 8. A share is only ever rounded up, so a settlement that meets its target never seems short.
 9. A valid region always gets an answer, and a call that's refused changes nothing.
-10. Deleting a closed clinic's trips from a valid region changes no answer.
+10. Deleting a closed clinic's trips from a valid region changes no answer, unless the plan opens it.
 11. A plan with a least gain is the plan without one, cut just before its first post that gains less.
+12. Openings never cost more than the budget.
+13. Each opening is the best that could be made then: of the sites that can open, it brings the most
+    people for each unit of cost. Sites open until none can.
+14. The people that the openings bring add up exactly to the fall in the people out of reach.
+15. No settlement ends worse off than in the region as given without being listed.
 
 ## Other rules
 - Demand is divided among the open clinics by travel time alone. A clinic's weight is
@@ -35,3 +46,8 @@ None.
   average.
 - A settlement with no people takes no share and scores 0. It's still listed if it's out of reach.
 - The staff of a clinic that nobody can reach count for nobody, and it gets no posts.
+- A site that the remaining budget or posts don't cover is passed over, and a worse one may still open.
+- Of two sites that bring just as many people for each unit of cost, the one whose clinic is earlier in
+  the region opens first. The order of the sites makes no difference to a plan.
+- A fault in the region or the scores is reported before one in the sites. Of the faulty sites, the
+  first in the list is named, and of two that name one clinic, it's the second that's at fault.
