@@ -9,7 +9,7 @@ import ./sharing { is_usable, total_pull, trip_pull }
 pub data Clinic { staff: u32, room: u32 }
 
 // A register may still list a clinic that has shut, and can never serve anyone.
-fn Clinic.is_closed(self) -> Bool { @staff == 0 and @room == 0 }
+pub fn Clinic.is_closed(self) -> Bool { @staff == 0 and @room == 0 }
 
 // One row of the travel-time table. `settlement` and `clinic` are positions in the region's lists.
 pub data Trip { settlement: u32, clinic: u32, minutes: u32 }

@@ -1,0 +1,28 @@
+// What a plan that opens clinics is given, and the checks that its sites have to pass.
+
+import ./region { Region }
+
+// A closed clinic that could open. `team` is the staff that it would open with, and `room` is for
+// posts on top of those.
+pub data Site { clinic: u32, team: u32, room: u32, cost: u32 }
+
+// Why a site was refused. The number in a case is a position in the sites.
+pub type SiteProblem =
+  | unknown_clinic(Int)
+  | already_open(Int)
+  | repeated_site(Int)
+  | no_team(Int)
+  | no_cost(Int)
+
+// Fails at the first site that can't be used, whether or not it would ever open.
+pub fn check_sites(region: Region, sites: [Site]) fails SiteProblem {
+  var has_site = List.filled(region.clinics.size, false)
+  for at, site in sites {
+    if site.clinic >= region.clinics.size { fail :unknown_clinic(at) }
+    if not region.clinics[site.clinic].is_closed() { fail :already_open(at) }
+    if has_site[site.clinic] { fail :repeated_site(at) }
+    if site.team == 0 { fail :no_team(at) }
+    if site.cost == 0 { fail :no_cost(at) }
+    has_site[site.clinic] = true
+  }
+}
