@@ -116,3 +116,14 @@ pub fn best_shortfall(sample: Sample) -> F64 {
 
   best
 }
+
+// Returns how many people can reach a clinic in time, and can't reach an open one.
+pub fn brings(sample: Sample, clinic: Int) -> Int {
+  unreached(sample).sum(settlement => {
+    is_near = sample.trips.any(trip => {
+      trip.settlement == settlement and trip.clinic == clinic and trip.minutes <= sample.max_minutes
+    })
+
+    if is_near { Int(sample.populations[settlement]) } else { 0 }
+  })
+}
