@@ -6,6 +6,19 @@ import ./region { Region }
 // posts on top of those.
 pub data Site { clinic: u32, team: u32, room: u32, cost: u32 }
 
+pub data Offer {
+  // These may be in any order.
+  sites: [Site],
+  // The most that the openings may cost.
+  budget: u32,
+  // The teams come out of these first.
+  posts: u32,
+  // The fewest people that are worth an opening.
+  least_reach: u32 = 0,
+  // The least that a post has to gain, in thousandths of a worker. It doesn't apply to teams.
+  least_gain: u32 = 0,
+}
+
 // Why a site was refused. The number in a case is a position in the sites.
 pub type SiteProblem =
   | unknown_clinic(Int)

@@ -1,7 +1,9 @@
 // A slow, plain version in floats. It's written from SPEC.md and NOTES.md, and calls none of the
 // library's code.
 
-import ./samples { Sample }
+import /offer { Site }
+import /region { Clinic }
+import ./samples { Proposal, Sample }
 
 fn is_closed(sample: Sample, clinic: Int) -> Bool {
   sample.clinics[clinic].staff == 0 and sample.clinics[clinic].room == 0
@@ -126,4 +128,33 @@ pub fn brings(sample: Sample, clinic: Int) -> Int {
 
     if is_near { Int(sample.populations[settlement]) } else { 0 }
   })
+}
+
+// Returns the site that opens next, by counting afresh what each one brings.
+pub fn next_site(proposal: Proposal) -> Site? {
+  var best: Site? = none
+  for site in proposal.sites.sorted_by(site => site.clinic) {
+    people = brings(proposal.sample, site.clinic)
+    if people == 0 or people < proposal.least_reach { continue }
+    if site.cost > proposal.budget or site.team > proposal.posts { continue }
+
+    if best is some(rival)
+        and i128(people) * rival.cost <= i128(brings(proposal.sample, rival.clinic)) * site.cost {
+      continue
+    }
+
+    best = site
+  }
+
+  best
+}
+
+// Returns what's left to decide once a site has opened.
+pub fn with_opening(proposal: Proposal, site: Site) -> Proposal {
+  var next = copy proposal
+  next.sample.clinics[site.clinic] = Clinic { staff: site.team, room: site.room }
+  next.sites.retain(other => other != site)
+  next.budget -= site.cost
+  next.posts -= site.team
+  next
 }

@@ -1,6 +1,7 @@
 // Regions for the tests to share.
 
 import random
+import /offer { Offer, Site }
 import /reach
 import /region { Clinic, Region, Trip }
 
@@ -37,6 +38,30 @@ pub fn trip(settlement: u32, clinic: u32, minutes: u32) -> Trip {
 
 pub fn clinic(staff: u32, room: u32) -> Clinic { Clinic { staff, room } }
 
+pub fn site(clinic: u32, team: u32, room: u32, cost: u32) -> Site {
+  Site { clinic, team, room, cost }
+}
+
+// A region and an offer, which owns its sites.
+pub data Proposal {
+  sample: Sample,
+  sites: List<Site>,
+  budget: u32,
+  posts: u32,
+  least_reach: u32 = 0,
+  least_gain: u32 = 0,
+}
+
+pub fn Proposal.offer(self) -> Offer {
+  Offer {
+    sites: @sites,
+    budget: @budget,
+    posts: @posts,
+    least_reach: @least_reach,
+    least_gain: @least_gain,
+  }
+}
+
 // Returns a small region with ties, empty places, closed clinics and trips at the edge of reach.
 pub fn random_sample(seed: u64) -> Sample {
   var rng = random.new(seed)
@@ -64,6 +89,46 @@ pub fn random_sample(seed: u64) -> Sample {
 
   rng.shuffle(edit sample.trips)
   sample
+}
+
+// Returns a thinly served region, with sites that overlap, often tie, and can't all be afforded.
+pub fn random_proposal(seed: u64) -> Proposal {
+  var rng = random.new(seed)
+  sizes: List<u32> = [0, 1, 250, 1000, 1000, 1000, 3000, 7919]
+  times: List<u32> = [0, 10, 37, 60, 61]
+  leasts: List<u32> = [0, 0, 0, 250, 1000, 1001]
+
+  var sample = Sample { populations: [], clinics: [], trips: [] }, sites = List<Site>()
+  for _ in 0..6 + rng.below(12) { sample.populations.push(sizes[rng.below(sizes.size)]) }
+  for to in 0..4 + rng.below(8) {
+    listed = if rng.below(5) == 0 {
+      clinic(u32(rng.below(30)), u32(rng.below(3)))
+    } else {
+      clinic(0, 0)
+    }
+
+    sample.clinics.push(listed)
+    if listed == clinic(0, 0) and rng.below(6) > 0 {
+      sites.push(site(u32(to), u32(1 + rng.below(4)), u32(rng.below(5)), u32(1 + rng.below(6))))
+    }
+
+    for from in 0..sample.populations.size {
+      if rng.below(4) == 0 {
+        sample.trips.push(trip(u32(from), u32(to), times[rng.below(times.size)]))
+      }
+    }
+  }
+
+  rng.shuffle(edit sample.trips)
+  rng.shuffle(edit sites)
+  Proposal {
+    sample,
+    sites,
+    budget: u32(rng.below(25)),
+    posts: u32(rng.below(25)),
+    least_reach: leasts[rng.below(leasts.size)],
+    least_gain: leasts[rng.below(leasts.size)],
+  }
 }
 
 // Scores are rounded up by a billionth for each worker, so this is far more than they can be off
