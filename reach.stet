@@ -1,8 +1,10 @@
-// Scores each settlement's access to health workers, and places new posts where shortages are
-// deepest.
+// Scores each settlement's access to health workers, opens clinics for those who are out of reach,
+// and places new posts where shortages are deepest.
 
 import ./access { Score }
 import ./greedy { each_gains_enough, each_is_best, no_post_gains_enough }
+import ./offer { Offer, SiteProblem, check_sites }
+import ./opening { Opening }
 import ./placement
 import ./region { Problem, Region, has_problem, is_valid }
 import ./report { Report, has_reached_mean, has_reached_shortage, report_on, sets_unreached_apart }
@@ -17,6 +19,16 @@ pub data Plan {
   unplaced: Int,
   // The region as it would be with the new posts filled.
   after: Report,
+}
+
+pub data OpeningPlan {
+  // The clinics that opened, in the order that they were chosen.
+  openings: List<Opening>,
+  budget_left: Int,
+  // How many of the posts went to teams.
+  team_posts: Int,
+  // The plan for the other posts, in the region where each opened clinic has its team and room.
+  rest: Plan,
 }
 
 spec fn is_valid_call(region: Region, score_count: Int) -> Bool {
@@ -105,15 +117,43 @@ export fn place_posts(region: Region, offered: u32, edit scores: [F64], least_ga
 
   if scores.size != region.populations.size { fail :wrong_number_of_scores }
 
+  (plan, exact_scores) = plan_and_scores(region, offered, least_gain)
+  write_points(exact_scores, edit scores)
+  plan
+}
+
+// Opens sites for the people who are out of reach, then places the posts that their teams leave,
+// and fills `scores` with the access that all this would bring. A call that fails leaves the scores
+// as they were.
+export fn open_clinics(region: Region, offer: Offer, edit scores: [F64]) -> OpeningPlan
+    fails Problem | SiteProblem {
+  if scores.size != region.populations.size { fail Problem.wrong_number_of_scores }
+
+  _ = region.checked_trips_by_clinic()
+  check_sites(region, offer.sites)
+
+  choice = opening.choose(region, offer)
+  opened = Region { ..region, clinics: choice.clinics }
+  (rest, after) = plan_and_scores(opened, choice.posts_left, offer.least_gain)
+  write_points(after, edit scores)
+
+  OpeningPlan {
+    openings: choice.openings,
+    budget_left: choice.budget_left,
+    team_posts: offer.posts - choice.posts_left,
+    rest,
+  }
+}
+
+fn plan_and_scores(region: Region, offered: u32, least_gain: u32) -> (Plan, List<Score>) {
   catchments = access.catchments_of(region)
   var exact_scores = access.current_scores(region, catchments)
   posts = placement.place(region, catchments, offered, least_gain, edit exact_scores)
-  write_points(exact_scores, edit scores)
 
   added = count_by_clinic(posts, region.clinics.size)
   unplaced = offered - posts.size
   after = report_on(region, exact_scores, proof_only(posts))
-  Plan { posts, added, unplaced, after }
+  (Plan { posts, added, unplaced, after }, exact_scores)
 }
 
 fn count_by_clinic(posts: [Int], clinic_count: Size) -> List<Int> {

@@ -1,0 +1,202 @@
+// A plan that opens clinics, and then places the remaining posts.
+
+import /offer { SiteProblem }
+import /opening { Opening }
+import /reach { OpeningPlan }
+import /region { Problem }
+import ./model
+import ./samples { Proposal, Sample, clinic, is_close, random_proposal, site, trip }
+
+data Outcome { plan: OpeningPlan, scores: List<F64> }
+
+fn outcome_of(proposal: Proposal) -> Outcome {
+  var scores = proposal.sample.blank_scores()
+  plan = reach.open_clinics(proposal.sample.region(), proposal.offer(), edit scores)
+  Outcome { plan, scores }
+}
+
+// Returns the clinic of each opening, and the people that it brought.
+fn Outcome.openings(self) -> List<(Int, Int)> {
+  @plan.openings.map(made => (made.clinic, made.brought))
+}
+
+fn Outcome.has_scores(self, expected: [F64]) -> Bool {
+  @scores.size == expected.size
+    and List.filled_by(expected.size, at => is_close(@scores[at], expected[at])).all(it => it)
+}
+
+// Clinic 1 reaches all that clinic 2 does, and one settlement more.
+fn province() -> Proposal {
+  sample = Sample {
+    populations: [1000, 2000, 1000, 500],
+    clinics: [clinic(4, 0), clinic(0, 0), clinic(0, 0), clinic(0, 0)],
+    trips: [
+      trip(0, 0, 10),
+      trip(1, 1, 20),
+      trip(2, 1, 60),
+      trip(1, 2, 20),
+      trip(2, 2, 61),
+      trip(3, 3, 5),
+    ],
+  }
+
+  sites = [site(3, 2, 4, 10), site(2, 2, 4, 10), site(1, 2, 4, 10)]
+  Proposal { sample, sites, budget: 30, posts: 10 }
+}
+
+test "a site stays closed once others reach all of its people" {
+  found = outcome_of(province())
+  expect found.openings() == [(1, 3000), (3, 500)] and found.plan.budget_left == 10
+
+  rest = found.plan.rest
+  expect found.plan.team_posts == 4 and rest.added == [0, 4, 0, 0] and rest.unplaced == 2
+  expect found.has_scores([400.0, 200.0, 200.0, 400.0]) and is_close(rest.after.shortfall, 3.0)
+  expect rest.after.unreached == []
+}
+
+test "a dearer site comes later, and wins a tie if its clinic is earlier" {
+  var proposal = Proposal { ..province(), posts: 4 }
+  proposal.sites[2].cost = 20
+  found = outcome_of(proposal)
+  expect found.openings() == [(2, 2000), (1, 1000)] and found.plan.budget_left == 0
+  expect found.plan.team_posts == 4
+    and found.plan.rest.posts == []
+    and found.plan.rest.unplaced == 0
+  expect found.has_scores([400.0, 150.0, 100.0, 0.0]) and found.plan.rest.after.unreached == [3]
+
+  poorer = outcome_of(Proposal { ..proposal, budget: 29 })
+  expect poorer.openings() == [(2, 2000), (3, 500)] and poorer.plan.budget_left == 9
+  expect poorer.has_scores([400.0, 100.0, 0.0, 400.0])
+}
+
+test "a site opens if it brings the least reach or more" {
+  expect outcome_of(Proposal { ..province(), least_reach: 500 }) == outcome_of(province())
+
+  found = outcome_of(Proposal { ..province(), least_reach: 501 })
+  expect found.openings() == [(1, 3000)] and found.plan.budget_left == 20
+  expect found.plan.rest.unplaced == 4 and found.plan.rest.after.unreached == [3]
+}
+
+test "the least gain doesn't apply to teams" {
+  found = outcome_of(Proposal { ..province(), least_gain: 1400 })
+  expect found.openings() == [(1, 3000), (3, 500)]
+  expect found.plan.rest.added == [0, 2, 0, 0] and found.plan.rest.unplaced == 4
+
+  strict = outcome_of(Proposal { ..province(), least_gain: 4_294_967_295 })
+  expect strict.openings() == found.openings() and strict.plan.rest.unplaced == 6
+}
+
+test "posts that are too few for a team are placed" {
+  var proposal = Proposal { ..province(), posts: 3 }
+  proposal.sites[2].team = 4
+  found = outcome_of(proposal)
+  expect found.openings() == [(2, 2000)] and found.plan.budget_left == 20
+  expect found.plan.rest.posts == [2] and found.has_scores([400.0, 150.0, 0.0, 0.0])
+
+  after = found.plan.rest.after
+  expect after.unreached == [2, 3] and after.unreached_population == 1500
+}
+
+test "a hair more for each unit of cost is enough" {
+  sample = Sample {
+    populations: [4_294_967_295, 4_294_967_294],
+    clinics: [clinic(0, 0), clinic(0, 0)],
+    trips: [trip(0, 0, 0), trip(1, 1, 0)],
+  }
+
+  sites = [site(0, 1, 0, 4_294_967_294), site(1, 1, 0, 4_294_967_293)]
+  found = outcome_of(Proposal { sample, sites, budget: 4_294_967_295, posts: 2 })
+  expect found.openings() == [(1, 4_294_967_294)]
+  expect found.plan.budget_left == 2 and found.plan.rest.unplaced == 1
+}
+
+test "with no budget or no sites, it's a plan of posts alone" {
+  proposal = each(Proposal { ..province(), budget: 0 }, Proposal { ..province(), sites: [] })
+  found = outcome_of(proposal)
+  expect found.openings() == [] and found.plan.team_posts == 0
+  expect found.plan.budget_left == proposal.budget
+
+  var scores = proposal.sample.blank_scores()
+  expect found.plan.rest == reach.place_posts(proposal.sample.region(), 10, edit scores)
+  expect found.scores == scores
+  expect found.plan.rest.unplaced == 10 and found.plan.rest.after.unreached == [1, 2, 3]
+}
+
+// Returns why the sites were refused, and checks that the scores were left alone.
+fn refusal_of(proposal: Proposal) -> SiteProblem? {
+  var scores = proposal.sample.blank_scores()
+  _ = reach.open_clinics(
+    proposal.sample.region(),
+    proposal.offer(),
+    edit scores,
+  ) catch SiteProblem(problem) {
+    expect scores == proposal.sample.blank_scores()
+    return problem
+  }
+
+  none
+}
+
+test "a faulty site is refused, even if it would never open" {
+  valid = Proposal { ..province(), budget: each(30, 0) }
+  expect refusal_of(Proposal { ..valid, sites: valid.sites + [site(4, 1, 0, 1)] })
+    == :unknown_clinic(3)
+  expect refusal_of(Proposal { ..valid, sites: valid.sites + [site(0, 1, 0, 1)] })
+    == :already_open(3)
+  expect refusal_of(Proposal { ..valid, sites: valid.sites + [site(2, 1, 0, 1)] })
+    == :repeated_site(3)
+
+  var spoiled = copy valid
+  spoiled.sites[1] = site(2, 0, 4, 10)
+  expect refusal_of(spoiled) == :no_team(1)
+  spoiled.sites[1] = site(2, 2, 4, 0)
+  expect refusal_of(spoiled) == :no_cost(1)
+}
+
+test "a fault in the region or the scores is refused first" {
+  var proposal = province()
+  proposal.sites[0].cost = 0
+  proposal.sample.trips.push(trip(3, 4, 5))
+
+  var scores = proposal.sample.blank_scores()
+  (given, offer) = (proposal.sample.region(), proposal.offer())
+  expect reach.open_clinics(given, offer, edit scores[..3]) fails Problem.wrong_number_of_scores
+  expect reach.open_clinics(given, offer, edit scores) fails Problem.unknown_clinic(6)
+  expect scores == proposal.sample.blank_scores()
+}
+
+test "the rest is the plan for what the plain version's openings leave" {
+  given = random_proposal(u64(each(0..300)))
+  found = outcome_of(given)
+
+  var left = copy given
+  while model.next_site(left) is some(next) { left = model.with_opening(left, next) }
+  var scores = left.sample.blank_scores()
+  rest = reach.place_posts(left.sample.region(), left.posts, edit scores, left.least_gain)
+  expect found.plan.rest == rest and found.scores == scores
+  expect found.plan.budget_left == left.budget
+  expect found.plan.team_posts + rest.posts.size + rest.unplaced == given.posts
+  expect found.plan.openings.sum(made => made.brought)
+    == rest.after.reached_population - model.reached_population(given.sample)
+}
+
+test "the order of the sites and the trips makes no difference" (seed: u64) {
+  proposal = random_proposal(seed)
+  var turned = copy proposal
+  turned.sites.reverse()
+  turned.sample.trips.reverse()
+  expect outcome_of(turned) == outcome_of(proposal)
+}
+
+test "deleting the trips of the clinics that stay closed changes no answer" (seed: u64) {
+  proposal = random_proposal(seed)
+  found = outcome_of(proposal)
+
+  var trimmed = copy proposal
+  trimmed.sample.trips.retain(row => {
+    proposal.sample.clinics[row.clinic] != clinic(0, 0)
+      or found.plan.openings.any(made => made.clinic == row.clinic)
+  })
+
+  expect outcome_of(trimmed) == found
+}
