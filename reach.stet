@@ -29,6 +29,9 @@ pub data OpeningPlan {
   team_posts: Int,
   // The plan for the other posts, in the region where each opened clinic has its team and room.
   rest: Plan,
+  // The settlements whose score ends lower than in the region as given, in order.
+  worse_off: List<Int>,
+  worse_off_population: Int,
 }
 
 spec fn is_valid_call(region: Region, score_count: Int) -> Bool {
@@ -129,7 +132,7 @@ export fn open_clinics(region: Region, offer: Offer, edit scores: [F64]) -> Open
     fails Problem | SiteProblem {
   if scores.size != region.populations.size { fail Problem.wrong_number_of_scores }
 
-  _ = region.checked_trips_by_clinic()
+  before = access.current_scores(region, access.catchments_of(region))
   check_sites(region, offer.sites)
 
   choice = opening.choose(region, offer)
@@ -137,11 +140,22 @@ export fn open_clinics(region: Region, offer: Offer, edit scores: [F64]) -> Open
   (rest, after) = plan_and_scores(opened, choice.posts_left, offer.least_gain)
   write_points(after, edit scores)
 
+  // The floats would miss a small fall in a very high score.
+  var worse_off = List<Int>(), worse_off_population = 0
+  for settlement, people in region.populations {
+    if after[settlement] < before[settlement] {
+      worse_off.push(settlement)
+      worse_off_population += people
+    }
+  }
+
   OpeningPlan {
     openings: choice.openings,
     budget_left: choice.budget_left,
     team_posts: offer.posts - choice.posts_left,
     rest,
+    worse_off,
+    worse_off_population,
   }
 }
 

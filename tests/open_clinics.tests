@@ -5,7 +5,7 @@ import /opening { Opening }
 import /reach { OpeningPlan }
 import /region { Problem }
 import ./model
-import ./samples { Proposal, Sample, clinic, is_close, random_proposal, site, trip }
+import ./samples { Proposal, Sample, clinic, is_close, random_proposal, scores_of, site, trip }
 
 data Outcome { plan: OpeningPlan, scores: List<F64> }
 
@@ -51,7 +51,7 @@ test "a site stays closed once others reach all of its people" {
   rest = found.plan.rest
   expect found.plan.team_posts == 4 and rest.added == [0, 4, 0, 0] and rest.unplaced == 2
   expect found.has_scores([400.0, 200.0, 200.0, 400.0]) and is_close(rest.after.shortfall, 3.0)
-  expect rest.after.unreached == []
+  expect rest.after.unreached == [] and found.plan.worse_off == []
 }
 
 test "a dearer site comes later, and wins a tie if its clinic is earlier" {
@@ -95,6 +95,60 @@ test "posts that are too few for a team are placed" {
 
   after = found.plan.rest.after
   expect after.unreached == [2, 3] and after.unreached_population == 1500
+}
+
+// Settlement 1 is halfway between a good clinic and the site.
+fn valley(people: u32, posts: u32) -> Proposal {
+  sample = Sample {
+    populations: [people, people, 2 * people],
+    clinics: [clinic(6, 0), clinic(0, 0)],
+    trips: [trip(0, 0, 10), trip(1, 0, 30), trip(1, 1, 30), trip(2, 1, 10)],
+  }
+
+  Proposal { sample, sites: [site(1, 2, 5, 1)], budget: 1, posts }
+}
+
+test "a village that trades some of a good clinic for a thin one is listed as worse off" {
+  expect scores_of(valley(1000, 4).sample) == [300.0, 300.0, 0.0]
+
+  found = outcome_of(valley(1000, 4))
+  expect found.openings() == [(1, 2000)] and found.plan.rest.added == [0, 2]
+  expect found.has_scores([400.0, 280.0, 160.0])
+  expect found.plan.worse_off == [1] and found.plan.worse_off_population == 1000
+
+  even = outcome_of(valley(1000, 5))
+  expect even.has_scores([400.0, 300.0, 200.0])
+  expect even.plan.worse_off == [] and even.plan.worse_off_population == 0
+}
+
+test "rounding alone can make a settlement worse off, by a hair" {
+  // Unrounded, settlement 1 would score just the same.
+  proposal = valley(1017, 5)
+  found = outcome_of(proposal)
+  expect scores_of(proposal.sample)[1] == 294.985250742 and found.scores[1] == 294.985250741
+  expect found.plan.worse_off == [1]
+}
+
+test "a fall that's too small for the floats to show is listed" {
+  sample = Sample {
+    populations: [1, 4_000_000_000, 4_000_000_000],
+    clinics: [clinic(4_000_000_000, 0), clinic(10, 0), clinic(0, 0)],
+    trips: [trip(0, 0, 0), trip(0, 1, 0), trip(0, 2, 0), trip(1, 1, 0), trip(2, 2, 0)],
+  }
+
+  found = outcome_of(Proposal { sample, sites: [site(2, 1, 0, 1)], budget: 1, posts: 1 })
+  expect found.scores[0] == scores_of(sample)[0] and found.plan.worse_off == [0]
+}
+
+test "those who are listed as worse off are just those whose scores fall" {
+  proposal = random_proposal(u64(each(0..300)))
+  found = outcome_of(proposal)
+  before = scores_of(proposal.sample)
+
+  // These scores are small enough for floats to keep every billionth.
+  fallen = List.filled_by(before.size, at => at).filter(at => found.scores[at] < before[at])
+  expect found.plan.worse_off == fallen
+  expect found.plan.worse_off_population == fallen.sum(at => Int(proposal.sample.populations[at]))
 }
 
 test "a hair more for each unit of cost is enough" {
