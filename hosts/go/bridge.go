@@ -23,13 +23,17 @@ var _ embed.FS
 
 var maxPopulation = int64(C.max_population())
 
-// The library reads Go's clinics and trips in place. These stop compiling if the layouts differ.
+// The library reads Go's clinics, trips and sites in place. These stop compiling if the layouts differ.
 var (
 	_ [unsafe.Sizeof(Clinic{})]byte         = [C.sizeof_reach_Clinic]byte{}
 	_ [unsafe.Offsetof(Clinic{}.Room)]byte  = [unsafe.Offsetof(C.reach_Clinic{}.room)]byte{}
 	_ [unsafe.Sizeof(Trip{})]byte           = [C.sizeof_reach_Trip]byte{}
 	_ [unsafe.Offsetof(Trip{}.Clinic)]byte  = [unsafe.Offsetof(C.reach_Trip{}.clinic)]byte{}
 	_ [unsafe.Offsetof(Trip{}.Minutes)]byte = [unsafe.Offsetof(C.reach_Trip{}.minutes)]byte{}
+	_ [unsafe.Sizeof(Site{})]byte           = [C.sizeof_reach_Site]byte{}
+	_ [unsafe.Offsetof(Site{}.Team)]byte    = [unsafe.Offsetof(C.reach_Site{}.team)]byte{}
+	_ [unsafe.Offsetof(Site{}.Room)]byte    = [unsafe.Offsetof(C.reach_Site{}.room)]byte{}
+	_ [unsafe.Offsetof(Site{}.Cost)]byte    = [unsafe.Offsetof(C.reach_Site{}.cost)]byte{}
 )
 
 // call holds what one call into the library needs. Its results are only valid until end.
@@ -72,6 +76,17 @@ func (c *call) region(region Region) *C.reach_Region {
 	return lent
 }
 
+func (c *call) offer(offer Offer) *C.reach_Offer {
+	lent := &C.reach_Offer{
+		budget:      C.uint32_t(offer.Budget),
+		posts:       C.uint32_t(offer.Posts),
+		least_reach: C.uint32_t(offer.LeastReach),
+		least_gain:  C.uint32_t(offer.LeastGain),
+	}
+	lent.sites.data, lent.sites.size = lend[C.reach_Site](c, offer.Sites)
+	return lent
+}
+
 func (c *call) scores(scores []float64) (lent C.reach_MutableF64Slice) {
 	lent.data, lent.size = lend[C.double](c, scores)
 	return lent
@@ -103,14 +118,51 @@ func placePosts(region Region, offered, leastGain uint32, scores []float64) (Pla
 	if result.kind != C.reach_PlanOrProblem_ok {
 		return Plan{}, problemError((*C.reach_Problem)(unsafe.Pointer(&result.anon0)))
 	}
+	return goPlan((*C.reach_Plan)(unsafe.Pointer(&result.anon0))), nil
+}
 
-	plan := (*C.reach_Plan)(unsafe.Pointer(&result.anon0))
+func openClinics(region Region, offer Offer, scores []float64) (OpeningPlan, error) {
+	c := beginCall()
+	defer c.end()
+
+	var result C.reach_OpeningPlanOrProblemOrSiteProblem
+	if C.reach_try_open_clinics(c.heap, c.region(region), c.offer(offer), c.scores(scores), &result) != C.reach_RETURNED {
+		return OpeningPlan{}, stopError()
+	}
+	if result.kind != C.reach_OpeningPlanOrProblemOrSiteProblem_ok {
+		failure := (*C.reach_ProblemOrSiteProblem)(unsafe.Pointer(&result.anon0))
+		if failure.kind == C.reach_ProblemOrSiteProblem_SiteProblem {
+			return OpeningPlan{}, siteError((*C.reach_SiteProblem)(unsafe.Pointer(&failure.anon0)))
+		}
+		return OpeningPlan{}, problemError((*C.reach_Problem)(unsafe.Pointer(&failure.anon0)))
+	}
+
+	plan := (*C.reach_OpeningPlan)(unsafe.Pointer(&result.anon0))
+	return OpeningPlan{
+		Openings:           goOpenings(plan.openings),
+		BudgetLeft:         int64(plan.budget_left),
+		TeamPosts:          int(plan.team_posts),
+		Rest:               goPlan(&plan.rest),
+		WorseOff:           goInts(plan.worse_off),
+		WorseOffPopulation: int64(plan.worse_off_population),
+	}, nil
+}
+
+func goOpenings(list C.reach_OpeningList) []Opening {
+	openings := make([]Opening, list.size)
+	for i, item := range unsafe.Slice(list.data, list.size) {
+		openings[i] = Opening{Clinic: int(item.clinic), Brought: int64(item.brought)}
+	}
+	return openings
+}
+
+func goPlan(plan *C.reach_Plan) Plan {
 	return Plan{
 		Posts:    goInts(plan.posts),
 		Added:    goInts(plan.added),
 		Unplaced: int(plan.unplaced),
 		After:    goReport(&plan.after),
-	}, nil
+	}
 }
 
 func goReport(report *C.reach_Report) Report {
@@ -160,4 +212,24 @@ func problemError(problem *C.reach_Problem) error {
 		return inTrip(ErrRepeatedTrip)
 	}
 	panic(fmt.Sprintf("reach: the library has a new kind of problem, %d", problem.kind))
+}
+
+func siteError(problem *C.reach_SiteProblem) error {
+	inSite := func(err error) error {
+		return &SiteError{Index: int(*(*C.int64_t)(unsafe.Pointer(&problem.anon0))), Err: err}
+	}
+
+	switch problem.kind {
+	case C.reach_SiteProblem_unknown_clinic:
+		return inSite(ErrUnknownClinic)
+	case C.reach_SiteProblem_already_open:
+		return inSite(ErrAlreadyOpen)
+	case C.reach_SiteProblem_repeated_site:
+		return inSite(ErrRepeatedSite)
+	case C.reach_SiteProblem_no_team:
+		return inSite(ErrNoTeam)
+	case C.reach_SiteProblem_no_cost:
+		return inSite(ErrNoCost)
+	}
+	panic(fmt.Sprintf("reach: the library has a new kind of problem with a site, %d", problem.kind))
 }

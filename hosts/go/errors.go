@@ -15,10 +15,16 @@ var (
 	ErrUnknownSettlement = errors.New("its settlement isn't in the region")
 	ErrUnknownClinic     = errors.New("its clinic isn't in the region")
 	ErrRepeatedTrip      = errors.New("another trip joins the same settlement and clinic")
+
+	// These come inside a SiteError, and so may ErrUnknownClinic.
+	ErrAlreadyOpen  = errors.New("its clinic is already open")
+	ErrRepeatedSite = errors.New("another site names the same clinic")
+	ErrNoTeam       = errors.New("its team must be at least 1")
+	ErrNoCost       = errors.New("its cost must be at least 1")
 )
 
-// ErrStopped means that the scores overlap the region, or that the library was refused memory or met
-// a bug of its own. If it's Go that runs out of memory, the program ends instead.
+// ErrStopped means that the scores overlap the region or the sites, or that the library was refused
+// memory or met a bug of its own. If it's Go that runs out of memory, the program ends instead.
 var ErrStopped = errors.New("reach: the call was stopped")
 
 // TripError says which row of the travel-time table was refused.
@@ -29,3 +35,12 @@ type TripError struct {
 
 func (e *TripError) Error() string { return fmt.Sprintf("reach: trip %d: %v", e.Index, e.Err) }
 func (e *TripError) Unwrap() error { return e.Err }
+
+// SiteError says which site was refused.
+type SiteError struct {
+	Index int // An index into Offer.Sites.
+	Err   error
+}
+
+func (e *SiteError) Error() string { return fmt.Sprintf("reach: site %d: %v", e.Index, e.Err) }
+func (e *SiteError) Unwrap() error { return e.Err }

@@ -1,5 +1,5 @@
-// Package reach scores each settlement's access to health workers, and places new posts where
-// shortages are deepest.
+// Package reach scores each settlement's access to health workers, opens clinics for those who are
+// out of reach, and places new posts where shortages are deepest.
 //
 // It keeps no state, so any number of goroutines may call it at once, each with its own scores.
 package reach
@@ -52,6 +52,44 @@ type Plan struct {
 	After    Report // The region as it would be with the new posts filled.
 }
 
+// Site is a closed clinic that could open. One that isn't built yet is listed in the region as
+// closed, with its trips.
+type Site struct {
+	Clinic uint32 // An index into Region.Clinics.
+	Team   uint32 // The staff that it opens with, at least 1.
+	Room   uint32 // How many posts it can take on top of those.
+	Cost   uint32 // At least 1.
+}
+
+// Offer is what a plan that opens clinics has to spend. Like a Region, it's read in place.
+type Offer struct {
+	Sites      []Site // In any order, with at most one for each clinic.
+	Budget     uint32 // The most that the openings may cost.
+	Posts      uint32 // The teams come out of these first.
+	LeastReach uint32 // The fewest people that are worth an opening.
+	LeastGain  uint32 // As for PlacePostsWithLeastGain. It doesn't apply to teams.
+}
+
+// Opening is a site that opened.
+type Opening struct {
+	Clinic  int   // An index into Region.Clinics.
+	Brought int64 // How many people could reach it, and no other open clinic, when it opened.
+}
+
+// OpeningPlan says which clinics open, and where the other posts go.
+type OpeningPlan struct {
+	Openings   []Opening // In the order that they were chosen.
+	BudgetLeft int64
+	TeamPosts  int // How many of the posts went to teams.
+
+	// The plan for the other posts, in the region where each opened clinic has its team and room.
+	Rest Plan
+
+	// The settlements whose score ends lower than in the region as given, in order.
+	WorseOff           []int
+	WorseOffPopulation int64
+}
+
 // Assess fills scores with each settlement's access, in workers for each 100,000 people. It must
 // have one item for each settlement, and is left as it was if the region is refused.
 func Assess(region Region, scores []float64) (Report, error) {
@@ -69,4 +107,11 @@ func PlacePosts(region Region, offered uint32, scores []float64) (Plan, error) {
 // The last posts of a large city gain little too, so see README.md for how to choose it.
 func PlacePostsWithLeastGain(region Region, offered, leastGain uint32, scores []float64) (Plan, error) {
 	return placePosts(region, offered, leastGain, scores)
+}
+
+// OpenClinics opens sites one at a time, each the one that brings the most people within reach for
+// its cost, until none can open. It then places the posts that their teams leave, and fills scores,
+// as PlacePostsWithLeastGain would with those clinics open.
+func OpenClinics(region Region, offer Offer, scores []float64) (OpeningPlan, error) {
+	return openClinics(region, offer, scores)
 }

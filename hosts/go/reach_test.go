@@ -196,6 +196,9 @@ func TestRefusals(t *testing.T) {
 		if _, err := PlacePosts(region, 1, scores); !errors.Is(err, c.want) || err.Error() != c.message {
 			t.Errorf("PlacePosts gave %v, want %s", err, c.message)
 		}
+		if _, err := OpenClinics(region, Offer{Posts: 1}, scores); !errors.Is(err, c.want) || err.Error() != c.message {
+			t.Errorf("OpenClinics gave %v, want %s", err, c.message)
+		}
 		if scores[0] != -1 {
 			t.Errorf("%v changed the scores", c.want)
 		}
