@@ -133,3 +133,66 @@ func TestALargeCountryOfRoundNumbers(t *testing.T) {
 		}
 	}
 }
+
+// A quarter of the country has no open clinic, and each of its 10,000 closed ones is a site.
+func TestOpeningClinicsInALargeCountry(t *testing.T) {
+	const side, team, openings = 200, 40, 2000
+	region, rng := country(), rand.New(rand.NewSource(2))
+	offer := Offer{Budget: 1_000_000, Posts: team * openings}
+	for clinic := range uint32(side * side) {
+		if clinic/side < side/2 && clinic%side < side/2 {
+			region.Clinics[clinic] = Clinic{}
+			offer.Sites = append(offer.Sites, Site{clinic, team, 100, uint32(100 + rng.Intn(400))})
+		}
+	}
+
+	scoresBefore, scores := make([]float64, len(region.Populations)), make([]float64, len(region.Populations))
+	before, err := Assess(region, scoresBefore)
+	if err != nil {
+		t.Fatal(err)
+	}
+
+	start := time.Now()
+	plan, err := OpenClinics(region, offer, scores)
+	if err != nil {
+		t.Fatal(err)
+	}
+	t.Logf("opened %d of %d sites in %v", len(plan.Openings), len(offer.Sites), time.Since(start))
+
+	if len(plan.Openings) != openings || plan.TeamPosts != team*openings {
+		t.Fatalf("%d opened, with %d posts", len(plan.Openings), plan.TeamPosts)
+	}
+
+	var spent, brought int64
+	last, lastCost := plan.Openings[0], int64(1)
+	for _, opening := range plan.Openings {
+		cost := int64(offer.Sites[opening.Clinic/side*(side/2)+opening.Clinic%side].Cost)
+		if opening.Brought*lastCost > last.Brought*cost {
+			t.Fatalf("%+v is better for its cost than %+v, which opened before it", opening, last)
+		}
+		last, lastCost = opening, cost
+		spent, brought = spent+cost, brought+opening.Brought
+		region.Clinics[opening.Clinic] = Clinic{Staff: team, Room: 100}
+	}
+	if fall := before.UnreachedPopulation - plan.Rest.After.UnreachedPopulation; brought != fall {
+		t.Errorf("the openings brought %d people, and %d fewer are out of reach", brought, fall)
+	}
+	if spent+plan.BudgetLeft != int64(offer.Budget) || plan.BudgetLeft < 0 {
+		t.Errorf("the openings cost %d, and %d is left", spent, plan.BudgetLeft)
+	}
+
+	var fallen []int
+	for i, score := range scores {
+		if score < scoresBefore[i] {
+			fallen = append(fallen, i)
+		}
+	}
+	if len(fallen) == 0 || !slices.Equal(plan.WorseOff, fallen) {
+		t.Errorf("%d settlements are listed as worse off, and %d are", len(plan.WorseOff), len(fallen))
+	}
+
+	hired := make([]float64, len(region.Populations))
+	if _, err := Assess(region, hired); err != nil || !slices.Equal(scores, hired) {
+		t.Errorf("the scores aren't those of the region with its clinics open: %v", err)
+	}
+}
