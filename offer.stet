@@ -1,6 +1,7 @@
 // What a plan that opens clinics is given, and the checks that its sites have to pass.
 
 import ./region { Region }
+import ./sharing { is_open }
 
 // A closed clinic that could open. `team` is the staff that it would open with, and `room` is for
 // posts on top of those.
@@ -27,10 +28,41 @@ pub type SiteProblem =
   | no_team(Int)
   | no_cost(Int)
 
+// True if the library has to accept these sites.
+pub spec fn are_valid_sites(region: Region, sites: [Site]) -> Bool {
+  sites.all_distinct(site => site.clinic) and every site in sites {
+    site.clinic < region.clinics.size
+      and not is_open(region, site.clinic)
+      and site.team > 0
+      and site.cost > 0
+  }
+}
+
+// True if the site that this problem names has that fault.
+pub spec fn has_site_problem(region: Region, sites: [Site], problem: SiteProblem) -> Bool {
+  match problem {
+    :unknown_clinic(at) => sites.get(at) is some(site) and site.clinic >= region.clinics.size
+    :already_open(at) => sites.get(at) is some(site) and is_open(region, site.clinic)
+    :repeated_site(at) => sites.get(at) is some(site)
+      and any other in sites[..at] { other.clinic == site.clinic }
+    :no_team(at) => sites.get(at) is some(site) and site.team == 0
+    :no_cost(at) => sites.get(at) is some(site) and site.cost == 0
+  }
+}
+
 // Fails at the first site that can't be used, whether or not it would ever open.
 pub fn check_sites(region: Region, sites: [Site]) fails SiteProblem {
+  claim never panics
+  claim succeeds == are_valid_sites(region, sites)
+  claim if fails problem { has_site_problem(region, sites, problem) }
+
   var has_site = List.filled(region.clinics.size, false)
   for at, site in sites {
+    invariant are_valid_sites(region, sites[..at])
+    invariant every clinic, is_named in has_site {
+      is_named == any done in sites[..at] { done.clinic == clinic }
+    }
+
     if site.clinic >= region.clinics.size { fail :unknown_clinic(at) }
     if not region.clinics[site.clinic].is_closed() { fail :already_open(at) }
     if has_site[site.clinic] { fail :repeated_site(at) }
