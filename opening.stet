@@ -1,7 +1,7 @@
 // Opens sites one at a time, each the one that brings the most people within reach for its cost.
 
-import ./offer { Offer, Site }
-import ./region { Clinic, Region }
+import ./offer { Offer, Site, are_valid_sites }
+import ./region { Clinic, Region, is_valid }
 import ./tally { Tally }
 
 // `brought` is how many people could reach this clinic, and no other, when it opened.
@@ -27,6 +27,8 @@ fn comes_first(a: Candidate, b: Candidate) -> Bool {
 fn worth_of(people: Int, cost: u32) -> i128 { i128(people) * (1 << 64) / cost }
 
 pub fn choose(region: Region, offer: Offer) -> Choice {
+  proved require is_valid(region) and are_valid_sites(region, offer.sites)
+
   var counts = Tally(region)
   var queue = Heap<Candidate>()
   for site in offer.sites {
