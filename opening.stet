@@ -1,7 +1,13 @@
 // Opens sites one at a time, each the one that brings the most people within reach for its cost.
 
+part proofs/opening
+
 import ./offer { Offer, Site, are_valid_sites }
 import ./region { Clinic, Region, is_valid }
+import ./siting {
+  can_open, clinic_after, clinics_of, each_opening_is_best, is_best_opening, is_preferred,
+  no_site_can_open, people_brought, site_at, total_cost, total_teams,
+}
 import ./tally { Tally }
 
 // `brought` is how many people could reach this clinic, and no other, when it opened.
@@ -24,14 +30,34 @@ fn comes_first(a: Candidate, b: Candidate) -> Bool {
 
 // Returns the people that a site brings for each 2^64 units of cost. Two ratios that differ do so
 // by at least 1 over the product of their costs, so rounding these down never makes them equal.
-fn worth_of(people: Int, cost: u32) -> i128 { i128(people) * (1 << 64) / cost }
+fn worth_of(people: Int, cost: u32) -> i128 {
+  proved require 0 <= people <= 30_000_000_000 and cost > 0
+  claim result == exact_worth(people, cost)
+
+  i128(people) * (1 << 64) / cost
+}
 
 pub fn choose(region: Region, offer: Offer) -> Choice {
   proved require is_valid(region) and are_valid_sites(region, offer.sites)
+  claim terminates
+  claim never panics
+  claim each_opening_is_best(region, offer, result.openings)
+  claim no_site_can_open(region, offer, result.openings)
+  claim total_cost(offer, result.openings) + result.budget_left == offer.budget
+  claim total_teams(offer, result.openings) + result.posts_left == offer.posts
+  claim result.posts_left <= offer.posts
+  claim result.clinics.size == region.clinics.size and every at, clinic in result.clinics {
+    clinic == clinic_after(region, offer, result.openings, at)
+  }
 
   var counts = Tally(region)
   var queue = Heap<Candidate>()
-  for site in offer.sites {
+  for at, site in offer.sites {
+    invariant is_heap(queue.items(), comes_first)
+    invariant every done in offer.sites[..at] { is_queued(queue.items(), done) }
+    invariant every candidate in queue.items() { is_upper_bound(offer, counts.brings, candidate) }
+
+    proof siting.brought_fit(region, [], site.clinic)
     worth = worth_of(counts.brings[site.clinic], site.cost)
     queue.push(Candidate { worth, site }, comes_first)
   }
@@ -41,7 +67,28 @@ pub fn choose(region: Region, offer: Offer) -> Choice {
 
   // An opening can only lower what the others bring. So the worths in the queue are upper bounds,
   // and if the first is still right, no other site needs to be looked at.
-  while queue.pop(comes_first) is some(first) {
+  loop {
+    // Each pass opens a site, drops one, or lowers the worth that's queued for one.
+    decreases queued_worths(queue.items())
+
+    invariant identical(counts.region, region) and counts.opened == clinics_of(openings)
+    invariant total_cost(offer, openings) + budget_left == offer.budget
+    invariant total_teams(offer, openings) + posts_left == offer.posts and posts_left <= offer.posts
+    invariant clinics.size == region.clinics.size
+      and every at, clinic in clinics { clinic == clinic_after(region, offer, openings, at) }
+
+    // The openings so far follow the rules, and the queue overlooks no site that could be next.
+    invariant each_opening_is_best(region, offer, openings)
+    invariant is_heap(queue.items(), comes_first)
+    invariant every candidate in queue.items() { is_upper_bound(offer, counts.brings, candidate) }
+    invariant every site in offer.sites {
+      if can_open(region, offer, openings, site) { is_queued(queue.items(), site) }
+    }
+
+    spec queued = queue.items()
+    first = queue.pop(comes_first) else break
+    prove 0 <= queued_worths(queue.items())
+      and queued_worths(queue.items()) == queued_worths(queued) - first.worth - 1
     site = first.site
     people = counts.brings[site.clinic]
 
@@ -49,17 +96,55 @@ pub fn choose(region: Region, offer: Offer) -> Choice {
     if people == 0 or people < offer.least_reach { continue }
     if site.cost > budget_left or site.team > posts_left { continue }
 
+    proof siting.brought_fit(region, counts.opened, site.clinic)
     worth = worth_of(people, site.cost)
     if worth < first.worth {
       queue.push(Candidate { worth, site }, comes_first)
       continue
     }
 
+    made = Opening { clinic: site.clinic, brought: people }
+    prove site_at(offer, site.clinic) == site
+    prove every rival in offer.sites {
+      if can_open(region, offer, openings, rival) { is_preferred(region, openings, site, rival) }
+    } by {
+      prove exact_worth(counts.brings[rival.clinic], rival.cost) < worth
+        or (exact_worth(counts.brings[rival.clinic], rival.cost) == worth
+          and site.clinic <= rival.clinic)
+      worths_are_exact(people, site.cost, counts.brings[rival.clinic], rival.cost)
+      worths_are_exact(counts.brings[rival.clinic], rival.cost, people, site.cost)
+    }
+
+    prove is_best_opening(region, offer, openings, made)
+
+    spec brought = counts.brings
+    spec earlier = openings
     counts.open(site.clinic)
-    openings.push(Opening { clinic: site.clinic, brought: people })
+    prove every at, now in counts.brings {
+      0 <= now <= brought[at] and (at != site.clinic or now == 0)
+    } by {
+      siting.opening_lowers_the_rest(region, clinics_of(openings), site.clinic, at)
+    }
+
+    prove every candidate in queue.items() { is_upper_bound(offer, counts.brings, candidate) } by {
+      fewer_are_worth_less(
+        counts.brings[candidate.site.clinic],
+        brought[candidate.site.clinic],
+        candidate.site.cost,
+      )
+    }
+
+    openings.push(made)
     clinics[site.clinic] = Clinic { staff: site.team, room: site.room }
     budget_left -= site.cost
     posts_left -= site.team
+
+    prove clinics_of(openings) == clinics_of(earlier) + [site.clinic]
+    prove every other in offer.sites {
+      if can_open(region, offer, openings, other) {
+        can_open(region, offer, earlier, other) and other != site
+      }
+    }
   }
 
   Choice { openings, clinics, budget_left, posts_left }

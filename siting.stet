@@ -1,7 +1,12 @@
 // Says what it means for each opening to be the best that could be made. Only claims use this. It
 // counts people afresh from the region, and calls none of the code that chooses sites.
 
-import ./region { Region, can_reach_a_clinic }
+part proofs/siting
+
+import ./offer { Offer, Site }
+import ./opening { Opening }
+import ./proofs/bounds
+import ./region { Clinic, Region, can_reach_a_clinic, is_valid }
 import ./sharing { people_in, settlements }
 
 // True if a settlement can get to a clinic within the time limit, whether or not that's open.
@@ -22,4 +27,73 @@ pub spec fn people_waiting(region: Region, opened: [Int], settlement: Int) -> In
 pub spec fn people_brought(region: Region, opened: [Int], clinic: Int) -> Int {
   settlements(region)
     .sum(at => if is_near(region, at, clinic) { people_waiting(region, opened, at) } else { 0 })
+}
+
+pub spec fn clinics_of(openings: [Opening]) -> [Int] { openings.map(made => made.clinic) }
+
+pub spec fn site_at(offer: Offer, clinic: Int) -> Site? {
+  offer.sites.first_where(site => site.clinic == clinic)
+}
+
+pub spec fn total_cost(offer: Offer, openings: [Opening]) -> Int {
+  openings.sum(made => site_at(offer, made.clinic)?.cost else 0)
+}
+
+pub spec fn total_teams(offer: Offer, openings: [Opening]) -> Int {
+  openings.sum(made => site_at(offer, made.clinic)?.team else 0)
+}
+
+// True if a site brings enough people, and what the earlier openings left covers its cost and its
+// team.
+pub spec fn can_open(region: Region, offer: Offer, earlier: [Opening], site: Site) -> Bool {
+  people = people_brought(region, clinics_of(earlier), site.clinic)
+  people > 0
+    and people >= offer.least_reach
+    and total_cost(offer, earlier) + site.cost <= offer.budget
+    and total_teams(offer, earlier) + site.team <= offer.posts
+}
+
+// True if `site` brings more people for each unit of cost than `rival`, or just as many and isn't
+// later in the region.
+pub spec fn is_preferred(region: Region, earlier: [Opening], site: Site, rival: Site) -> Bool {
+  ours = people_brought(region, clinics_of(earlier), site.clinic) * rival.cost
+  theirs = people_brought(region, clinics_of(earlier), rival.clinic) * site.cost
+  ours > theirs or (ours == theirs and site.clinic <= rival.clinic)
+}
+
+// True if an opening is of the best site that could open, and says how many people that brought.
+pub spec fn is_best_opening(
+  region: Region,
+  offer: Offer,
+  earlier: [Opening],
+  made: Opening,
+) -> Bool {
+  site = site_at(offer, made.clinic) else return false
+  made.brought == people_brought(region, clinics_of(earlier), made.clinic)
+    and can_open(region, offer, earlier, site)
+    and every rival in offer.sites {
+      if can_open(region, offer, earlier, rival) { is_preferred(region, earlier, site, rival) }
+    }
+}
+
+pub spec fn each_opening_is_best(region: Region, offer: Offer, openings: [Opening]) -> Bool {
+  every at, made in openings { is_best_opening(region, offer, openings[..at], made) }
+}
+
+pub spec fn no_site_can_open(region: Region, offer: Offer, openings: [Opening]) -> Bool {
+  every site in offer.sites { not can_open(region, offer, openings, site) }
+}
+
+// Returns a clinic with its site's team and room if it has opened, and otherwise as it was given.
+pub spec fn clinic_after(region: Region, offer: Offer, openings: [Opening], at: Int) -> Clinic {
+  if clinics_of(openings).has(at) and site_at(offer, at) is some(site) {
+    Clinic { staff: site.team, room: site.room }
+  } else {
+    region.clinics.get(at) else Clinic { staff: 0, room: 0 }
+  }
+}
+
+pub spec fn with_openings(region: Region, offer: Offer, openings: [Opening]) -> Region {
+  clinics = range_list(0, region.clinics.size).map(at => clinic_after(region, offer, openings, at))
+  Region { ..region, clinics }
 }
