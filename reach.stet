@@ -2,13 +2,17 @@
 // and places new posts where shortages are deepest.
 
 import ./access { Score }
-import ./greedy { each_gains_enough, each_is_best, no_post_gains_enough }
-import ./offer { Offer, SiteProblem, check_sites }
+import ./greedy { each_gains_enough, each_is_best, is_plan, no_post_gains_enough }
+import ./offer { Offer, SiteProblem, are_valid_sites, check_sites, has_site_problem }
 import ./opening { Opening }
 import ./placement
-import ./region { Problem, Region, has_problem, is_valid }
+import ./region { Problem, Region, can_reach_a_clinic, has_problem, is_valid }
 import ./report { Report, has_reached_mean, has_reached_shortage, report_on, sets_unreached_apart }
-import ./sharing { are_given_scores }
+import ./sharing { are_given_scores, are_scores, people_in, score, settlements }
+import ./siting {
+  each_opening_is_best, no_site_can_open, people_out_of_reach, total_cost, total_teams,
+  with_openings,
+}
 
 pub data Plan {
   // The clinic of each post that was placed, in the order that they were chosen.
@@ -44,6 +48,20 @@ spec fn has_fault(region: Region, score_count: Int, problem: Problem) -> Bool {
   } else {
     has_problem(region, problem)
   }
+}
+
+// True if a plan meets all that `place_posts` claims of one.
+pub spec fn is_plan_for(plan: Plan, region: Region, offered: Int, least_gain: Int) -> Bool {
+  plan.posts.size + plan.unplaced == offered
+    and plan.added.sum() + plan.unplaced == offered
+    and plan.added.size == region.clinics.size
+    and every at, added in plan.added {
+      added == plan.posts.count_of(at) and added <= region.clinics[at].room
+    }
+    and is_plan(region, plan.posts, offered, least_gain)
+    and sets_unreached_apart(plan.after, region)
+    and has_reached_mean(plan.after, region, plan.posts)
+    and has_reached_shortage(plan.after, region, plan.posts)
 }
 
 // Fills `scores` with each settlement's access, in workers for each 100,000 people. A call that
@@ -130,6 +148,59 @@ export fn place_posts(region: Region, offered: u32, edit scores: [F64], least_ga
 // as they were.
 export fn open_clinics(region: Region, offer: Offer, edit scores: [F64]) -> OpeningPlan
     fails Problem | SiteProblem {
+  // Every call ends, and every sum and index fits.
+  claim terminates
+  claim never panics
+
+  // A call is only refused for a fault that it has, and then it changes nothing.
+  claim succeeds
+    == (is_valid_call(region, (old scores).size) and are_valid_sites(region, offer.sites))
+  claim if fails Problem(problem) { has_fault(region, (old scores).size, problem) }
+  claim if fails SiteProblem(problem) { has_site_problem(region, offer.sites, problem) }
+  claim if fails { identical(scores, old scores) }
+
+  // The openings never cost more than the budget.
+  claim if succeeds {
+    result.budget_left >= 0
+      and total_cost(offer, result.openings) + result.budget_left == offer.budget
+  }
+
+  // No post is lost or made up.
+  claim if succeeds {
+    result.team_posts == total_teams(offer, result.openings)
+      and result.rest.unplaced >= 0
+      and result.team_posts + result.rest.posts.size + result.rest.unplaced == offer.posts
+  }
+
+  // Each opening is the best that could be made then, and none is held back.
+  claim if succeeds { each_opening_is_best(region, offer, result.openings) }
+  claim if succeeds { no_site_can_open(region, offer, result.openings) }
+
+  // Nobody is counted as brought twice, and nobody is put out of reach.
+  claim if succeeds {
+    result.openings.sum(made => made.brought)
+      == people_out_of_reach(region) - result.rest.after.unreached_population
+  }
+
+  claim if succeeds {
+    every at in result.rest.after.unreached { not can_reach_a_clinic(region, at) }
+  }
+
+  // The rest is a plan of the remaining posts, in the region with those clinics open.
+  claim if succeeds {
+    after = with_openings(region, offer, result.openings)
+    is_plan_for(result.rest, after, offer.posts - result.team_posts, offer.least_gain)
+      and are_given_scores(after, result.rest.posts, scores)
+  }
+
+  // Just those who end worse off are listed.
+  claim if succeeds {
+    after = with_openings(region, offer, result.openings)
+    result.worse_off == settlements(region)
+        .filter(at => score(after, result.rest.posts, at) < score(region, [], at))
+      and result.worse_off_population == result.worse_off.sum(at => people_in(region, at))
+  }
+
   if scores.size != region.populations.size { fail Problem.wrong_number_of_scores }
 
   before = access.current_scores(region, access.catchments_of(region))
@@ -137,12 +208,20 @@ export fn open_clinics(region: Region, offer: Offer, edit scores: [F64]) -> Open
 
   choice = opening.choose(region, offer)
   opened = Region { ..region, clinics: choice.clinics }
+  prove identical(opened, with_openings(region, offer, choice.openings))
+  proof siting.brought_add_up(region, offer, choice.openings)
   (rest, after) = plan_and_scores(opened, choice.posts_left, offer.least_gain)
   write_points(after, edit scores)
 
   // The floats would miss a small fall in a very high score.
   var worse_off = List<Int>(), worse_off_population = 0
   for settlement, people in region.populations {
+    invariant worse_off == range_list(0, settlement)
+      .filter(at => score(opened, rest.posts, at) < score(region, [], at))
+    invariant worse_off_population == worse_off.sum(at => people_in(region, at))
+    invariant worse_off_population <= region.populations[..settlement].sum()
+
+    prove region.populations[..settlement].sum() + people <= 30_000_000_000
     if after[settlement] < before[settlement] {
       worse_off.push(settlement)
       worse_off_population += people
@@ -160,6 +239,13 @@ export fn open_clinics(region: Region, offer: Offer, edit scores: [F64]) -> Open
 }
 
 fn plan_and_scores(region: Region, offered: u32, least_gain: u32) -> (Plan, List<Score>) {
+  claim terminates
+  claim never panics
+  claim succeeds == is_valid(region)
+  claim if fails problem { has_problem(region, problem) }
+  claim if succeeds { is_plan_for(result.0, region, offered, least_gain) }
+  claim if succeeds { are_scores(region, result.0.posts, result.1) }
+
   catchments = access.catchments_of(region)
   var exact_scores = access.current_scores(region, catchments)
   posts = placement.place(region, catchments, offered, least_gain, edit exact_scores)

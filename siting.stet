@@ -3,17 +3,22 @@
 
 part proofs/siting
 
-import ./offer { Offer, Site }
+import ./offer { Offer, Site, are_valid_sites }
 import ./opening { Opening }
 import ./proofs/bounds
 import ./region { Clinic, Region, can_reach_a_clinic, is_valid }
-import ./sharing { people_in, settlements }
+import ./sharing { is_open, people_in, settlements }
 
 // True if a settlement can get to a clinic within the time limit, whether or not that's open.
 pub spec fn is_near(region: Region, settlement: Int, clinic: Int) -> Bool {
   any trip in region.trips {
     trip.settlement == settlement and trip.clinic == clinic and trip.minutes <= region.max_minutes
   }
+}
+
+pub spec fn people_out_of_reach(region: Region) -> Int {
+  settlements(region)
+    .sum(at => if can_reach_a_clinic(region, at) { 0 } else { people_in(region, at) })
 }
 
 // Returns a settlement's people if they're still out of reach once these clinics open, or else 0.

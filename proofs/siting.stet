@@ -14,3 +14,73 @@ pub proof fn opening_lowers_the_rest(region: Region, opened: [Int], next: Int, c
     <= people_brought(region, opened, clinic)
   claim people_brought(region, opened + [next], next) == 0
 }
+
+spec fn all_waiting(region: Region, opened: [Int]) -> Int {
+  settlements(region).sum(at => people_waiting(region, opened, at))
+}
+
+// Each opening takes just the people that it brought off those who are waiting.
+proof fn waiting_fall(region: Region, offer: Offer, openings: [Opening], count: Int) {
+  require each_opening_is_best(region, offer, openings), 0 <= count <= openings.size
+  claim openings[..count].sum(made => made.brought)
+    == people_out_of_reach(region) - all_waiting(region, clinics_of(openings[..count]))
+
+  if count > 0 {
+    last = count - 1
+    waiting_fall(region, offer, openings, last)
+    prove is_best_opening(region, offer, openings[..last], openings[last])
+    prove clinics_of(openings[..count]) == clinics_of(openings[..last]) + [openings[last].clinic]
+    one_more_opening(region, clinics_of(openings[..last]), openings[last].clinic)
+  }
+}
+
+proof fn one_more_opening(region: Region, opened: [Int], next: Int) {
+  claim all_waiting(region, opened + [next])
+    == all_waiting(region, opened) - people_brought(region, opened, next)
+}
+
+// A clinic ends open if it was, or if it's one of the openings.
+proof fn open_after(region: Region, offer: Offer, openings: [Opening], clinic: Int) {
+  require are_valid_sites(region, offer.sites), each_opening_is_best(region, offer, openings)
+  claim is_open(with_openings(region, offer, openings), clinic)
+    == (is_open(region, clinic) or clinics_of(openings).has(clinic))
+
+  prove every at, made in openings { site_at(offer, made.clinic) is not none } by {
+    prove is_best_opening(region, offer, openings[..at], made)
+  }
+}
+
+proof fn reach_after(region: Region, offer: Offer, openings: [Opening], settlement: Int) {
+  require are_valid_sites(region, offer.sites), each_opening_is_best(region, offer, openings)
+  claim can_reach_a_clinic(with_openings(region, offer, openings), settlement)
+    == (can_reach_a_clinic(region, settlement)
+      or any clinic in clinics_of(openings) { is_near(region, settlement, clinic) })
+
+  prove every trip in region.trips {
+    is_open(with_openings(region, offer, openings), trip.clinic)
+      == (is_open(region, trip.clinic) or clinics_of(openings).has(trip.clinic))
+  } by {
+    open_after(region, offer, openings, trip.clinic)
+  }
+}
+
+pub proof fn brought_add_up(region: Region, offer: Offer, openings: [Opening]) {
+  require are_valid_sites(region, offer.sites), each_opening_is_best(region, offer, openings)
+
+  spec after = with_openings(region, offer, openings)
+  claim openings.sum(made => made.brought)
+    == people_out_of_reach(region) - people_out_of_reach(after)
+  claim every at in settlements(region) {
+    can_reach_a_clinic(after, at) or not can_reach_a_clinic(region, at)
+  } by {
+    reach_after(region, offer, openings, at)
+  }
+
+  waiting_fall(region, offer, openings, openings.size)
+  prove every at in settlements(region) {
+    people_waiting(region, clinics_of(openings), at)
+      == if can_reach_a_clinic(after, at) { 0 } else { people_in(after, at) }
+  } by {
+    reach_after(region, offer, openings, at)
+  }
+}
