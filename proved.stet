@@ -1,10 +1,12 @@
 // Rules that compare the answers of two calls. Nothing calls these, and no build includes them.
 
 import ./greedy { is_cut_from }
+import ./offer { Offer, are_valid_sites }
 import ./proofs/closed
 import ./reach
-import ./region { Region, is_valid }
-import ./sharing { from_billionths, is_open, score }
+import ./region { Clinic, Region, is_valid }
+import ./sharing { from_billionths, is_open, score, settlements }
+import ./siting { clinics_of, with_openings }
 
 // No score that `place_posts` gives is lower than the one that `assess` does. For the floats, the
 // prover can only show that up to 2^63 billionths, which is over 90,000 workers for each person.
@@ -93,4 +95,107 @@ pub fn closed_trips_change_no_plan(
   )
   proof closed.same_report(region, clinic, trimmed, plan.posts, plan.after, trimmed_plan.after)
   proof_only(identical(trimmed_plan, plan) and identical(trimmed_scores, scores))
+}
+
+// Nor does it change a plan that opens clinics, unless that one is among them.
+pub fn closed_trips_change_no_openings(
+  region: Region,
+  clinic: u32,
+  offer: Offer,
+) -> ProofOnly<Bool> {
+  proved require is_valid(region)
+    and are_valid_sites(region, offer.sites)
+    and not is_open(region, clinic)
+  claim succeeds and result
+
+  trips = region.trips.filter(trip => trip.clinic != clinic)
+  trimmed = Region { ..region, trips }
+  proof closed.stays_valid(region, clinic, trimmed)
+
+  var scores = List.filled(region.populations.size, 0.0)
+  var trimmed_scores = List.filled(region.populations.size, 0.0)
+  plan = reach.open_clinics(region, offer, edit scores)
+  if plan.openings.any(made => made.clinic == clinic) { return proof_only(true) }
+  trimmed_plan = reach.open_clinics(trimmed, offer, edit trimmed_scores)
+
+  proof closed.same_openings(region, clinic, trimmed, offer, plan.openings, trimmed_plan.openings)
+  spec after = with_openings(region, offer, plan.openings)
+  spec trimmed_after = with_openings(trimmed, offer, plan.openings)
+  prove closed.is_trimmed(after, clinic, trimmed_after)
+  proof closed.same_posts(
+    after,
+    clinic,
+    trimmed_after,
+    offer.posts - plan.team_posts,
+    offer.least_gain,
+    plan.rest.posts,
+    trimmed_plan.rest.posts,
+  )
+  proof closed.same_report(
+    after, clinic, trimmed_after, plan.rest.posts, plan.rest.after, trimmed_plan.rest.after,
+  )
+  proof closed.same_access(region, clinic, trimmed, [])
+  proof closed.same_access(after, clinic, trimmed_after, plan.rest.posts)
+  prove trimmed_plan.worse_off == plan.worse_off
+  prove identical(trimmed_plan.rest, plan.rest)
+  proof_only(identical(trimmed_plan, plan) and identical(trimmed_scores, scores))
+}
+
+// After its openings, a plan is just what `place_posts` gives with those clinics open.
+pub fn the_rest_is_a_plan_of_posts(
+  region: Region,
+  offer: Offer,
+  clinics: [Clinic],
+) -> ProofOnly<Bool> {
+  proved require is_valid(region)
+    and are_valid_sites(region, offer.sites)
+    and clinics.size == region.clinics.size
+  claim succeeds and result
+
+  var scores = List.filled(region.populations.size, 0.0)
+  var plain_scores = List.filled(region.populations.size, 0.0)
+  plan = reach.open_clinics(region, offer, edit scores)
+  after = Region { ..region, clinics }
+  left = u32(offer.posts - plan.team_posts)
+  plain = reach.place_posts(after, left, edit plain_scores, offer.least_gain)
+
+  spec is_opened = identical(after, with_openings(region, offer, plan.openings))
+  prove if is_opened { plan.rest.posts == plain.posts } by {
+    greedy.stricter_plan_is_cut(
+      after, left, plan.rest.posts, offer.least_gain, plain.posts, offer.least_gain,
+    )
+  }
+
+  proof_only(not is_opened or (identical(plan.rest, plain) and identical(scores, plain_scores)))
+}
+
+// A settlement that isn't listed as worse off gets no lower a float than `assess` gives it, as far
+// as the prover can compare floats.
+pub fn no_lower_score_goes_unlisted(
+  region: Region,
+  offer: Offer,
+  settlement: Size,
+) -> ProofOnly<Bool> {
+  proved require is_valid(region)
+    and are_valid_sites(region, offer.sites)
+    and settlement < region.populations.size
+  claim succeeds and result
+
+  var before = List.filled(region.populations.size, 0.0)
+  var after = List.filled(region.populations.size, 0.0)
+  _ = reach.assess(region, edit before)
+  plan = reach.open_clinics(region, offer, edit after)
+
+  spec last = score(with_openings(region, offer, plan.openings), plan.rest.posts, settlement)
+  prove settlements(region)[settlement] == settlement
+  prove last >= score(region, [], settlement) or plan.worse_off.has(settlement)
+  prove if last < 1 << 63 and not plan.worse_off.has(settlement) {
+    after[settlement] >= before[settlement]
+  } by {
+    floats_keep_order(score(region, [], settlement), last)
+  }
+
+  proof_only(
+    last >= 1 << 63 or plan.worse_off.has(settlement) or after[settlement] >= before[settlement]
+  )
 }

@@ -3,10 +3,16 @@
 import /greedy {
   gains_enough, is_best, is_plan, own_gap, reached_people, reduction, total_shortfall,
 }
+import /offer { Offer, are_valid_sites }
+import /opening { Opening }
 import /region { Region, can_reach_a_clinic, is_valid }
 import /report { Report, has_reached_mean, has_reached_shortage, sets_unreached_apart }
 import /sharing {
   common_denominator, demand_on, is_open, lift, pull, score, sent, settlements, total_pull,
+}
+import /siting {
+  can_open, clinics_of, each_opening_is_best, is_best_opening, is_near, no_site_can_open,
+  people_brought, people_waiting,
 }
 
 // True if `trimmed` is the region with the trips to one closed clinic deleted.
@@ -72,7 +78,7 @@ proof fn same_score(region: Region, closed: Int, trimmed: Region, posts: [Int], 
   }
 }
 
-proof fn same_access(region: Region, closed: Int, trimmed: Region, posts: [Int]) {
+pub proof fn same_access(region: Region, closed: Int, trimmed: Region, posts: [Int]) {
   require is_trimmed(region, closed, trimmed)
   claim every at in settlements(region) {
     can_reach_a_clinic(trimmed, at) == can_reach_a_clinic(region, at)
@@ -178,4 +184,61 @@ pub proof fn same_report(
     == settlements(region).sum(at => reached_people(region, at))
   prove settlements(trimmed).sum(at => reached_people(trimmed, at) * score(trimmed, posts, at))
     == settlements(region).sum(at => reached_people(region, at) * score(region, posts, at))
+}
+
+// While the clinic stays closed, every other brings the same people in both regions.
+proof fn same_brought(region: Region, closed: Int, trimmed: Region, opened: [Int], clinic: Int) {
+  require is_trimmed(region, closed, trimmed), not opened.has(closed)
+  claim people_brought(trimmed, opened, clinic)
+    == if clinic == closed { 0 } else { people_brought(region, opened, clinic) }
+
+  same_access(region, closed, trimmed, [])
+  prove every at in settlements(region) {
+    people_waiting(trimmed, opened, at) == people_waiting(region, opened, at)
+  }
+
+  prove every at in settlements(region) {
+    is_near(trimmed, at, clinic) == (clinic != closed and is_near(region, at, clinic))
+  }
+}
+
+proof fn same_sites(
+  region: Region,
+  closed: Int,
+  trimmed: Region,
+  offer: Offer,
+  earlier: [Opening],
+) {
+  require is_trimmed(region, closed, trimmed), every made in earlier { made.clinic != closed }
+
+  spec opened = clinics_of(earlier)
+  claim every site in offer.sites {
+    people_brought(trimmed, opened, site.clinic)
+      == if site.clinic == closed { 0 } else { people_brought(region, opened, site.clinic) }
+  } by {
+    same_brought(region, closed, trimmed, opened, site.clinic)
+  }
+}
+
+pub proof fn same_openings(
+  region: Region,
+  closed: Int,
+  trimmed: Region,
+  offer: Offer,
+  openings: [Opening],
+  trimmed_openings: [Opening],
+) {
+  require is_trimmed(region, closed, trimmed), every made in openings { made.clinic != closed }
+  require each_opening_is_best(region, offer, openings), no_site_can_open(region, offer, openings)
+  require each_opening_is_best(trimmed, offer, trimmed_openings),
+    no_site_can_open(trimmed, offer, trimmed_openings)
+  claim trimmed_openings == openings
+
+  same_sites(region, closed, trimmed, offer, openings)
+  prove every at, made in openings { is_best_opening(trimmed, offer, openings[..at], made) } by {
+    prove is_best_opening(region, offer, openings[..at], made)
+    same_sites(region, closed, trimmed, offer, openings[..at])
+  }
+
+  siting.openings_are_unique(trimmed, offer, openings, trimmed_openings)
 }

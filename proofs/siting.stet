@@ -84,3 +84,30 @@ pub proof fn brought_add_up(region: Region, offer: Offer, openings: [Opening]) {
     reach_after(region, offer, openings, at)
   }
 }
+
+// Only one site can be the best, so two lists of best openings agree as far as both go.
+proof fn best_openings_agree(region: Region, offer: Offer, a: [Opening], b: [Opening], count: Int) {
+  require each_opening_is_best(region, offer, a), each_opening_is_best(region, offer, b)
+  require 0 <= count <= min(a.size, b.size)
+  claim a[..count] == b[..count]
+
+  if count > 0 {
+    last = count - 1
+    best_openings_agree(region, offer, a, b, last)
+    prove is_best_opening(region, offer, a[..last], a[last])
+      and is_best_opening(region, offer, a[..last], b[last])
+    prove a[last] == b[last]
+  }
+}
+
+pub proof fn openings_are_unique(region: Region, offer: Offer, a: [Opening], b: [Opening]) {
+  require each_opening_is_best(region, offer, a), no_site_can_open(region, offer, a)
+  require each_opening_is_best(region, offer, b), no_site_can_open(region, offer, b)
+  claim a == b
+
+  best_openings_agree(region, offer, a, b, min(a.size, b.size))
+
+  // Neither can stop first, since the other's next site could have opened for it too.
+  if a.size < b.size { prove is_best_opening(region, offer, a, b[a.size]) }
+  if b.size < a.size { prove is_best_opening(region, offer, b, a[b.size]) }
+}
