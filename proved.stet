@@ -188,7 +188,6 @@ pub fn no_lower_score_goes_unlisted(
 
   spec last = score(with_openings(region, offer, plan.openings), plan.rest.posts, settlement)
   prove settlements(region)[settlement] == settlement
-  prove last >= score(region, [], settlement) or plan.worse_off.has(settlement)
   prove if last < 1 << 63 and not plan.worse_off.has(settlement) {
     after[settlement] >= before[settlement]
   } by {

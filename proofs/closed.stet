@@ -192,7 +192,6 @@ proof fn same_brought(region: Region, closed: Int, trimmed: Region, opened: [Int
   claim people_brought(trimmed, opened, clinic)
     == if clinic == closed { 0 } else { people_brought(region, opened, clinic) }
 
-  same_access(region, closed, trimmed, [])
   prove every at in settlements(region) {
     people_waiting(trimmed, opened, at) == people_waiting(region, opened, at)
   }
@@ -236,7 +235,6 @@ pub proof fn same_openings(
 
   same_sites(region, closed, trimmed, offer, openings)
   prove every at, made in openings { is_best_opening(trimmed, offer, openings[..at], made) } by {
-    prove is_best_opening(region, offer, openings[..at], made)
     same_sites(region, closed, trimmed, offer, openings[..at])
   }
 

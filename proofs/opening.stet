@@ -26,8 +26,6 @@ proof fn worths_are_exact(people: Int, cost: u32, rival_people: Int, rival_cost:
   theirs = exact_worth(rival_people, rival_cost)
   both = Int(cost) * rival_cost
   product_grows(cost, rival_cost, (1 << 32) - 1, (1 << 32) - 1)
-  prove ours * cost <= people * (1 << 64) < (ours + 1) * cost
-  prove theirs * rival_cost <= rival_people * (1 << 64) < (theirs + 1) * rival_cost
   prove ours * both <= people * rival_cost * (1 << 64) < (ours + 1) * both
   prove theirs * both <= rival_people * cost * (1 << 64) < (theirs + 1) * both
   if ours > theirs {

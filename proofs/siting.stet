@@ -77,12 +77,6 @@ pub proof fn brought_add_up(region: Region, offer: Offer, openings: [Opening]) {
   }
 
   waiting_fall(region, offer, openings, openings.size)
-  prove every at in settlements(region) {
-    people_waiting(region, clinics_of(openings), at)
-      == if can_reach_a_clinic(after, at) { 0 } else { people_in(after, at) }
-  } by {
-    reach_after(region, offer, openings, at)
-  }
 }
 
 // Only one site can be the best, so two lists of best openings agree as far as both go.
@@ -94,9 +88,6 @@ proof fn best_openings_agree(region: Region, offer: Offer, a: [Opening], b: [Ope
   if count > 0 {
     last = count - 1
     best_openings_agree(region, offer, a, b, last)
-    prove is_best_opening(region, offer, a[..last], a[last])
-      and is_best_opening(region, offer, a[..last], b[last])
-    prove a[last] == b[last]
   }
 }
 
