@@ -1,6 +1,7 @@
 # Nurses Within Reach
-A library for Go, written in Stet, that scores each settlement's access to health workers and places
-new posts where shortages are deepest. Road routing and hiring stay with the caller.
+A library for Go, written in Stet, that scores each settlement's access to health workers, opens
+clinics for those who are out of reach, and places new posts where shortages are deepest. Road routing
+and hiring stay with the caller.
 
 1. Each settlement's people are divided among the clinics within reach, with more going to nearer ones.
 2. Each clinic's staff are shared back in proportion to that demand. A settlement's **score** is what
@@ -112,10 +113,76 @@ with those of a plan that has none.
 - The comparison is exact, on the rounded scores. So a gain that's just the least on paper may fall a
   hair short.
 
+## Open clinics
+No post helps those who can't reach a clinic. `OpenClinics` first opens **sites** for them, and then
+places the remaining posts. A site names a closed clinic, so list an unbuilt one in the region as
+closed, with its trips. It has a **team** that it opens with, room for posts on top of that, and a cost.
+
+```go
+region = reach.Region{
+	Populations: []uint32{1000, 1000, 2000},
+	Clinics:     []reach.Clinic{{Staff: 6}, {}}, // The second isn't built yet.
+	Trips: []reach.Trip{
+		{Settlement: 0, Clinic: 0, Minutes: 10},
+		{Settlement: 1, Clinic: 0, Minutes: 30},
+		{Settlement: 1, Clinic: 1, Minutes: 30},
+		{Settlement: 2, Clinic: 1, Minutes: 10},
+	},
+	MaxMinutes: 60,
+	Target:     400,
+}
+offer := reach.Offer{
+	Sites:  []reach.Site{{Clinic: 1, Team: 2, Room: 5, Cost: 70}},
+	Budget: 100,
+	Posts:  4, // LeastReach and LeastGain are 0 unless they're set.
+}
+
+opened, err := reach.OpenClinics(region, offer, scores)
+if err != nil {
+	log.Fatal(err)
+}
+fmt.Println(opened.Openings, opened.BudgetLeft)                        // [{1 2000}] 30
+fmt.Println(opened.TeamPosts, opened.Rest.Added, opened.Rest.Unplaced) // 2 [0 2] 0
+fmt.Println(opened.WorseOff, opened.WorseOffPopulation)                // [1] 1000
+```
+
+1. A site **brings** the people who can reach it within the time limit, and can't yet reach an open
+   clinic, counting those that the plan has opened.
+2. It can open if it brings somebody, and at least the offer's **least reach**, and if the remaining
+   budget covers its cost and the remaining posts cover its team. The least gain doesn't apply to teams.
+3. Of the sites that can open, the next is the one that brings the most people for each unit of cost.
+   The comparison is exact, and a tie goes to the earlier clinic. They open until none can.
+4. `Rest` and the scores are what `PlacePostsWithLeastGain` gives for the remaining posts, in the region
+   where each opened clinic has its team and room. So teams aren't in `Rest.Posts` or `Rest.Added`.
+
+Besides the faults above, a call is refused if a site names an unknown clinic, an open one or the same
+one as another site, or if its team or cost is 0. A `SiteError` says which site, and why.
+
+**The mean can fall and the shortfall rise as people come within reach.** Those who were out of reach
+were in neither figure, and now their need is counted. So read both beside the people out of reach. In
+the example:
+
+| | Scores | People out of reach | Mean | Shortfall |
+|-|-|-:|-:|-:|
+| As given | 300, 300, 0 | 2,000 | 300 | 0.5 |
+| With the plan | 400, 280, 160 | 0 | 250 | 3.24 |
+
+- **An opening can leave a settlement worse off.** A new clinic draws demand, so settlement 1 trades
+  some of a good clinic for a thin one. That doesn't stop the opening, but `WorseOff` lists each
+  settlement whose score ends lower than in the region as given. The comparison is exact, on the rounded
+  scores, so one whose score is unchanged on paper may be listed for a hair.
+- **That's the best next opening each time, and not always the best set.** With a budget of 100, a site
+  that costs 1 and brings 200 people opens first, and leaves too little for one that costs 100 and
+  brings 10,000. A least reach of 201 would pass over it.
+
+In the country of nine million trips, opening 2,000 of 10,000 sites adds about two seconds to a plan.
+
 ## What's proved
-These hold for every input to the two functions in reach.stet. The claims judge an answer by
-sharing.stet and greedy.stet, which define scores and the shortfall from the region alone, in exact
-arithmetic, and call none of the code that works them out.
+These hold for every input to the three functions in reach.stet. The claims judge an answer by
+sharing.stet, greedy.stet and siting.stet, which define scores, the shortfall and the people that a
+site brings from the input alone, in exact arithmetic, and call none of the code that works them out.
+Where a plan opens clinics, what's said of scores, posts and the report is about the region with those
+open, and the posts that their teams leave.
 
 - **Refusals.** A call is refused if it has one of the faults above, and never otherwise. The problem
   that it names is one that it has, and `scores` is left alone.
@@ -123,7 +190,7 @@ arithmetic, and call none of the code that works them out.
 - **Scores.** Each score is what steps 1 and 2 give, at any time limit, rounded as above. A plan's
   scores are those that filling its posts would give.
 - **Closed clinics.** Deleting a closed clinic's trips from a valid region changes no score, report or
-  plan.
+  plan, unless the plan opens that clinic.
 - **No worker is counted twice.** Everyone who can reach an open clinic has a share of its workers, and
   nobody else has. A worker's shares add up to one worker, and so the region's scores add up to the
   staff that somebody can reach, apart from that rounding.
@@ -134,15 +201,26 @@ arithmetic, and call none of the code that works them out.
   shortfall, and by at least the least gain. It's left unplaced only if no clinic with room could do so.
 - **A least gain only cuts a plan short.** Its posts are those of the plan without one, up to the first
   that gains less.
-- **No post lowers anyone's score.** No float that a plan gives is lower than the one that assessing
-  the region does.
+- **No post lowers anyone's score.** No float that a plan of posts gives is lower than the one that
+  assessing the region does. An opening can lower one.
 - **Settlements out of reach.** Those that are listed are exactly those with no trip to an open
   clinic within the time limit, and their people are counted apart. The mean, the missing workers and
   the shortfall are those of just the other settlements, and the mean is missing only if those have no
   people.
+- **Budget and teams.** The openings' costs and the budget that's left add up exactly to the budget, so
+  they never cost more. Teams, placed posts and unplaced posts add up exactly to the number offered.
+- **Which sites open.** Each opening is the best that could be made then, with the people that it
+  brought, as steps 1 to 3 of "Open clinics" say. When the plan ends, no site can open.
+- **Nobody is brought twice.** The people that the openings bring add up exactly to the fall in the
+  people out of reach, and no settlement that was within reach ends out of it.
+- **The rest is a plan of posts.** It and the scores are just what placing the remaining posts gives,
+  with each opened clinic at its team and room, and every other as it was.
+- **Worse off.** The settlements that are listed are exactly those whose score ends lower than in the
+  region as given, in order, and their people are added up. Any other gets no lower a float than
+  assessing the region gives it.
 
 ### Where the proofs stop
-- Posts, sums and the report are judged on the rounded scores. So rounding can settle a tie or a near
+- Posts, sums, the report and who is worse off are judged on the rounded scores. So rounding can settle a tie or a near
   one, and can hide a small shortage, which then draws no post. At a target of 445, that's under a
   twentieth of a worker where 30 million people share their clinics, but can be a whole one from about
   150 million.
@@ -157,14 +235,15 @@ arithmetic, and call none of the code that works them out.
 - That the definitions are the method that's described here. Answers are compared with examples that
   were worked by hand, with a plain version in floats, and with exact fractions to the last billionth,
   on generated regions with time limits from 0 to 65,535 minutes.
-- That the order of the trips makes no difference, and that a smaller offer gets the first posts of a
-  larger one.
-- The figures above for choosing a least gain.
+- That the order of the trips or the sites makes no difference, and that a smaller offer gets the first
+  posts of a larger one, where no clinic opens.
+- Which fault is named, when a call has several.
+- The figures above for choosing a least gain, and for opening clinics.
 - The Go package, including calls from several goroutines, a vendored copy, and the countries of nine
   million and two million trips above. The times were measured by hand.
 
 ## What's checked at run time
-A call whose `scores` overlap its region returns `ErrStopped`. So does one where the library is refused
-memory, and then `scores` might have changed. Running out can also end the whole program, if it happens
-while Go copies the answer, or if the system kills it. A plan takes 16 to 24 bytes for each post that
-it places, so don't leave both the offer and a clinic's room unlimited.
+A call whose `scores` overlap its region or its sites returns `ErrStopped`. So does one where the
+library is refused memory, and then `scores` might have changed. Running out can also end the whole
+program, if it happens while Go copies the answer, or if the system kills it. A plan takes 16 to 24
+bytes for each post that it places, so don't leave both the offer and a clinic's room unlimited.
