@@ -238,7 +238,8 @@ export fn open_clinics(region: Region, offer: Offer, edit scores: [F64]) -> Open
   }
 }
 
-fn plan_and_scores(region: Region, offered: u32, least_gain: u32) -> (Plan, List<Score>) {
+// If this is built as a function of its own, placing posts takes 3% more instructions.
+inline fn plan_and_scores(region: Region, offered: u32, least_gain: u32) -> (Plan, List<Score>) {
   claim terminates
   claim never panics
   claim succeeds == is_valid(region)
