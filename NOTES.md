@@ -1,9 +1,10 @@
 # Notes
 
 ## Open questions
-- Rule 10 used to cover every closed clinic. A site is a closed clinic that's chosen by its trips, so
-  the rule now leaves out one that the plan opens. Is that the reading that you want? Taken to the
-  letter, the old wording would let no site open.
+- Should a district's mean count its people who are out of reach? The ticket for districts counts each
+  settlement by its people, but rule 5 and SPEC.md keep those settlements out of every average, and the
+  ticket doesn't change that. So they're in the district's population and not in its mean, and a
+  district where nobody can reach a clinic has no mean. Counting them as 0 would need rule 5 changed.
 
 ## Rules that must always hold
 A **team** is the staff that a site opens with. It comes out of the posts offered, but isn't a post in
@@ -29,6 +30,8 @@ rules 2 to 4, 7 and 11. Where a plan opens clinics, rules 2 to 8 are about the r
     people for each unit of cost. Sites open until none can.
 14. The people that the openings bring add up exactly to the fall in the people out of reach.
 15. No settlement ends worse off than in the region as given without being listed.
+16. The districts' populations add up exactly to the region's, counting the people out of reach.
+17. Giving districts changes no score, post or opening, and none of the region's own figures.
 
 ## Other rules
 - Demand is divided among the open clinics by travel time alone. A clinic's weight is
@@ -51,3 +54,5 @@ rules 2 to 4, 7 and 11. Where a plan opens clinics, rules 2 to 8 are about the r
   the region opens first. The order of the sites makes no difference to a plan.
 - A fault in the region or the scores is reported before one in the sites. Of the faulty sites, the
   first in the list is named, and of two that name one clinic, it's the second that's at fault.
+- A list of districts of the wrong length is reported after scores of the wrong length, and before any
+  fault in the region or the sites.
