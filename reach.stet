@@ -2,6 +2,7 @@
 // and places new posts where shortages are deepest.
 
 import ./access { Score }
+import ./district { District, DistrictProblem, check_codes, districts_of }
 import ./greedy { each_gains_enough, each_is_best, is_plan, no_post_gains_enough }
 import ./offer { Offer, SiteProblem, are_valid_sites, check_sites, has_site_problem }
 import ./opening { Opening }
@@ -236,6 +237,23 @@ export fn open_clinics(region: Region, offer: Offer, edit scores: [F64]) -> Open
     worse_off,
     worse_off_population,
   }
+}
+
+// This is `assess`, with each district's figures too. `codes` has each settlement's district, or is
+// empty to list none.
+export fn assess_by_district(
+  region: Region,
+  codes: [u32],
+  edit scores: [F64],
+) -> (Report, List<District>) fails Problem | DistrictProblem {
+  if scores.size != region.populations.size { fail Problem.wrong_number_of_scores }
+  check_codes(region, codes)
+
+  exact_scores = access.current_scores(region, access.catchments_of(region))
+  write_points(exact_scores, edit scores)
+  summary = report_on(region, exact_scores, proof_only([]))
+  districts = districts_of(region, codes, exact_scores, summary)
+  (summary, districts)
 }
 
 // If this is built as a function of its own, placing posts takes 3% more instructions.

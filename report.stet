@@ -109,6 +109,6 @@ pub fn report_on(region: Region, scores: [Score], posts: ProofOnly<List<Int>>) -
   }
 }
 
-fn mean_score(score_sum: i128, people: Int) -> F64? {
+pub fn mean_score(score_sum: i128, people: Int) -> F64? {
   if people == 0 { none } else { access.points(score_sum) / F64(people) }
 }

@@ -1,6 +1,7 @@
 // A slow, plain version in floats. It's written from SPEC.md and NOTES.md, and calls none of the
 // library's code.
 
+import /district { District }
 import /offer { Site }
 import /region { Clinic }
 import ./samples { Proposal, Sample }
@@ -83,6 +84,26 @@ pub fn mean_score(sample: Sample) -> F64? {
   var total = 0.0
   for count in workers(sample) { total += count }
   100_000.0 * total / F64(reached_population(sample))
+}
+
+pub fn districts(sample: Sample, codes: [u32]) -> List<District> {
+  shared_back = workers(sample)
+  left_out = unreached(sample)
+  Set.of(codes).keys().sorted().map(code => {
+    var population = 0, reached = 0, total = 0.0
+    for settlement, people in sample.populations {
+      if codes[settlement] != code { continue }
+
+      population += people
+      if not left_out.has(settlement) {
+        reached += people
+        total += shared_back[settlement]
+      }
+    }
+
+    mean: F64? = if reached == 0 { none } else { 100_000.0 * total / F64(reached) }
+    District { code, population, mean_score: mean }
+  })
 }
 
 pub data Totals { missing_workers: F64 = 0.0, shortfall: F64 = 0.0 }

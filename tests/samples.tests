@@ -131,6 +131,14 @@ pub fn random_proposal(seed: u64) -> Proposal {
   }
 }
 
+// Returns a district for each settlement. The codes have gaps, repeat, and are in no order.
+pub fn random_codes(sample: Sample, seed: u64) -> List<u32> {
+  var rng = random.new(~seed)
+  codes: List<u32> = [12, 4_294_967_295, 0, 7, 2_147_483_648, 8]
+  count = 1 + rng.below(codes.size)
+  List.filled_by(sample.populations.size, _ => codes[rng.below(count)])
+}
+
 // Scores are rounded up by a billionth for each worker, so this is far more than they can be off
 // by.
 pub fn is_close(a: F64, b: F64) -> Bool { (a - b).abs() <= 1e-6 * max(1.0, b.abs() / 1000.0) }
