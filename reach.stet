@@ -204,39 +204,9 @@ export fn open_clinics(region: Region, offer: Offer, edit scores: [F64]) -> Open
 
   if scores.size != region.populations.size { fail Problem.wrong_number_of_scores }
 
-  before = access.current_scores(region, access.catchments_of(region))
-  check_sites(region, offer.sites)
-
-  choice = opening.choose(region, offer)
-  opened = Region { ..region, clinics: choice.clinics }
-  prove identical(opened, with_openings(region, offer, choice.openings))
-  proof siting.brought_add_up(region, offer, choice.openings)
-  (rest, after) = plan_and_scores(opened, choice.posts_left, offer.least_gain)
-  write_points(after, edit scores)
-
-  // The floats would miss a small fall in a very high score.
-  var worse_off = List<Int>(), worse_off_population = 0
-  for settlement, people in region.populations {
-    invariant worse_off == range_list(0, settlement)
-      .filter(at => score(opened, rest.posts, at) < score(region, [], at))
-    invariant worse_off_population == worse_off.sum(at => people_in(region, at))
-    invariant worse_off_population <= region.populations[..settlement].sum()
-
-    prove region.populations[..settlement].sum() + people <= 30_000_000_000
-    if after[settlement] < before[settlement] {
-      worse_off.push(settlement)
-      worse_off_population += people
-    }
-  }
-
-  OpeningPlan {
-    openings: choice.openings,
-    budget_left: choice.budget_left,
-    team_posts: offer.posts - choice.posts_left,
-    rest,
-    worse_off,
-    worse_off_population,
-  }
+  (plan, exact_scores) = opening_plan_and_scores(region, offer)
+  write_points(exact_scores, edit scores)
+  plan
 }
 
 // This is `assess`, with each district's figures too. `codes` has each settlement's district, or is
@@ -254,6 +224,77 @@ export fn assess_by_district(
   summary = report_on(region, exact_scores, proof_only([]))
   districts = districts_of(region, codes, exact_scores, summary)
   (summary, districts)
+}
+
+// This is `place_posts`, with each district's figures once the posts are filled.
+export fn place_posts_by_district(
+  region: Region,
+  codes: [u32],
+  offered: u32,
+  edit scores: [F64],
+  least_gain: u32 = 0,
+) -> (Plan, List<District>) fails Problem | DistrictProblem {
+  if scores.size != region.populations.size { fail Problem.wrong_number_of_scores }
+  check_codes(region, codes)
+
+  (plan, exact_scores) = plan_and_scores(region, offered, least_gain)
+  write_points(exact_scores, edit scores)
+  districts = districts_of(region, codes, exact_scores, plan.after)
+  (plan, districts)
+}
+
+// This is `open_clinics`, with each district's figures once the clinics are open and the posts are
+// filled.
+export fn open_clinics_by_district(
+  region: Region,
+  codes: [u32],
+  offer: Offer,
+  edit scores: [F64],
+) -> (OpeningPlan, List<District>) fails Problem | SiteProblem | DistrictProblem {
+  if scores.size != region.populations.size { fail Problem.wrong_number_of_scores }
+  check_codes(region, codes)
+
+  (plan, exact_scores) = opening_plan_and_scores(region, offer)
+  write_points(exact_scores, edit scores)
+  districts = districts_of(region, codes, exact_scores, plan.rest.after)
+  (plan, districts)
+}
+
+inline fn opening_plan_and_scores(region: Region, offer: Offer) -> (OpeningPlan, List<Score>) {
+  before = access.current_scores(region, access.catchments_of(region))
+  check_sites(region, offer.sites)
+
+  choice = opening.choose(region, offer)
+  opened = Region { ..region, clinics: choice.clinics }
+  prove identical(opened, with_openings(region, offer, choice.openings))
+  proof siting.brought_add_up(region, offer, choice.openings)
+  (rest, after) = plan_and_scores(opened, choice.posts_left, offer.least_gain)
+
+  // The floats would miss a small fall in a very high score.
+  var worse_off = List<Int>(), worse_off_population = 0
+  for settlement, people in region.populations {
+    invariant worse_off == range_list(0, settlement)
+      .filter(at => score(opened, rest.posts, at) < score(region, [], at))
+    invariant worse_off_population == worse_off.sum(at => people_in(region, at))
+    invariant worse_off_population <= region.populations[..settlement].sum()
+
+    prove region.populations[..settlement].sum() + people <= 30_000_000_000
+    if after[settlement] < before[settlement] {
+      worse_off.push(settlement)
+      worse_off_population += people
+    }
+  }
+
+  plan = OpeningPlan {
+    openings: choice.openings,
+    budget_left: choice.budget_left,
+    team_posts: offer.posts - choice.posts_left,
+    rest,
+    worse_off,
+    worse_off_population,
+  }
+
+  (plan, after)
 }
 
 // If this is built as a function of its own, placing posts takes 3% more instructions.

@@ -1,10 +1,13 @@
 // Each district's own figures.
 
 import /district { District, DistrictProblem }
+import /offer { Offer, SiteProblem }
 import /reach
 import /region { Problem }
 import ./model
-import ./samples { Sample, clinic, is_close, random_codes, random_sample, scores_of, trip }
+import ./samples {
+  Proposal, Sample, clinic, is_close, random_codes, random_proposal, random_sample, site, trip,
+}
 
 fn district(code: u32, population: Int, mean_score: F64?) -> District {
   District { code, population, mean_score }
@@ -28,6 +31,8 @@ fn agree(found: [District], expected: [District]) -> Bool {
       .all(it => it)
 }
 
+const only_posts = Offer { sites: [], budget: 0, posts: 10 }
+
 fn province() -> Sample {
   Sample {
     populations: [1000, 3000, 3000],
@@ -45,6 +50,37 @@ test "a district's mean counts each of its settlements by its people" {
 
   // The third score is rounded up to 100.000000002, and the mean is of that.
   expect districts[1].mean_score == 500_000_000_006_000.0 / 1e9 / 4000.0
+}
+
+test "a plan's districts are as they would be with its posts filled" {
+  sample = province()
+  var scores = sample.blank_scores()
+  (plan, districts) = reach.place_posts_by_district(sample.region(), [12, 7, 12], 10, edit scores)
+  expect plan.added == [0, 6] and plan.unplaced == 4
+  expect agree(districts, [district(7, 3000, 200.0), district(12, 4000, 275.0)])
+
+  (cut, cut_districts) =
+    reach.place_posts_by_district(sample.region(), [12, 7, 12], 10, edit scores, 1200)
+  expect cut.added == [0, 2]
+  expect agree(cut_districts, [district(7, 3000, 200.0), district(12, 4000, 175.0)])
+}
+
+test "the people that an opening brings are in their district's mean" {
+  sample = Sample {
+    populations: [1000, 1000, 2000],
+    clinics: [clinic(6, 0), clinic(0, 0)],
+    trips: [trip(0, 0, 10), trip(1, 0, 30), trip(1, 1, 30), trip(2, 1, 10)],
+  }
+
+  offer = Offer { sites: [site(1, 2, 5, 1)], budget: 1, posts: 4 }
+  var scores = sample.blank_scores()
+  (plan, districts) = reach.open_clinics_by_district(sample.region(), [1, 2, 2], offer, edit scores)
+  expect plan.openings.map(made => made.clinic) == [1] and plan.rest.added == [0, 2]
+  expect is_close(scores[0], 400.0) and is_close(scores[1], 280.0) and is_close(scores[2], 160.0)
+  expect agree(districts, [district(1, 1000, 400.0), district(2, 3000, 200.0)])
+
+  // Until then, the second district's mean is of just its first settlement.
+  expect agree(assessed(sample, [1, 2, 2]), [district(1, 1000, 300.0), district(2, 3000, 300.0)])
 }
 
 test "districts are listed once each, lowest code first" {
@@ -107,6 +143,37 @@ test "a list of districts that's too short or too long is refused" {
     codes,
     edit scores,
   ) fails DistrictProblem.wrong_number_of_codes
+  expect reach.place_posts_by_district(
+    sample.region(),
+    codes,
+    10,
+    edit scores,
+  ) fails DistrictProblem.wrong_number_of_codes
+  expect reach.open_clinics_by_district(
+    sample.region(),
+    codes,
+    only_posts,
+    edit scores,
+  ) fails DistrictProblem.wrong_number_of_codes
+  expect scores == sample.blank_scores()
+}
+
+test "a faulty site is still refused, once the districts are right" {
+  sample = province()
+  offer = Offer { ..only_posts, sites: [site(0, 1, 0, 1)] }
+  var scores = sample.blank_scores()
+  expect reach.open_clinics_by_district(
+    sample.region(),
+    [1],
+    offer,
+    edit scores,
+  ) fails DistrictProblem.wrong_number_of_codes
+  expect reach.open_clinics_by_district(
+    sample.region(),
+    [1, 1, 1],
+    offer,
+    edit scores,
+  ) fails SiteProblem.already_open(0)
   expect scores == sample.blank_scores()
 }
 
@@ -133,6 +200,16 @@ test "with an empty list, a call answers as it does without districts" {
   summary = reach.assess(sample.region(), edit plain_scores)
   expect reach.assess_by_district(sample.region(), [], edit scores) == (summary, [])
   expect scores == plain_scores
+
+  plan = reach.place_posts(sample.region(), 10, edit plain_scores)
+  expect reach.place_posts_by_district(sample.region(), [], 10, edit scores) == (plan, [])
+  expect scores == plain_scores
+
+  scores = sample.blank_scores()
+  opened = reach.open_clinics(sample.region(), only_posts, edit plain_scores)
+  expect reach.open_clinics_by_district(sample.region(), [], only_posts, edit scores)
+    == (opened, [])
+  expect scores == plain_scores
 }
 
 test "assessing by district agrees with the plain version, and changes nothing else" {
@@ -145,6 +222,38 @@ test "assessing by district agrees with the plain version, and changes nothing e
   expect agree(districts, model.districts(sample, codes))
   expect districts.sum(it => it.population) == sample.populations.sum(people => Int(people))
   expect summary == reach.assess(sample.region(), edit plain_scores) and scores == plain_scores
+}
+
+test "placing posts by district agrees with the plain version, and changes nothing else" {
+  seed = u64(each(0..200))
+  least_gain = u32(each(0, 900))
+  var sample = random_sample(seed)
+  codes = random_codes(sample, seed)
+  var scores = sample.blank_scores(), plain_scores = sample.blank_scores()
+  (plan, districts) =
+    reach.place_posts_by_district(sample.region(), codes, 12, edit scores, least_gain)
+  expect plan == reach.place_posts(sample.region(), 12, edit plain_scores, least_gain)
+  expect scores == plain_scores
+
+  for post in plan.posts { sample = model.with_post(sample, post) }
+  expect agree(districts, model.districts(sample, codes))
+}
+
+test "opening clinics by district agrees with the plain version, and changes nothing else" {
+  seed = u64(each(0..200))
+  var proposal = random_proposal(seed)
+  var sample = proposal.sample
+  codes = random_codes(sample, seed)
+  var scores = sample.blank_scores(), plain_scores = sample.blank_scores()
+  (plan, districts) =
+    reach.open_clinics_by_district(sample.region(), codes, proposal.offer(), edit scores)
+  expect plan == reach.open_clinics(sample.region(), proposal.offer(), edit plain_scores)
+  expect scores == plain_scores
+
+  while model.next_site(proposal) is some(next) { proposal = model.with_opening(proposal, next) }
+  sample = proposal.sample
+  for post in plan.rest.posts { sample = model.with_post(sample, post) }
+  expect agree(districts, model.districts(sample, codes))
 }
 
 test "a region that's all one district has that district's mean" {
