@@ -87,6 +87,11 @@ func (c *call) offer(offer Offer) *C.reach_Offer {
 	return lent
 }
 
+func (c *call) codes(codes []uint32) (lent C.reach_U32Slice) {
+	lent.data, lent.size = lend[C.uint32_t](c, codes)
+	return lent
+}
+
 func (c *call) scores(scores []float64) (lent C.reach_MutableF64Slice) {
 	lent.data, lent.size = lend[C.double](c, scores)
 	return lent
@@ -136,8 +141,78 @@ func openClinics(region Region, offer Offer, scores []float64) (OpeningPlan, err
 		}
 		return OpeningPlan{}, problemError((*C.reach_Problem)(unsafe.Pointer(&failure.anon0)))
 	}
+	return goOpeningPlan((*C.reach_OpeningPlan)(unsafe.Pointer(&result.anon0))), nil
+}
 
-	plan := (*C.reach_OpeningPlan)(unsafe.Pointer(&result.anon0))
+func assessByDistrict(region Region, codes []uint32, scores []float64) (Report, []District, error) {
+	c := beginCall()
+	defer c.end()
+
+	var result C.reach_ReportDistrictListTupleOrDistrictProblemOrProblem
+	if C.reach_try_assess_by_district(c.heap, c.region(region), c.codes(codes), c.scores(scores), &result) != C.reach_RETURNED {
+		return Report{}, nil, stopError()
+	}
+	if result.kind != C.reach_ReportDistrictListTupleOrDistrictProblemOrProblem_ok {
+		return Report{}, nil, byDistrictError((*C.reach_DistrictProblemOrProblem)(unsafe.Pointer(&result.anon0)))
+	}
+
+	answer := (*C.reach_ReportDistrictListTuple)(unsafe.Pointer(&result.anon0))
+	return goReport(&answer.item0), goDistricts(answer.item1), nil
+}
+
+func placePostsByDistrict(region Region, codes []uint32, offered, leastGain uint32, scores []float64) (Plan, []District, error) {
+	c := beginCall()
+	defer c.end()
+
+	var result C.reach_PlanDistrictListTupleOrDistrictProblemOrProblem
+	status := C.reach_try_place_posts_by_district(c.heap, c.region(region), c.codes(codes), C.uint32_t(offered), c.scores(scores), C.uint32_t(leastGain), &result)
+	if status != C.reach_RETURNED {
+		return Plan{}, nil, stopError()
+	}
+	if result.kind != C.reach_PlanDistrictListTupleOrDistrictProblemOrProblem_ok {
+		return Plan{}, nil, byDistrictError((*C.reach_DistrictProblemOrProblem)(unsafe.Pointer(&result.anon0)))
+	}
+
+	answer := (*C.reach_PlanDistrictListTuple)(unsafe.Pointer(&result.anon0))
+	return goPlan(&answer.item0), goDistricts(answer.item1), nil
+}
+
+func openClinicsByDistrict(region Region, codes []uint32, offer Offer, scores []float64) (OpeningPlan, []District, error) {
+	c := beginCall()
+	defer c.end()
+
+	var result C.reach_OpeningPlanDistrictListTupleOrDistrictProblemOrProblemOrSiteProblem
+	status := C.reach_try_open_clinics_by_district(c.heap, c.region(region), c.codes(codes), c.offer(offer), c.scores(scores), &result)
+	if status != C.reach_RETURNED {
+		return OpeningPlan{}, nil, stopError()
+	}
+	if result.kind != C.reach_OpeningPlanDistrictListTupleOrDistrictProblemOrProblemOrSiteProblem_ok {
+		failure := (*C.reach_DistrictProblemOrProblemOrSiteProblem)(unsafe.Pointer(&result.anon0))
+		switch failure.kind {
+		case C.reach_DistrictProblemOrProblemOrSiteProblem_DistrictProblem:
+			return OpeningPlan{}, nil, ErrCodesLength
+		case C.reach_DistrictProblemOrProblemOrSiteProblem_SiteProblem:
+			return OpeningPlan{}, nil, siteError((*C.reach_SiteProblem)(unsafe.Pointer(&failure.anon0)))
+		}
+		return OpeningPlan{}, nil, problemError((*C.reach_Problem)(unsafe.Pointer(&failure.anon0)))
+	}
+
+	answer := (*C.reach_OpeningPlanDistrictListTuple)(unsafe.Pointer(&result.anon0))
+	return goOpeningPlan(&answer.item0), goDistricts(answer.item1), nil
+}
+
+func goDistricts(list C.reach_DistrictList) []District {
+	districts := make([]District, list.size)
+	for i, item := range unsafe.Slice(list.data, list.size) {
+		districts[i] = District{Code: uint32(item.code), Population: int64(item.population), MeanScore: math.NaN()}
+		if item.mean_score.is_some {
+			districts[i].MeanScore = float64(item.mean_score.value)
+		}
+	}
+	return districts
+}
+
+func goOpeningPlan(plan *C.reach_OpeningPlan) OpeningPlan {
 	return OpeningPlan{
 		Openings:           goOpenings(plan.openings),
 		BudgetLeft:         int64(plan.budget_left),
@@ -145,7 +220,7 @@ func openClinics(region Region, offer Offer, scores []float64) (OpeningPlan, err
 		Rest:               goPlan(&plan.rest),
 		WorseOff:           goInts(plan.worse_off),
 		WorseOffPopulation: int64(plan.worse_off_population),
-	}, nil
+	}
 }
 
 func goOpenings(list C.reach_OpeningList) []Opening {
@@ -212,6 +287,13 @@ func problemError(problem *C.reach_Problem) error {
 		return inTrip(ErrRepeatedTrip)
 	}
 	panic(fmt.Sprintf("reach: the library has a new kind of problem, %d", problem.kind))
+}
+
+func byDistrictError(failure *C.reach_DistrictProblemOrProblem) error {
+	if failure.kind == C.reach_DistrictProblemOrProblem_DistrictProblem {
+		return ErrCodesLength
+	}
+	return problemError((*C.reach_Problem)(unsafe.Pointer(&failure.anon0)))
 }
 
 func siteError(problem *C.reach_SiteProblem) error {

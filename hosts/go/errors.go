@@ -10,6 +10,7 @@ var (
 	ErrNoTarget      = errors.New("reach: the target must be at least 1")
 	ErrTooManyPeople = fmt.Errorf("reach: there are more than %d people", maxPopulation)
 	ErrScoresLength  = errors.New("reach: scores must have one item for each settlement")
+	ErrCodesLength   = errors.New("reach: district codes must have one item for each settlement, or none")
 
 	// These come inside a TripError.
 	ErrUnknownSettlement = errors.New("its settlement isn't in the region")
@@ -23,8 +24,9 @@ var (
 	ErrNoCost       = errors.New("its cost must be at least 1")
 )
 
-// ErrStopped means that the scores overlap the region or the sites, or that the library was refused
-// memory or met a bug of its own. If it's Go that runs out of memory, the program ends instead.
+// ErrStopped means that the scores overlap the region, the sites or the district codes, or that the
+// library was refused memory or met a bug of its own. If it's Go that runs out of memory, the program
+// ends instead.
 var ErrStopped = errors.New("reach: the call was stopped")
 
 // TripError says which row of the travel-time table was refused.

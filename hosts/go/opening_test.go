@@ -103,6 +103,9 @@ func TestSiteRefusals(t *testing.T) {
 		if !errors.As(err, &refused) || refused.Index != 2 || !errors.Is(err, c.want) || err.Error() != c.message {
 			t.Errorf("got %v, want %s", err, c.message)
 		}
+		if _, _, same := OpenClinicsByDistrict(region, []uint32{1, 1, 2, 2}, offer, scores); !reflect.DeepEqual(same, err) {
+			t.Errorf("got %v by district, want %s", same, c.message)
+		}
 		if !slices.Equal(scores, []float64{-1, -1, -1, -1}) {
 			t.Errorf("%v changed the scores", c.want)
 		}

@@ -90,6 +90,15 @@ type OpeningPlan struct {
 	WorseOffPopulation int64
 }
 
+// District has the figures of the settlements that share one of the ministry's codes.
+type District struct {
+	Code       uint32
+	Population int64 // All of its people, whether or not they can reach a clinic.
+
+	// The mean score of its people who can reach a clinic, or NaN if nobody can.
+	MeanScore float64
+}
+
 // Assess fills scores with each settlement's access, in workers for each 100,000 people. It must
 // have one item for each settlement, and is left as it was if the region is refused.
 func Assess(region Region, scores []float64) (Report, error) {
@@ -114,4 +123,22 @@ func PlacePostsWithLeastGain(region Region, offered, leastGain uint32, scores []
 // as PlacePostsWithLeastGain would with those clinics open.
 func OpenClinics(region Region, offer Offer, scores []float64) (OpeningPlan, error) {
 	return openClinics(region, offer, scores)
+}
+
+// AssessByDistrict is Assess, and also lists each district that has a settlement, lowest code first.
+// codes must have each settlement's district, or be empty to list none. It's read in place.
+func AssessByDistrict(region Region, codes []uint32, scores []float64) (Report, []District, error) {
+	return assessByDistrict(region, codes, scores)
+}
+
+// PlacePostsByDistrict is PlacePostsWithLeastGain, and also lists the districts as AssessByDistrict
+// would once the posts were filled. With a leastGain of 0, its plan is that of PlacePosts.
+func PlacePostsByDistrict(region Region, codes []uint32, offered, leastGain uint32, scores []float64) (Plan, []District, error) {
+	return placePostsByDistrict(region, codes, offered, leastGain, scores)
+}
+
+// OpenClinicsByDistrict is OpenClinics, and also lists the districts as AssessByDistrict would once
+// the clinics were open and the posts filled.
+func OpenClinicsByDistrict(region Region, codes []uint32, offer Offer, scores []float64) (OpeningPlan, []District, error) {
+	return openClinicsByDistrict(region, codes, offer, scores)
 }

@@ -199,6 +199,11 @@ func TestRefusals(t *testing.T) {
 		if _, err := OpenClinics(region, Offer{Posts: 1}, scores); !errors.Is(err, c.want) || err.Error() != c.message {
 			t.Errorf("OpenClinics gave %v, want %s", err, c.message)
 		}
+		for name, err := range errorsByDistrict(region, make([]uint32, len(region.Populations)), scores) {
+			if !errors.Is(err, c.want) || err.Error() != c.message {
+				t.Errorf("%s gave %v, want %s", name, err, c.message)
+			}
+		}
 		if scores[0] != -1 {
 			t.Errorf("%v changed the scores", c.want)
 		}
