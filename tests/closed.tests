@@ -3,7 +3,7 @@
 import /reach
 import /region { Clinic }
 import /report { Report }
-import ./samples { Sample, clinic, is_close, random_sample, scores_of, trip }
+import ./samples { Sample, clinic, is_close, random_codes, random_sample, scores_of, trip }
 
 // The village has no clinic but the second one.
 fn town_and_village(second: Clinic) -> Sample {
@@ -69,7 +69,9 @@ test "a closed clinic's trips are still checked" {
 }
 
 test "deleting a closed clinic's trips changes no answer" {
-  sample = random_sample(u64(each(0..300)))
+  seed = u64(each(0..300))
+  sample = random_sample(seed)
+  codes = random_codes(sample, seed)
   for at, listed in sample.clinics {
     if listed != clinic(0, 0) { continue }
 
@@ -81,5 +83,7 @@ test "deleting a closed clinic's trips changes no answer" {
     expect reach.place_posts(sample.region(), 20, edit scores)
       == reach.place_posts(trimmed.region(), 20, edit trimmed_scores)
     expect scores == trimmed_scores
+    expect reach.place_posts_by_district(sample.region(), codes, 20, edit scores)
+      == reach.place_posts_by_district(trimmed.region(), codes, 20, edit trimmed_scores)
   }
 }

@@ -196,3 +196,34 @@ func TestOpeningClinicsInALargeCountry(t *testing.T) {
 		t.Errorf("the scores aren't those of the region with its clinics open: %v", err)
 	}
 }
+
+// Multiplying by an odd number gives each settlement a code of its own, in no order.
+func TestAMillionDistricts(t *testing.T) {
+	region := country()
+	codes, settlementOf := make([]uint32, len(region.Populations)), map[uint32]int{}
+	for i := range codes {
+		codes[i] = uint32(i) * 2_654_435_761
+		settlementOf[codes[i]] = i
+	}
+
+	scores := make([]float64, len(region.Populations))
+	start := time.Now()
+	report, districts, err := AssessByDistrict(region, codes, scores)
+	if err != nil || len(districts) != len(codes) {
+		t.Fatalf("got %d districts, %v", len(districts), err)
+	}
+	t.Logf("assessed %d districts in %v", len(districts), time.Since(start))
+
+	for at, district := range districts {
+		i, isGiven := settlementOf[district.Code]
+		if !isGiven || at > 0 && district.Code <= districts[at-1].Code {
+			t.Fatalf("district %d is out of place", district.Code)
+		}
+
+		_, isUnreached := slices.BinarySearch(report.Unreached, i)
+		if district.Population != int64(region.Populations[i]) || math.IsNaN(district.MeanScore) != isUnreached ||
+			math.Abs(district.MeanScore-scores[i]) > 1e-14*scores[i] {
+			t.Fatalf("got %+v for %d people who score %v", district, region.Populations[i], scores[i])
+		}
+	}
+}
