@@ -2,7 +2,9 @@
 // and places new posts where shortages are deepest.
 
 import ./access { Score }
-import ./district { District, DistrictProblem, check_codes, districts_of }
+import ./district {
+  District, DistrictProblem, are_districts_of, are_valid_codes, check_codes, districts_of,
+}
 import ./greedy { each_gains_enough, each_is_best, is_plan, no_post_gains_enough }
 import ./offer { Offer, SiteProblem, are_valid_sites, check_sites, has_site_problem }
 import ./opening { Opening }
@@ -63,6 +65,23 @@ pub spec fn is_plan_for(plan: Plan, region: Region, offered: Int, least_gain: In
     and sets_unreached_apart(plan.after, region)
     and has_reached_mean(plan.after, region, plan.posts)
     and has_reached_shortage(plan.after, region, plan.posts)
+}
+
+// True if a plan meets all that `open_clinics` claims of one.
+pub spec fn is_opening_plan_for(plan: OpeningPlan, region: Region, offer: Offer) -> Bool {
+  after = with_openings(region, offer, plan.openings)
+  plan.budget_left >= 0
+    and total_cost(offer, plan.openings) + plan.budget_left == offer.budget
+    and plan.team_posts == total_teams(offer, plan.openings)
+    and each_opening_is_best(region, offer, plan.openings)
+    and no_site_can_open(region, offer, plan.openings)
+    and plan.openings.sum(made => made.brought)
+      == people_out_of_reach(region) - plan.rest.after.unreached_population
+    and plan.rest.after.unreached.all(at => not can_reach_a_clinic(region, at))
+    and is_plan_for(plan.rest, after, offer.posts - plan.team_posts, offer.least_gain)
+    and plan.worse_off
+      == settlements(region).filter(at => score(after, plan.rest.posts, at) < score(region, [], at))
+    and plan.worse_off_population == plan.worse_off.sum(at => people_in(region, at))
 }
 
 // Fills `scores` with each settlement's access, in workers for each 100,000 people. A call that
@@ -216,13 +235,34 @@ export fn assess_by_district(
   codes: [u32],
   edit scores: [F64],
 ) -> (Report, List<District>) fails Problem | DistrictProblem {
+  claim terminates
+  claim never panics
+
+  claim succeeds == (is_valid_call(region, (old scores).size) and are_valid_codes(region, codes))
+  claim if fails Problem(problem) { has_fault(region, (old scores).size, problem) }
+  claim if fails DistrictProblem(_) { not are_valid_codes(region, codes) }
+  claim if fails { identical(scores, old scores) }
+
+  claim if succeeds { are_given_scores(region, [], scores) }
+  claim if succeeds { sets_unreached_apart(result.0, region) }
+  claim if succeeds { has_reached_mean(result.0, region, []) }
+  claim if succeeds { has_reached_shortage(result.0, region, []) }
+  claim if succeeds { are_districts_of(result.1, region, [], codes) }
+
   if scores.size != region.populations.size { fail Problem.wrong_number_of_scores }
   check_codes(region, codes)
 
   exact_scores = access.current_scores(region, access.catchments_of(region))
   write_points(exact_scores, edit scores)
   summary = report_on(region, exact_scores, proof_only([]))
-  districts = districts_of(region, codes, exact_scores, summary)
+  districts = districts_of(
+    region.populations,
+    codes,
+    exact_scores,
+    summary,
+    proof_only(region),
+    proof_only([]),
+  )
   (summary, districts)
 }
 
@@ -234,12 +274,31 @@ export fn place_posts_by_district(
   edit scores: [F64],
   least_gain: u32 = 0,
 ) -> (Plan, List<District>) fails Problem | DistrictProblem {
+  claim terminates
+  claim never panics
+
+  claim succeeds == (is_valid_call(region, (old scores).size) and are_valid_codes(region, codes))
+  claim if fails Problem(problem) { has_fault(region, (old scores).size, problem) }
+  claim if fails DistrictProblem(_) { not are_valid_codes(region, codes) }
+  claim if fails { identical(scores, old scores) }
+
+  claim if succeeds { are_given_scores(region, result.0.posts, scores) }
+  claim if succeeds { is_plan_for(result.0, region, offered, least_gain) }
+  claim if succeeds { are_districts_of(result.1, region, result.0.posts, codes) }
+
   if scores.size != region.populations.size { fail Problem.wrong_number_of_scores }
   check_codes(region, codes)
 
   (plan, exact_scores) = plan_and_scores(region, offered, least_gain)
   write_points(exact_scores, edit scores)
-  districts = districts_of(region, codes, exact_scores, plan.after)
+  districts = districts_of(
+    region.populations,
+    codes,
+    exact_scores,
+    plan.after,
+    proof_only(region),
+    proof_only(plan.posts),
+  )
   (plan, districts)
 }
 
@@ -251,16 +310,52 @@ export fn open_clinics_by_district(
   offer: Offer,
   edit scores: [F64],
 ) -> (OpeningPlan, List<District>) fails Problem | SiteProblem | DistrictProblem {
+  claim terminates
+  claim never panics
+
+  claim succeeds
+    == (is_valid_call(region, (old scores).size)
+      and are_valid_codes(region, codes)
+      and are_valid_sites(region, offer.sites))
+  claim if fails Problem(problem) { has_fault(region, (old scores).size, problem) }
+  claim if fails SiteProblem(problem) { has_site_problem(region, offer.sites, problem) }
+  claim if fails DistrictProblem(_) { not are_valid_codes(region, codes) }
+  claim if fails { identical(scores, old scores) }
+
+  claim if succeeds { is_opening_plan_for(result.0, region, offer) }
+  claim if succeeds {
+    after = with_openings(region, offer, result.0.openings)
+    are_given_scores(after, result.0.rest.posts, scores)
+      and are_districts_of(result.1, after, result.0.rest.posts, codes)
+  }
+
   if scores.size != region.populations.size { fail Problem.wrong_number_of_scores }
   check_codes(region, codes)
 
   (plan, exact_scores) = opening_plan_and_scores(region, offer)
   write_points(exact_scores, edit scores)
-  districts = districts_of(region, codes, exact_scores, plan.rest.after)
+  districts = districts_of(
+    region.populations,
+    codes,
+    exact_scores,
+    plan.rest.after,
+    proof_only(with_openings(region, offer, plan.openings)),
+    proof_only(plan.rest.posts),
+  )
   (plan, districts)
 }
 
 inline fn opening_plan_and_scores(region: Region, offer: Offer) -> (OpeningPlan, List<Score>) {
+  claim terminates
+  claim never panics
+  claim succeeds == (is_valid(region) and are_valid_sites(region, offer.sites))
+  claim if fails Problem(problem) { has_problem(region, problem) }
+  claim if fails SiteProblem(problem) { has_site_problem(region, offer.sites, problem) }
+  claim if succeeds { is_opening_plan_for(result.0, region, offer) }
+  claim if succeeds {
+    are_scores(with_openings(region, offer, result.0.openings), result.0.rest.posts, result.1)
+  }
+
   before = access.current_scores(region, access.catchments_of(region))
   check_sites(region, offer.sites)
 
@@ -269,6 +364,7 @@ inline fn opening_plan_and_scores(region: Region, offer: Offer) -> (OpeningPlan,
   prove identical(opened, with_openings(region, offer, choice.openings))
   proof siting.brought_add_up(region, offer, choice.openings)
   (rest, after) = plan_and_scores(opened, choice.posts_left, offer.least_gain)
+  prove rest.after.unreached_population == people_out_of_reach(opened)
 
   // The floats would miss a small fall in a very high score.
   var worse_off = List<Int>(), worse_off_population = 0
