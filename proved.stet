@@ -1,5 +1,6 @@
 // Rules that compare the answers of two calls. Nothing calls these, and no build includes them.
 
+import ./district { are_valid_codes }
 import ./greedy { is_cut_from }
 import ./offer { Offer, are_valid_sites }
 import ./proofs/closed
@@ -197,4 +198,63 @@ pub fn no_lower_score_goes_unlisted(
   proof_only(
     last >= 1 << 63 or plan.worse_off.has(settlement) or after[settlement] >= before[settlement]
   )
+}
+
+// Giving districts changes no score, and nothing in the report.
+pub fn districts_change_no_report(region: Region, codes: [u32]) -> ProofOnly<Bool> {
+  proved require is_valid(region) and are_valid_codes(region, codes)
+  claim succeeds and result
+
+  var scores = List.filled(region.populations.size, 0.0)
+  var plain_scores = List.filled(region.populations.size, 0.0)
+  (report, _) = reach.assess_by_district(region, codes, edit scores)
+  plain = reach.assess(region, edit plain_scores)
+
+  proof_only(identical(report, plain) and identical(scores, plain_scores))
+}
+
+// Nor does it change a plan, or the scores that go with it.
+pub fn districts_change_no_plan(
+  region: Region,
+  codes: [u32],
+  offered: u32,
+  least_gain: u32,
+) -> ProofOnly<Bool> {
+  proved require is_valid(region) and are_valid_codes(region, codes)
+  claim succeeds and result
+
+  var scores = List.filled(region.populations.size, 0.0)
+  var plain_scores = List.filled(region.populations.size, 0.0)
+  (plan, _) = reach.place_posts_by_district(region, codes, offered, edit scores, least_gain)
+  plain = reach.place_posts(region, offered, edit plain_scores, least_gain)
+
+  proof greedy.stricter_plan_is_cut(
+    region, offered, plan.posts, least_gain, plain.posts, least_gain,
+  )
+  proof_only(identical(plan, plain) and identical(scores, plain_scores))
+}
+
+// Nor does it change a plan that opens clinics.
+pub fn districts_change_no_openings(region: Region, codes: [u32], offer: Offer) -> ProofOnly<Bool> {
+  proved require is_valid(region)
+    and are_valid_codes(region, codes)
+    and are_valid_sites(region, offer.sites)
+  claim succeeds and result
+
+  var scores = List.filled(region.populations.size, 0.0)
+  var plain_scores = List.filled(region.populations.size, 0.0)
+  (plan, _) = reach.open_clinics_by_district(region, codes, offer, edit scores)
+  plain = reach.open_clinics(region, offer, edit plain_scores)
+
+  proof siting.openings_are_unique(region, offer, plan.openings, plain.openings)
+  proof greedy.stricter_plan_is_cut(
+    with_openings(region, offer, plan.openings),
+    offer.posts - plan.team_posts,
+    plan.rest.posts,
+    offer.least_gain,
+    plain.rest.posts,
+    offer.least_gain,
+  )
+  prove identical(plan.rest, plain.rest)
+  proof_only(identical(plan, plain) and identical(scores, plain_scores))
 }
