@@ -142,6 +142,79 @@ pub fn closed_trips_change_no_openings(
   proof_only(identical(trimmed_plan, plan) and identical(trimmed_scores, scores))
 }
 
+// Nor does it change the districts, with or without posts.
+pub fn closed_trips_change_no_districts(
+  region: Region,
+  clinic: u32,
+  codes: [u32],
+  offered: u32,
+  least_gain: u32,
+) -> ProofOnly<Bool> {
+  proved require is_valid(region) and are_valid_codes(region, codes) and not is_open(region, clinic)
+  claim succeeds and result
+
+  trips = region.trips.filter(trip => trip.clinic != clinic)
+  trimmed = Region { ..region, trips }
+  proof closed.stays_valid(region, clinic, trimmed)
+
+  var scores = List.filled(region.populations.size, 0.0)
+  (_, before) = reach.assess_by_district(region, codes, edit scores)
+  (_, trimmed_before) = reach.assess_by_district(trimmed, codes, edit scores)
+  proof closed.same_districts(region, clinic, trimmed, [], codes, before, trimmed_before)
+
+  (plan, after) = reach.place_posts_by_district(region, codes, offered, edit scores, least_gain)
+  (trimmed_plan, trimmed_after) =
+    reach.place_posts_by_district(trimmed, codes, offered, edit scores, least_gain)
+  proof closed.same_posts(
+    region, clinic, trimmed, offered, least_gain, plan.posts, trimmed_plan.posts,
+  )
+  proof closed.same_districts(region, clinic, trimmed, plan.posts, codes, after, trimmed_after)
+
+  proof_only(identical(trimmed_before, before) and identical(trimmed_after, after))
+}
+
+// Nor those of a plan that opens clinics, unless that one is among them.
+pub fn closed_trips_change_no_opened_districts(
+  region: Region,
+  clinic: u32,
+  codes: [u32],
+  offer: Offer,
+) -> ProofOnly<Bool> {
+  proved require is_valid(region)
+    and are_valid_codes(region, codes)
+    and are_valid_sites(region, offer.sites)
+    and not is_open(region, clinic)
+  claim succeeds and result
+
+  trips = region.trips.filter(trip => trip.clinic != clinic)
+  trimmed = Region { ..region, trips }
+  proof closed.stays_valid(region, clinic, trimmed)
+
+  var scores = List.filled(region.populations.size, 0.0)
+  (plan, districts) = reach.open_clinics_by_district(region, codes, offer, edit scores)
+  if plan.openings.any(made => made.clinic == clinic) { return proof_only(true) }
+  (trimmed_plan, trimmed_districts) =
+    reach.open_clinics_by_district(trimmed, codes, offer, edit scores)
+
+  proof closed.same_openings(region, clinic, trimmed, offer, plan.openings, trimmed_plan.openings)
+  spec after = with_openings(region, offer, plan.openings)
+  spec trimmed_after = with_openings(trimmed, offer, plan.openings)
+  prove closed.is_trimmed(after, clinic, trimmed_after)
+  proof closed.same_posts(
+    after,
+    clinic,
+    trimmed_after,
+    offer.posts - plan.team_posts,
+    offer.least_gain,
+    plan.rest.posts,
+    trimmed_plan.rest.posts,
+  )
+  proof closed.same_districts(
+    after, clinic, trimmed_after, plan.rest.posts, codes, districts, trimmed_districts,
+  )
+  proof_only(identical(trimmed_districts, districts))
+}
+
 // After its openings, a plan is just what `place_posts` gives with those clinics open.
 pub fn the_rest_is_a_plan_of_posts(
   region: Region,

@@ -1,5 +1,6 @@
 // Shows that nothing that an answer is judged by depends on a closed clinic's trips.
 
+import /district { District, are_districts_of, are_valid_codes, has_own_figures, members }
 import /greedy {
   gains_enough, is_best, is_plan, own_gap, reached_people, reduction, total_shortfall,
 }
@@ -184,6 +185,59 @@ pub proof fn same_report(
     == settlements(region).sum(at => reached_people(region, at))
   prove settlements(trimmed).sum(at => reached_people(trimmed, at) * score(trimmed, posts, at))
     == settlements(region).sum(at => reached_people(region, at) * score(region, posts, at))
+}
+
+pub proof fn same_districts(
+  region: Region,
+  closed: Int,
+  trimmed: Region,
+  posts: [Int],
+  codes: [u32],
+  districts: [District],
+  trimmed_districts: [District],
+) {
+  require is_trimmed(region, closed, trimmed), are_valid_codes(region, codes)
+  require are_districts_of(districts, region, posts, codes),
+    are_districts_of(trimmed_districts, trimmed, posts, codes)
+  claim identical(trimmed_districts, districts)
+
+  district.codes_are_unique(
+    districts,
+    trimmed_districts,
+    codes,
+    min(districts.size, trimmed_districts.size),
+  )
+  prove trimmed_districts.size == districts.size
+  prove every at, listed in districts { identical(trimmed_districts[at], listed) } by {
+    same_figures(region, closed, trimmed, posts, codes, listed, trimmed_districts[at])
+  }
+}
+
+proof fn same_figures(
+  region: Region,
+  closed: Int,
+  trimmed: Region,
+  posts: [Int],
+  codes: [u32],
+  listed: District,
+  trimmed_listed: District,
+) {
+  require is_trimmed(region, closed, trimmed),
+    are_valid_codes(region, codes),
+    trimmed_listed.code == listed.code
+  require has_own_figures(listed, region, posts, codes),
+    has_own_figures(trimmed_listed, trimmed, posts, codes)
+  claim identical(trimmed_listed, listed)
+
+  same_access(region, closed, trimmed, posts)
+  own = members(codes, listed.code, codes.size)
+  prove every at in own { settlements(region).has(at) }
+  sum_same(own, at => reached_people(trimmed, at), at => reached_people(region, at))
+  sum_same(
+    own,
+    at => reached_people(trimmed, at) * score(trimmed, posts, at),
+    at => reached_people(region, at) * score(region, posts, at),
+  )
 }
 
 // While the clinic stays closed, every other brings the same people in both regions.

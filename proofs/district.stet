@@ -45,3 +45,16 @@ proof fn members_sum_less(codes: [u32], code: u32, count: Int, f: fn(Int) -> Int
 
   if count > 0 { members_sum_less(codes, code, count - 1, f) }
 }
+
+// Two lists of the same settlements' districts have the same code at each place.
+pub proof fn codes_are_unique(a: [District], b: [District], codes: [u32], count: Int) {
+  require lists_each_code(a, codes), lists_each_code(b, codes), 0 <= count <= min(a.size, b.size)
+  claim every at in 0..count { a[at].code == b[at].code }
+
+  if count > 0 {
+    last = count - 1
+    codes_are_unique(a, b, codes, last)
+    prove any other in b { other.code == a[last].code }
+    prove any other in a { other.code == b[last].code }
+  }
+}
