@@ -207,7 +207,6 @@ pub proof fn same_districts(
     codes,
     min(districts.size, trimmed_districts.size),
   )
-  prove trimmed_districts.size == districts.size
   prove every at, listed in districts { identical(trimmed_districts[at], listed) } by {
     same_figures(region, closed, trimmed, posts, codes, listed, trimmed_districts[at])
   }

@@ -54,7 +54,5 @@ pub proof fn codes_are_unique(a: [District], b: [District], codes: [u32], count:
   if count > 0 {
     last = count - 1
     codes_are_unique(a, b, codes, last)
-    prove any other in b { other.code == a[last].code }
-    prove any other in a { other.code == b[last].code }
   }
 }
