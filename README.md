@@ -177,8 +177,57 @@ the example:
 
 In the country of nine million trips, opening 2,000 of 10,000 sites adds about two seconds to a plan.
 
+## Report by district
+Give each settlement's **district**, as the ministry's own code from 0 to 4,294,967,295. The answer then
+also lists each district that has a settlement, once, lowest code first, with its population and its mean
+score. Codes may have gaps, and a district's settlements needn't be together.
+
+```go
+region = reach.Region{
+	Populations: []uint32{1000, 3000, 3000, 500, 70}, // The last two have no trips.
+	Clinics:     []reach.Clinic{{Staff: 8}, {Staff: 3, Room: 6}},
+	Trips: []reach.Trip{
+		{Settlement: 0, Clinic: 0, Minutes: 10},
+		{Settlement: 1, Clinic: 0, Minutes: 45},
+		{Settlement: 2, Clinic: 1, Minutes: 20},
+	},
+	MaxMinutes: 60,
+	Target:     400,
+}
+codes := []uint32{12, 7, 12, 7, 9}
+scores = make([]float64, len(region.Populations))
+
+report, districts, err := reach.AssessByDistrict(region, codes, scores)
+if err != nil {
+	log.Fatal(err)
+}
+fmt.Printf("%.0f %v\n", scores, report.Unreached) // [200 200 100 0 0] [3 4]
+for _, district := range districts {
+	fmt.Printf("%d: %d people, mean %.0f\n", district.Code, district.Population, district.MeanScore)
+}
+// 7: 3500 people, mean 200
+// 9: 70 people, mean NaN
+// 12: 4000 people, mean 125
+
+plan, districts, err = reach.PlacePostsByDistrict(region, codes, 10, 0, scores) // No least gain.
+fmt.Printf("%v %.0f\n", plan.Added, districts[2].MeanScore)                     // [0 6] 275
+```
+
+`OpenClinicsByDistrict(region, codes, offer, scores)` does the same for `OpenClinics`. A plan's districts
+are as they would be with its clinics open and its posts filled. People still cross borders to reach a
+clinic, so a clinic has no district, and districts change nothing else in an answer.
+
+- The mean counts each settlement by its people, and is worked out from the rounded scores.
+- **People out of reach are in a district's population, and not in its mean,** just as they aren't in the
+  region's. District 7's mean of 200 says nothing of its 500 who have no clinic, so read it beside
+  `Unreached`. A district where nobody can reach a clinic, or with no people, has no mean, which is NaN in Go.
+- With nil or an empty list, no district is listed. Any other list has to have one code for each
+  settlement, or the call is refused with `ErrCodesLength`.
+
+For a million settlements, districts add under half a second, even if each has its own.
+
 ## What's proved
-These hold for every input to the three functions in reach.stet. The claims judge an answer by
+These hold for every input to the six exported functions in reach.stet. The claims judge an answer by
 sharing.stet, greedy.stet and siting.stet, which define scores, the shortfall and the people that a
 site brings from the input alone, in exact arithmetic, and call none of the code that works them out.
 Where a plan opens clinics, what's said of scores, posts and the report is about the region with those
@@ -189,8 +238,8 @@ open, and the posts that their teams leave.
 - **No crashes.** Every call ends, and none overflows, indexes out of range or divides by zero.
 - **Scores.** Each score is what steps 1 and 2 give, at any time limit, rounded as above. A plan's
   scores are those that filling its posts would give.
-- **Closed clinics.** Deleting a closed clinic's trips from a valid region changes no score, report or
-  plan, unless the plan opens that clinic.
+- **Closed clinics.** Deleting a closed clinic's trips from a valid region changes no score, report,
+  plan or district's figures, unless the plan opens that clinic.
 - **No worker is counted twice.** Everyone who can reach an open clinic has a share of its workers, and
   nobody else has. A worker's shares add up to one worker, and so the region's scores add up to the
   staff that somebody can reach, apart from that rounding.
@@ -218,13 +267,19 @@ open, and the posts that their teams leave.
 - **Worse off.** The settlements that are listed are exactly those whose score ends lower than in the
   region as given, in order, and their people are added up. Any other gets no lower a float than
   assessing the region gives it.
+- **Districts.** Those that are listed are exactly those with a settlement, once each and lowest code
+  first. A district's population is that of all its settlements, and if codes are given, those add up
+  exactly to the region's. Its mean is that of just its people who can reach an open clinic, and is
+  missing only if it has none.
+- **Districts change nothing else.** The scores, the report, the posts and the openings are just those
+  of the same call without districts.
 
 ### Where the proofs stop
-- Posts, sums, the report and who is worse off are judged on the rounded scores. So rounding can settle a tie or a near
-  one, and can hide a small shortage, which then draws no post. At a target of 445, that's under a
-  twentieth of a worker where 30 million people share their clinics, but can be a whole one from about
-  150 million.
-- Each float is proved to be a whole number, converted and divided by its unit, or for the mean by the
+- Posts, sums, the report, districts' means and who is worse off are judged on the rounded scores. So
+  rounding can settle a tie or a near one, and can hide a small shortage, which then draws no post. At
+  a target of 445, that's under a twentieth of a worker where 30 million people share their clinics, but
+  can be a whole one from about 150 million.
+- Each float is proved to be a whole number, converted and divided by its unit, or for a mean by the
   people too. No claim bounds the rounding in those steps, so what's said above about adding up is of
   the whole numbers. That floats are never lower is proved for scores below 9 billion, which is 90,000
   workers for each person. Above that, it's proved of the whole numbers.
@@ -238,12 +293,12 @@ open, and the posts that their teams leave.
 - That the order of the trips or the sites makes no difference, and that a smaller offer gets the first
   posts of a larger one, where no clinic opens.
 - Which fault is named, when a call has several.
-- The figures above for choosing a least gain, and for opening clinics.
+- The figures above for choosing a least gain, for opening clinics and for districts.
 - The Go package, including calls from several goroutines, a vendored copy, and the countries of nine
-  million and two million trips above. The times were measured by hand.
+  million and two million trips above, one with a million districts. The times were measured by hand.
 
 ## What's checked at run time
-A call whose `scores` overlap its region or its sites returns `ErrStopped`. So does one where the
+A call whose `scores` overlap its region, sites or codes returns `ErrStopped`. So does one where the
 library is refused memory, and then `scores` might have changed. Running out can also end the whole
 program, if it happens while Go copies the answer, or if the system kills it. A plan takes 16 to 24
 bytes for each post that it places, so don't leave both the offer and a clinic's room unlimited.
