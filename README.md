@@ -227,22 +227,24 @@ clinic, so a clinic has no district, and districts change nothing else in an ans
 For a million settlements, districts add under half a second, even if each has its own.
 
 ## What's proved
-These hold for every input to the six exported functions in reach.stet. The claims judge an answer by
-sharing.stet, greedy.stet and siting.stet, which define scores, the shortfall and the people that a
-site brings from the input alone, in exact arithmetic, and call none of the code that works them out.
-Where a plan opens clinics, what's said of scores, posts and the report is about the region with those
-open, and the posts that their teams leave.
+These hold for every input to the six exported functions in reach.stet. The Go package, which passes
+your tables to them and copies their answers back, is only tested.
 
-- **Refusals.** A call is refused if it has one of the faults above, and never otherwise. The problem
-  that it names is one that it has, and `scores` is left alone.
+Answers are judged against exact definitions of a score, the shortfall and the people that a site
+brings. Those are in sharing.stet, greedy.stet and siting.stet, and call none of the code that they
+judge. If a plan opens clinics, the rules on scores, posts and the report apply with those clinics open,
+and to the posts that their teams leave.
+
+- **Refusals.** A call is refused if its region, sites, codes or `scores` have one of the faults above,
+  and never otherwise. The error names a fault that's really there, and `scores` is left alone.
 - **No crashes.** Every call ends, and none overflows, indexes out of range or divides by zero.
-- **Scores.** Each score is what steps 1 and 2 give, at any time limit, rounded as above. A plan's
-  scores are those that filling its posts would give.
+- **Scores.** Each score is what steps 1 and 2 at the top give, with what one worker adds rounded up to a
+  billionth. A plan's scores are those that filling its posts would give.
 - **Closed clinics.** Deleting a closed clinic's trips from a valid region changes no score, report,
   plan or district's figures, unless the plan opens that clinic.
 - **No worker is counted twice.** Everyone who can reach an open clinic has a share of its workers, and
-  nobody else has. A worker's shares add up to one worker, and so the region's scores add up to the
-  staff that somebody can reach, apart from that rounding.
+  nobody else has. Apart from rounding, all their shares add up to the staff of the clinics that
+  somebody can reach.
 - **Posts.** Placed and unplaced posts add up exactly to the number offered, and no clinic gets more
   than it has room for.
 - **Where they go.** Each post goes to the clinic with room where it most reduces the shortfall that
@@ -250,41 +252,40 @@ open, and the posts that their teams leave.
   shortfall, and by at least the least gain. It's left unplaced only if no clinic with room could do so.
 - **A least gain only cuts a plan short.** Its posts are those of the plan without one, up to the first
   that gains less.
-- **No post lowers anyone's score.** No float that a plan of posts gives is lower than the one that
-  assessing the region does. An opening can lower one.
-- **Settlements out of reach.** Those that are listed are exactly those with no trip to an open
-  clinic within the time limit, and their people are counted apart. The mean, the missing workers and
-  the shortfall are those of just the other settlements, and the mean is missing only if those have no
-  people.
+- **No post lowers anyone's score.** After a plan of posts, each score is at least what assessing the
+  region gives. Opening a clinic can lower one.
+- **Settlements out of reach.** A settlement is listed exactly when it has no trip to an open clinic
+  within the time limit. Its people are counted apart, and left out of the mean, the missing workers and
+  the shortfall. The region has a mean unless nobody can reach a clinic.
 - **Budget and teams.** The openings' costs and the budget that's left add up exactly to the budget, so
   they never cost more. Teams, placed posts and unplaced posts add up exactly to the number offered.
-- **Which sites open.** Each opening is the best that could be made then, with the people that it
-  brought, as steps 1 to 3 of "Open clinics" say. When the plan ends, no site can open.
+- **Which sites open.** Each opening is the best that could be made then, by steps 1 to 3 of "Open
+  clinics", and its count of the people brought is right. When the openings end, no other site can open.
 - **Nobody is brought twice.** The people that the openings bring add up exactly to the fall in the
   people out of reach, and no settlement that was within reach ends out of it.
-- **The rest is a plan of posts.** It and the scores are just what placing the remaining posts gives,
-  with each opened clinic at its team and room, and every other as it was.
-- **Worse off.** The settlements that are listed are exactly those whose score ends lower than in the
-  region as given, in order, and their people are added up. Any other gets no lower a float than
-  assessing the region gives it.
-- **Districts.** Those that are listed are exactly those with a settlement, once each and lowest code
-  first. A district's population is that of all its settlements, and if codes are given, those add up
-  exactly to the region's. Its mean is that of just its people who can reach an open clinic, and is
-  missing only if it has none.
+- **The rest is a plan of posts.** `Rest` and the scores are just what placing the remaining posts
+  gives, with each opened clinic at its team and room, and every other as it was.
+- **Worse off.** A settlement is listed exactly when its score ends lower than in the region as given.
+  The list is in order, and its count of people is right.
+- **Districts.** If codes are given, just the districts with a settlement are listed, once each and
+  lowest code first. A district's population counts all its people, and the populations add up exactly to
+  the region's. Its mean counts only those who can reach an open clinic, and it has no mean only if
+  nobody can.
 - **Districts change nothing else.** The scores, the report, the posts and the openings are just those
   of the same call without districts.
 
 ### Where the proofs stop
 - Posts, sums, the report, districts' means and who is worse off are judged on the rounded scores. So
-  rounding can settle a tie or a near one, and can hide a small shortage, which then draws no post. At
-  a target of 445, that's under a twentieth of a worker where 30 million people share their clinics, but
-  can be a whole one from about 150 million.
-- Each float is proved to be a whole number, converted and divided by its unit, or for a mean by the
-  people too. No claim bounds the rounding in those steps, so what's said above about adding up is of
-  the whole numbers. That floats are never lower is proved for scores below 9 billion, which is 90,000
-  workers for each person. Above that, it's proved of the whole numbers.
-- They assume that memory doesn't run out, and that Stet's `std` and `big` keep their own claims.
-- They end at the library's C interface, and say nothing about speed.
+  rounding can settle a tie or a near one, or list a settlement as worse off by a hair. It can also hide
+  a small shortage, which then draws no post. At a target of 445, that's under a twentieth of a worker
+  where 30 million people share their clinics, but can be a whole one from about 150 million.
+- The library counts in whole numbers, and turns them into floats only for the answer. It's proved that
+  each float comes from the right whole number, but not how little that last step rounds it. So sums of
+  the floats may be a hair out.
+- That last step is proved not to make a score seem to fall, for scores below 9 billion, which is 90,000
+  workers for each person.
+- The proofs assume that memory doesn't run out, and that Stet's `std` and `big` keep their own claims.
+  They say nothing about speed.
 
 ## What's only tested
 - That the definitions are the method that's described here. Answers are compared with examples that
