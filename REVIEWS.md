@@ -48,3 +48,47 @@ README.md or NOTES.md already names each of these gaps, but each could hurt a pl
    and took 230 MB.
 
 Rounding also hid a shortage of a whole worker, but only where over 150 million people shared a clinic.
+
+## 2027-01-09, at 0032e47
+**No bug found.** This review looked where the one above didn't, again from Go against a release build:
+
+- **One call after another,** on 2,000 provinces of 1,000 settlements. Hiring a plan and assessing gave
+  the plan's own scores, report and districts. Planning again with what was left did nothing, and placing
+  posts in two rounds matched one. Splitting every settlement in two, or listing a second province with
+  no room beside the first, changed no score or post.
+- **The big-integer arithmetic,** on 3,000 regions of up to 800 settlements that were built to need it,
+  with limits up to 65,535 minutes and up to four billion staff. Every score matched exact fractions.
+- **Running out of memory,** by failing each of the library's allocations in turn in three plans, and by
+  capping the process. Each gave `ErrStopped`, and the next call was right. The three plans leaked nothing.
+- **Other hosts:** static, position-independent, stripped, unoptimized and address-sanitized builds, Go's
+  strict pointer checks, and 3,000 goroutines under the profiler while the collector ran.
+- **Large inputs:** three million trips to one clinic in five orders and with masses of repeats, uniform
+  grids, a hospital that a whole country reaches, and a country where every clinic is a site. README.md's
+  country gives the same answers as before districts were added, at the same speed within noise.
+
+### For the owner to decide
+These follow the rules as they're written, and add to the seven above, with the same notation.
+
+8. **A plan can pay for a clinic that a later opening makes needless.** People 1,000 and 4,000. Two
+   closed clinics. Trips (0, 0, 10), (0, 1, 10) and (1, 1, 10). Sites (0, 5, 0, 10) and (1, 20, 0, 60),
+   a budget of 70, and 25 posts. Both open, and clinic 0 is said to bring 1,000 people. But clinic 1 alone
+   reaches everyone and meets the target, which would save 10 of the budget and 5 posts. In the generated
+   provinces, 462 of 2,000 plans had an opening that could be dropped with nobody put out of reach.
+   Should a plan point those out?
+9. **A hamlet's team can take every post from a town that has nobody.** People 5 and 50,000. Clinics
+   (0, 0) and (0, 100). Trips (0, 0, 10) and (1, 1, 10). The site is (0, 10, 0, 1), the budget is 1, and
+   10 posts are offered with a least gain of 1,000. All ten go to the 5 people, who score 200,000. The
+   town stays at 0, and isn't listed as worse off, since it started there. Only a least reach stops this.
+   Should README.md advise setting one?
+10. **A clinic whose trips were left out vanishes without a word.** 10,000 people. Clinics (4, 50) and
+    (500, 0), and only the trip (0, 0, 10). The town scores 40 and draws 36 of 50 posts, and nothing in
+    the answer says that 500 of the 504 staff counted for nobody. NOTES.md gives the rule, but a gap in
+    the routing would look just like a shortage. Should a report list the clinics that nobody reaches?
+
+Three smaller things:
+- Few trips can be slow too. A city listed as one settlement of 20 million, with 3,000 clinics of
+  (10, 100), took 7 s for 50,000 posts, which is as long as README.md's whole country takes for 500,000.
+- The Go package doesn't build in a folder such as `reach (1)`, where Go says "malformed #cgo argument".
+  Spaces and accents are fine.
+- Placing posts one at a time lost little. In 20,000 regions of three clinics, a plan always gained over
+  95% of what the best set would.
