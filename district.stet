@@ -15,6 +15,8 @@ pub data District {
   population: Int,
   // The mean score of its people who can reach a clinic, or none if nobody can.
   mean_score: F64?,
+  // Its people who can't reach an open clinic. They're in the population, and not in the mean.
+  unreached_population: Int,
 }
 
 // Why a call's districts were refused.
@@ -85,6 +87,7 @@ fn Totals.district(self, code: u32) -> District {
     code,
     population: @population,
     mean_score: mean_score(@score_sum, @reached_population),
+    unreached_population: 0,
   }
 }
 

@@ -9,8 +9,8 @@ import ./samples {
   Proposal, Sample, clinic, is_close, random_codes, random_proposal, random_sample, site, trip,
 }
 
-fn district(code: u32, population: Int, mean_score: F64?) -> District {
-  District { code, population, mean_score }
+fn district(code: u32, population: Int, mean_score: F64?, unreached: Int = 0) -> District {
+  District { code, population, mean_score, unreached_population: unreached }
 }
 
 fn assessed(sample: Sample, codes: [u32]) -> List<District> {
@@ -25,6 +25,7 @@ fn agree(found: [District], expected: [District]) -> Bool {
       .filled_by(found.size, at => {
         found[at].code == expected[at].code
           and found[at].population == expected[at].population
+          and found[at].unreached_population == expected[at].unreached_population
           and (found[at].mean_score is none) == (expected[at].mean_score is none)
           and is_close(found[at].mean_score else 0.0, expected[at].mean_score else 0.0)
       })
@@ -80,7 +81,10 @@ test "the people that an opening brings are in their district's mean" {
   expect agree(districts, [district(1, 1000, 400.0), district(2, 3000, 200.0)])
 
   // Until then, the second district's mean is of just its first settlement.
-  expect agree(assessed(sample, [1, 2, 2]), [district(1, 1000, 300.0), district(2, 3000, 300.0)])
+  expect agree(assessed(sample, [1, 2, 2]), [
+    district(1, 1000, 300.0),
+    district(2, 3000, 300.0, 2000),
+  ])
 }
 
 test "districts are listed once each, lowest code first" {
@@ -108,10 +112,44 @@ test "people out of reach are in their district's population, and not in its mea
   sample.trips.push(trip(3, 0, 61))
 
   expect agree(assessed(sample, [12, 7, 12, 7, 9]), [
-    district(7, 3500, 200.0),
-    district(9, 70, none),
+    district(7, 3500, 200.0, 500),
+    district(9, 70, none, 70),
     district(12, 4000, 125.0),
   ])
+}
+
+test "a district with the best mean shows that most of its people are out of reach" {
+  sample = Sample {
+    populations: [1000, 99_000, 100_000],
+    clinics: [clinic(5, 0), clinic(300, 0), clinic(0, 0)],
+    trips: [trip(0, 0, 10), trip(2, 1, 10), trip(1, 2, 10)],
+  }
+
+  codes: List<u32> = [1, 1, 2]
+  as_given = [district(1, 100_000, 500.0, 99_000), district(2, 100_000, 300.0, 0)]
+  var scores = sample.blank_scores()
+  (_, assessed_districts) = reach.assess_by_district(sample.region(), codes, edit scores)
+  expect agree(assessed_districts, as_given)
+  (_, planned_districts) = reach.place_posts_by_district(sample.region(), codes, 50, edit scores)
+  expect agree(planned_districts, as_given)
+
+  offer = Offer { sites: [site(2, 50, 0, 1)], budget: 1, posts: 50 }
+  (_, districts) = reach.open_clinics_by_district(sample.region(), codes, offer, edit scores)
+  expect agree(districts, [district(1, 100_000, 55.0, 0), district(2, 100_000, 300.0, 0)])
+}
+
+test "a district with no mean may have billions out of reach, or nobody" {
+  sample = Sample {
+    populations: [4_294_967_295, 4_294_967_295, 0, 1000],
+    clinics: [clinic(4, 0)],
+    trips: [trip(0, 0, 61), trip(3, 0, 60)],
+  }
+
+  expect assessed(sample, [3, 3, 9, 5]) == [
+    district(3, 8_589_934_590, none, 8_589_934_590),
+    district(5, 1000, 400.0, 0),
+    district(9, 0, none, 0),
+  ]
 }
 
 test "a district may have more people than fit in 32 bits" {

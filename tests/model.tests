@@ -90,19 +90,21 @@ pub fn districts(sample: Sample, codes: [u32]) -> List<District> {
   shared_back = workers(sample)
   left_out = unreached(sample)
   Set.of(codes).keys().sorted().map(code => {
-    var population = 0, reached = 0, total = 0.0
+    var population = 0, unreached_population = 0, reached = 0, total = 0.0
     for settlement, people in sample.populations {
       if codes[settlement] != code { continue }
 
       population += people
-      if not left_out.has(settlement) {
+      if left_out.has(settlement) {
+        unreached_population += people
+      } else {
         reached += people
         total += shared_back[settlement]
       }
     }
 
     mean: F64? = if reached == 0 { none } else { 100_000.0 * total / F64(reached) }
-    District { code, population, mean_score: mean }
+    District { code, population, mean_score: mean, unreached_population }
   })
 }
 

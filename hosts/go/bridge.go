@@ -204,7 +204,12 @@ func openClinicsByDistrict(region Region, codes []uint32, offer Offer, scores []
 func goDistricts(list C.reach_DistrictList) []District {
 	districts := make([]District, list.size)
 	for i, item := range unsafe.Slice(list.data, list.size) {
-		districts[i] = District{Code: uint32(item.code), Population: int64(item.population), MeanScore: math.NaN()}
+		districts[i] = District{
+			Code:                uint32(item.code),
+			Population:          int64(item.population),
+			MeanScore:           math.NaN(),
+			UnreachedPopulation: int64(item.unreached_population),
+		}
 		if item.mean_score.is_some {
 			districts[i].MeanScore = float64(item.mean_score.value)
 		}

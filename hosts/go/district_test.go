@@ -40,16 +40,17 @@ func ExampleAssessByDistrict() {
 	report, districts, err := AssessByDistrict(region, codes, scores)
 	fmt.Printf("%.0f %v %v\n", scores, report.Unreached, err)
 	for _, district := range districts {
-		fmt.Printf("%d: %d people, mean %.0f\n", district.Code, district.Population, district.MeanScore)
+		fmt.Printf("%d: %d people, %d out of reach, mean %.0f\n",
+			district.Code, district.Population, district.UnreachedPopulation, district.MeanScore)
 	}
 
 	plan, districts, err := PlacePostsByDistrict(region, codes, 10, 0, scores)
 	fmt.Printf("%v %.0f %v\n", plan.Added, districts[2].MeanScore, err)
 	// Output:
 	// [200 200 100 0 0] [3 4] <nil>
-	// 7: 3500 people, mean 200
-	// 9: 70 people, mean NaN
-	// 12: 4000 people, mean 125
+	// 7: 3500 people, 500 out of reach, mean 200
+	// 9: 70 people, 70 out of reach, mean NaN
+	// 12: 4000 people, 0 out of reach, mean 125
 	// [0 6] 275 <nil>
 }
 
@@ -91,7 +92,13 @@ func TestADistrictWithTheLargestFigures(t *testing.T) {
 		Target:      400,
 	}
 	_, districts, err := AssessByDistrict(region, []uint32{most, most, 0}, make([]float64, 3))
-	if err != nil || !slices.Equal(districts, []District{{0, 1, 0}, {most, 2 * most, 0}}) {
+	if err != nil || !slices.Equal(districts, []District{{0, 1, 0, 0}, {most, 2 * most, 0, 0}}) {
+		t.Fatalf("got %+v, %v", districts, err)
+	}
+
+	region.Trips = region.Trips[2:]
+	_, districts, err = AssessByDistrict(region, []uint32{0, 0, 0}, make([]float64, 3))
+	if err != nil || !slices.Equal(districts, []District{{0, 2*most + 1, 0, 2 * most}}) {
 		t.Fatalf("got %+v, %v", districts, err)
 	}
 }

@@ -97,6 +97,8 @@ type District struct {
 
 	// The mean score of its people who can reach a clinic, or NaN if nobody can.
 	MeanScore float64
+	// Its people who can't reach an open clinic. They're in Population, and not in MeanScore.
+	UnreachedPopulation int64
 }
 
 // Assess fills scores with each settlement's access, in workers for each 100,000 people. It must
