@@ -8,6 +8,7 @@ import ./proofs/bounds
 import ./region { Region, can_reach_a_clinic, is_valid }
 import ./report { Report, mean_score, sets_unreached_apart }
 import ./sharing { are_scores, as_float, from_billionths, people_in, score }
+import ./siting { people_out_of_reach }
 
 pub data District {
   code: u32,
@@ -48,8 +49,8 @@ pub spec fn lists_each_code(districts: [District], codes: [u32]) -> Bool {
     }
 }
 
-// True if the population is all of the district's people, and the mean is over just those who can
-// reach a clinic.
+// True if the population is all of the district's people, the mean is over just those who can reach
+// a clinic, and everyone that the mean leaves out is counted as out of reach.
 pub spec fn has_own_figures(
   district: District,
   region: Region,
@@ -60,6 +61,7 @@ pub spec fn has_own_figures(
   people = own.sum(at => reached_people(region, at))
   total = own.sum(at => reached_people(region, at) * score(region, posts, at))
   district.population == own.sum(at => people_in(region, at))
+    and district.unreached_population == district.population - people
     and if district.mean_score is some(mean) {
       people > 0 and identical(mean, from_billionths(total) / as_float(people))
     } else {
@@ -78,6 +80,8 @@ pub spec fn are_districts_of(
     and districts.all(district => has_own_figures(district, region, posts, codes))
     and (codes.size == 0
       or districts.sum(district => district.population) == region.populations.sum())
+    and (codes.size == 0
+      or districts.sum(district => district.unreached_population) == people_out_of_reach(region))
 }
 
 type Totals { population: Int = 0, reached_population: Int = 0, score_sum: i128 = 0 }

@@ -259,6 +259,7 @@ test "assessing by district agrees with the plain version, and changes nothing e
 
   expect agree(districts, model.districts(sample, codes))
   expect districts.sum(it => it.population) == sample.populations.sum(people => Int(people))
+  expect districts.sum(it => it.unreached_population) == summary.unreached_population
   expect summary == reach.assess(sample.region(), edit plain_scores) and scores == plain_scores
 }
 
