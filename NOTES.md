@@ -1,10 +1,7 @@
 # Notes
 
 ## Open questions
-- Should a district's mean count its people who are out of reach? The ticket for districts counts each
-  settlement by its people, but rule 5 and SPEC.md keep those settlements out of every average, and the
-  ticket doesn't change that. So they're in the district's population and not in its mean, and a
-  district where nobody can reach a clinic has no mean. Counting them as 0 would need rule 5 changed.
+None.
 
 ## Rules that must always hold
 A **team** is the staff that a site opens with. It comes out of the posts offered, but isn't a post in
@@ -32,6 +29,7 @@ rules 2 to 4, 7 and 11. Where a plan opens clinics, rules 2 to 8 are about the r
 15. No settlement ends worse off than in the region as given without being listed.
 16. The districts' populations add up exactly to the region's, counting the people out of reach.
 17. Giving districts changes no score, post or opening, and none of the region's own figures.
+18. The districts' people out of reach add up exactly to the region's. They're in no district's mean.
 
 ## Other rules
 - Demand is divided among the open clinics by travel time alone. A clinic's weight is

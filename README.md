@@ -179,8 +179,8 @@ In the country of nine million trips, opening 2,000 of 10,000 sites adds about t
 
 ## Report by district
 Give each settlement's **district**, as the ministry's own code from 0 to 4,294,967,295. The answer then
-also lists each district that has a settlement, once, lowest code first, with its population and its mean
-score. Codes may have gaps, and a district's settlements needn't be together.
+also lists each district that has a settlement, once, lowest code first, with its population, its people
+out of reach and its mean score. Codes may have gaps, and a district's settlements needn't be together.
 
 ```go
 region = reach.Region{
@@ -203,11 +203,12 @@ if err != nil {
 }
 fmt.Printf("%.0f %v\n", scores, report.Unreached) // [200 200 100 0 0] [3 4]
 for _, district := range districts {
-	fmt.Printf("%d: %d people, mean %.0f\n", district.Code, district.Population, district.MeanScore)
+	fmt.Printf("%d: %d people, %d out of reach, mean %.0f\n",
+		district.Code, district.Population, district.UnreachedPopulation, district.MeanScore)
 }
-// 7: 3500 people, mean 200
-// 9: 70 people, mean NaN
-// 12: 4000 people, mean 125
+// 7: 3500 people, 500 out of reach, mean 200
+// 9: 70 people, 70 out of reach, mean NaN
+// 12: 4000 people, 0 out of reach, mean 125
 
 plan, districts, err = reach.PlacePostsByDistrict(region, codes, 10, 0, scores) // No least gain.
 fmt.Printf("%v %.0f\n", plan.Added, districts[2].MeanScore)                     // [0 6] 275
@@ -219,8 +220,10 @@ clinic, so a clinic has no district, and districts change nothing else in an ans
 
 - The mean counts each settlement by its people, and is worked out from the rounded scores.
 - **People out of reach are in a district's population, and not in its mean,** just as they aren't in the
-  region's. District 7's mean of 200 says nothing of its 500 who have no clinic, so read it beside
-  `Unreached`. A district where nobody can reach a clinic, or with no people, has no mean, which is NaN in Go.
+  region's. District 7's mean of 200 says nothing of its 500 who have no clinic. So the worst-served
+  district can have the best mean, and opening a clinic there can lower it. Always read a mean beside the
+  district's `UnreachedPopulation`.
+- A district where nobody can reach a clinic, or with no people, has no mean, which is NaN in Go.
 - With nil or an empty list, no district is listed. Any other list has to have one code for each
   settlement, or the call is refused with `ErrCodesLength`.
 
@@ -270,7 +273,7 @@ and to the posts that their teams leave.
 - **Districts.** If codes are given, just the districts with a settlement are listed, once each and
   lowest code first. A district's population counts all its people, and the populations add up exactly to
   the region's. Its mean counts only those who can reach an open clinic, and it has no mean only if
-  nobody can.
+  nobody can. All the others are its people out of reach, and those add up exactly to the region's.
 - **Districts change nothing else.** The scores, the report, the posts and the openings are just those
   of the same call without districts.
 

@@ -91,7 +91,7 @@ fn Totals.district(self, code: u32) -> District {
     code,
     population: @population,
     mean_score: mean_score(@score_sum, @reached_population),
-    unreached_population: 0,
+    unreached_population: @population - @reached_population,
   }
 }
 
@@ -128,6 +128,8 @@ pub fn districts_of(
     }
 
     invariant totals.sum(own => own.population) == populations[..settlement].sum()
+    invariant totals.sum(own => own.population - own.reached_population)
+      == range_list(0, settlement).sum(at => people_in(region, at) - reached_people(region, at))
 
     people = populations[settlement]
     place = place_of(code, listed)
@@ -157,6 +159,8 @@ pub fn districts_of(
   }
 
   prove districts.sum(district => district.population) == totals.sum(own => own.population)
+  prove districts.sum(district => district.unreached_population)
+    == totals.sum(own => own.population - own.reached_population)
   districts
 }
 
