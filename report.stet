@@ -20,6 +20,10 @@ pub data Report {
   missing_workers: F64,
   // The same, with each worker counted by the fraction of their settlement's need that's unmet.
   shortfall: F64,
+  // The open clinics that nobody can reach, in order. Their staff count for nobody.
+  unreached_clinics: List<Int>,
+  // Nothing limits the number of clinics, so their staff may not fit in an Int.
+  unreached_staff: i128,
 }
 
 // True if the report lists just the settlements that are out of reach, and counts their people
@@ -106,6 +110,8 @@ pub fn report_on(region: Region, scores: [Score], posts: ProofOnly<List<Int>>) -
     mean_score: mean_score(score_sum, reached_population),
     missing_workers: shortage.gaps_in_workers(gap_sum),
     shortfall: shortage.shortfall_in_workers(shortfall, region.target),
+    unreached_clinics: [],
+    unreached_staff: 0,
   }
 }
 

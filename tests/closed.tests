@@ -38,6 +38,8 @@ test "a settlement that reaches only a closed clinic is listed, and isn't in the
     mean_score: 450.0,
     missing_workers: 0.0,
     shortfall: 0.0,
+    unreached_clinics: [],
+    unreached_staff: 0,
   }
 
   var scores = sample.blank_scores()

@@ -23,6 +23,8 @@ test "settlements that are out of reach are listed, and those with an empty clin
     mean_score: 50.0,
     missing_workers: 14.0,
     shortfall: 13.0,
+    unreached_clinics: [],
+    unreached_staff: 0,
   }
 }
 

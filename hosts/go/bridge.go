@@ -257,7 +257,17 @@ func goReport(report *C.reach_Report) Report {
 		MeanScore:           mean,
 		MissingWorkers:      float64(report.missing_workers),
 		Shortfall:           float64(report.shortfall),
+		UnreachedClinics:    goInts(report.unreached_clinics),
+		UnreachedStaff:      goTotal(uint64(report.unreached_staff.high), uint64(report.unreached_staff.low)),
 	}
+}
+
+// goTotal converts the halves of a 128-bit total, so that one that's too large can't seem small.
+func goTotal(high, low uint64) int64 {
+	if high > 0 || low > math.MaxInt64 {
+		return math.MaxInt64
+	}
+	return int64(low)
 }
 
 func goInts(list C.reach_IntList) []int {

@@ -42,6 +42,13 @@ type Report struct {
 	MissingWorkers float64
 	// The same, with each worker counted by the fraction of their settlement's need that's unmet.
 	Shortfall float64
+
+	// The open clinics that nobody can reach, in order. Their staff count for nobody, so check whether
+	// their trips were left out.
+	UnreachedClinics []int
+	// Those clinics' staff. A total too large for an int64, which takes over two billion clinics, is
+	// given as math.MaxInt64.
+	UnreachedStaff int64
 }
 
 // Plan says where new posts go.

@@ -26,7 +26,7 @@ func TestAssess(t *testing.T) {
 	report, err := Assess(sample(), scores)
 	want := Report{
 		Unreached: []int{1, 3}, UnreachedPopulation: 570, ReachedPopulation: 4000,
-		MeanScore: 50, MissingWorkers: 14, Shortfall: 13,
+		MeanScore: 50, MissingWorkers: 14, Shortfall: 13, UnreachedClinics: []int{},
 	}
 	if err != nil || !reflect.DeepEqual(report, want) || !slices.Equal(scores, []float64{200, 0, 0, 0}) {
 		t.Fatalf("got %+v, %v, %v", report, scores, err)
@@ -41,7 +41,7 @@ func TestPlacePosts(t *testing.T) {
 		Posts: []int{1, 1, 1, 1, 1, 1, 1, 1, 0, 0}, Added: []int{2, 8}, Unplaced: 2,
 		After: Report{
 			Unreached: []int{1, 3}, UnreachedPopulation: 570, ReachedPopulation: 5000,
-			MeanScore: 240, MissingWorkers: 8, Shortfall: 4,
+			MeanScore: 240, MissingWorkers: 8, Shortfall: 4, UnreachedClinics: []int{},
 		},
 	}
 	if err != nil || !reflect.DeepEqual(plan, want) || !slices.Equal(scores, []float64{400, 0, 200, 0}) {
@@ -97,10 +97,33 @@ func TestAClosedClinicPutsNobodyWithinReach(t *testing.T) {
 	report, err := Assess(region, scores)
 	want := Report{
 		Unreached: []int{1, 2, 3}, UnreachedPopulation: 3570, ReachedPopulation: 1000,
-		MeanScore: 200, MissingWorkers: 2, Shortfall: 1,
+		MeanScore: 200, MissingWorkers: 2, Shortfall: 1, UnreachedClinics: []int{},
 	}
 	if err != nil || !reflect.DeepEqual(report, want) || !slices.Equal(scores, []float64{200, 0, 0, 0}) {
 		t.Fatalf("got %+v, %v, %v", report, scores, err)
+	}
+}
+
+func TestClinicsThatNobodyCanReachAreListed(t *testing.T) {
+	const most = math.MaxUint32
+	region := Region{
+		Populations: []uint32{1000, 0},
+		Clinics:     []Clinic{{4, 0}, {most, 0}, {0, 0}, {most, 2}, {0, 3}},
+		Trips:       []Trip{{0, 0, 60}, {0, 1, 61}, {1, 3, 5}},
+		MaxMinutes:  60,
+		Target:      400,
+	}
+	report, err := Assess(region, make([]float64, 2))
+	if err != nil || !slices.Equal(report.UnreachedClinics, []int{1, 3, 4}) || report.UnreachedStaff != 2*most {
+		t.Fatalf("got %+v, %v", report, err)
+	}
+}
+
+func TestATotalNeverWraps(t *testing.T) {
+	const most = math.MaxInt64
+	got := []int64{goTotal(0, most-1), goTotal(0, most), goTotal(0, most+1), goTotal(1, 0)}
+	if !slices.Equal(got, []int64{most - 1, most, most, most}) {
+		t.Errorf("got %v", got)
 	}
 }
 
