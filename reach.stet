@@ -10,7 +10,10 @@ import ./offer { Offer, SiteProblem, are_valid_sites, check_sites, has_site_prob
 import ./opening { Opening }
 import ./placement
 import ./region { Problem, Region, can_reach_a_clinic, has_problem, is_valid }
-import ./report { Report, has_reached_mean, has_reached_shortage, report_on, sets_unreached_apart }
+import ./report {
+  Report, accounts_for_every_worker, has_reached_mean, has_reached_shortage,
+  lists_unreached_clinics, report_on, sets_unreached_apart,
+}
 import ./sharing { are_given_scores, are_scores, people_in, score, settlements }
 import ./siting {
   each_opening_is_best, no_site_can_open, people_out_of_reach, total_cost, total_teams,
@@ -65,6 +68,8 @@ pub spec fn is_plan_for(plan: Plan, region: Region, offered: Int, least_gain: In
     and sets_unreached_apart(plan.after, region)
     and has_reached_mean(plan.after, region, plan.posts)
     and has_reached_shortage(plan.after, region, plan.posts)
+    and lists_unreached_clinics(plan.after, region)
+    and accounts_for_every_worker(plan.after, region, plan.posts)
 }
 
 // True if a plan meets all that `open_clinics` claims of one.
@@ -103,6 +108,10 @@ export fn assess(region: Region, edit scores: [F64]) -> Report fails Problem {
   claim if succeeds { sets_unreached_apart(result, region) }
   claim if succeeds { has_reached_mean(result, region, []) }
   claim if succeeds { has_reached_shortage(result, region, []) }
+
+  // Clinics that nobody can reach are listed, so no worker vanishes.
+  claim if succeeds { lists_unreached_clinics(result, region) }
+  claim if succeeds { accounts_for_every_worker(result, region, []) }
 
   if scores.size != region.populations.size { fail :wrong_number_of_scores }
 
@@ -155,6 +164,12 @@ export fn place_posts(region: Region, offered: u32, edit scores: [F64], least_ga
   claim if succeeds { sets_unreached_apart(result.after, region) }
   claim if succeeds { has_reached_mean(result.after, region, result.posts) }
   claim if succeeds { has_reached_shortage(result.after, region, result.posts) }
+
+  // Clinics that nobody can reach are listed, so no worker vanishes.
+  claim if succeeds { lists_unreached_clinics(result.after, region) }
+  claim if succeeds {
+    accounts_for_every_worker(result.after, region, result.posts)
+  }
 
   if scores.size != region.populations.size { fail :wrong_number_of_scores }
 
@@ -247,6 +262,8 @@ export fn assess_by_district(
   claim if succeeds { sets_unreached_apart(result.0, region) }
   claim if succeeds { has_reached_mean(result.0, region, []) }
   claim if succeeds { has_reached_shortage(result.0, region, []) }
+  claim if succeeds { lists_unreached_clinics(result.0, region) }
+  claim if succeeds { accounts_for_every_worker(result.0, region, []) }
   claim if succeeds { are_districts_of(result.1, region, [], codes) }
 
   if scores.size != region.populations.size { fail Problem.wrong_number_of_scores }

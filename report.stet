@@ -4,7 +4,10 @@ import ./access { Score }
 import ./greedy { own_gap, own_shortfall, reached_people, total_shortfall }
 import ./proofs/bounds
 import ./region { Region, can_reach_a_clinic, is_valid }
-import ./sharing { are_scores, as_float, from_billionths, score, settlements }
+import ./sharing {
+  are_scores, as_float, clinics, from_billionths, is_open, one_worker, people_near, score,
+  settlements, total_credit, workers_at,
+}
 import ./shortage
 
 pub data Report {
@@ -59,6 +62,21 @@ pub spec fn has_reached_shortage(report: Report, region: Region, posts: [Int]) -
     )
 }
 
+// True if the report lists just the open clinics that nobody can reach, and gives their staff.
+pub spec fn lists_unreached_clinics(report: Report, region: Region) -> Bool {
+  report.unreached_clinics
+      == clinics(region).filter(at => is_open(region, at) and people_near(region, at) == 0)
+    and report.unreached_staff == report.unreached_clinics.sum(at => workers_at(region, [], at))
+}
+
+// True if each worker, old or new, is either credited to settlements or in the report's unreached
+// staff, apart from rounding.
+pub spec fn accounts_for_every_worker(report: Report, region: Region, posts: [Int]) -> Bool {
+  workers = clinics(region).sum(at => workers_at(region, posts, at))
+  rounding = clinics(region).sum(at => workers_at(region, posts, at) * people_near(region, at))
+  0 <= total_credit(region, posts) + (report.unreached_staff - workers) * one_worker <= rounding
+}
+
 // `scores` are those that `posts` give.
 pub fn report_on(region: Region, scores: [Score], posts: ProofOnly<List<Int>>) -> Report {
   proved require is_valid(region) and are_scores(region, posts, scores)
@@ -67,6 +85,8 @@ pub fn report_on(region: Region, scores: [Score], posts: ProofOnly<List<Int>>) -
   claim sets_unreached_apart(result, region)
   claim has_reached_mean(result, region, posts)
   claim has_reached_shortage(result, region, posts)
+  claim lists_unreached_clinics(result, region)
+  claim accounts_for_every_worker(result, region, posts)
 
   var unreached = List<Int>(), unreached_population = 0, reached_population = 0
   var score_sum: i128 = 0, gap_sum: i128 = 0, shortfall: i128 = 0

@@ -72,6 +72,21 @@ pub fn unreached(sample: Sample) -> List<Int> {
   found
 }
 
+pub fn unreached_clinics(sample: Sample) -> List<Int> {
+  var found = List<Int>()
+  for clinic in 0..sample.clinics.size {
+    is_reached = sample.trips.any(trip => {
+      trip.clinic == clinic
+        and trip.minutes <= sample.max_minutes
+        and sample.populations[trip.settlement] > 0
+    })
+
+    if not is_closed(sample, clinic) and not is_reached { found.push(clinic) }
+  }
+
+  found
+}
+
 pub fn reached_population(sample: Sample) -> Int {
   var people = sample.populations.sum(count => Int(count))
   for settlement in unreached(sample) { people -= sample.populations[settlement] }

@@ -3,7 +3,8 @@
 import /offer { Offer }
 import /reach
 import /report { Report }
-import ./samples { Sample, clinic, site, trip }
+import ./model
+import ./samples { Sample, clinic, is_close, random_proposal, random_sample, site, trip }
 
 // Returns the report of each of the six calls, with 50 posts and no sites.
 fn reports_on(sample: Sample) -> List<Report> {
@@ -68,4 +69,22 @@ test "no site is listed, whether it opens or stays closed" {
   plan = reach.open_clinics(sample.region(), offer, edit scores)
   expect plan.openings.size == offer.budget and listed_in(plan.rest.after) == ([], 0)
   for summary in reports_on(sample) { expect listed_in(summary) == ([], 0) }
+}
+
+test "every call lists the clinics that the plain version does" {
+  sample = random_sample(u64(each(0..300)))
+  expected = model.unreached_clinics(sample)
+  staff = expected.sum(at => i128(sample.clinics[at].staff))
+  for summary in reports_on(sample) { expect listed_in(summary) == (expected, staff) }
+}
+
+test "each old worker, team and post is either credited to a settlement or at a listed clinic" {
+  proposal = random_proposal(u64(each(0..300)))
+  sample = proposal.sample
+  var scores = sample.blank_scores(), credited = 0.0
+  plan = reach.open_clinics(sample.region(), proposal.offer(), edit scores)
+  for at, score in scores { credited += score * F64(sample.populations[at]) / 100_000.0 }
+
+  workers = sample.clinics.sum(it => Int(it.staff)) + plan.team_posts + plan.rest.posts.size
+  expect is_close(credited + F64(plan.rest.after.unreached_staff), F64(workers))
 }
