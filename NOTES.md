@@ -15,8 +15,9 @@ rules 2 to 4, 7 and 11. Where a plan opens clinics, rules 2 to 8 are about the r
    held back while a clinic with room could use it to do that.
 5. Every settlement that can't reach an open clinic is listed, and none is part of an average. A clinic
    is closed if it has no staff and no room, and is open otherwise.
-6. No worker is counted twice: the staff that settlements are credited with add up to the staff of
-   the clinics that somebody can reach, apart from rounding.
+6. Every worker is accounted for, once: the staff that settlements are credited with, and the staff of
+   the listed clinics, add up to all the region's staff, apart from rounding. A clinic is listed exactly
+   when it's open, and no settlement that has people has a trip to it within the time limit.
 7. A new post never lowers anyone's score.
 8. A share is only ever rounded up, so a settlement that meets its target never seems short.
 9. A valid region always gets an answer, and a call that's refused changes nothing.
@@ -46,7 +47,8 @@ rules 2 to 4, 7 and 11. Where a plan opens clinics, rules 2 to 8 are about the r
 - A settlement whose clinics have room but no staff is within reach. It scores 0, and is part of the
   average.
 - A settlement with no people takes no share and scores 0. It's still listed if it's out of reach.
-- The staff of a clinic that nobody can reach count for nobody, and it gets no posts.
+- The total staff of the clinics that nobody can reach is exact in the library. Go gives it as an int64,
+  so one that's larger, which takes over two billion clinics, comes back as `math.MaxInt64`.
 - A site that the remaining budget or posts don't cover is passed over, and a worse one may still open.
 - Of two sites that bring just as many people for each unit of cost, the one whose clinic is earlier in
   the region opens first. The order of the sites makes no difference to a plan.

@@ -12,7 +12,8 @@ and hiring stay with the caller.
 
 A clinic with no staff and no room is **closed**. It takes no demand, and puts nobody within reach.
 Settlements that can't reach an open clinic are listed apart, with their population. They score 0, and
-are in neither the mean nor the shortfall. NOTES.md has the finer rules.
+are in neither the mean nor the shortfall. Open clinics that nobody can reach are listed too, with their
+total staff. NOTES.md has the finer rules.
 
 ## Try it
 You need Stet, Go 1.22 or later, and a C compiler for cgo.
@@ -65,6 +66,12 @@ func main() {
 
 hosts/go/reach.go describes each field. A call is refused if the target is 0, a trip is repeated or
 names an unknown place, `scores` has the wrong length, or there are over 30 billion people.
+
+**Check `UnreachedClinics` before you trust a shortage.** Every report lists there, in order, each open
+clinic that no settlement with people has a trip to within the time limit, even if it has only room.
+`UnreachedStaff` is their total staff. They count for nobody and get no posts, so a gap in the routing
+looks just like a shortage: a town of 10,000 with a clinic of 4 scores 40 if the trip to its hospital of
+500 was left out. The call isn't refused. A clinic that has lost only some of its trips isn't listed.
 
 What one worker adds to a score is the exact fraction, rounded up to a billionth. So a score is never
 too low, and is too high by less than a billionth for each worker within reach. It's then converted to
@@ -245,9 +252,11 @@ and to the posts that their teams leave.
   billionth. A plan's scores are those that filling its posts would give.
 - **Closed clinics.** Deleting a closed clinic's trips from a valid region changes no score, report,
   plan or district's figures, unless the plan opens that clinic.
-- **No worker is counted twice.** Everyone who can reach an open clinic has a share of its workers, and
-  nobody else has. Apart from rounding, all their shares add up to the staff of the clinics that
-  somebody can reach.
+- **Every worker is accounted for, once.** Everyone who can reach an open clinic has a share of its
+  workers, and nobody else has. Apart from rounding, all their shares and `UnreachedStaff` add up to all
+  the region's staff, with any new posts.
+- **Clinics that nobody can reach.** A clinic is listed exactly when it's open, and no settlement with
+  people has a trip to it within the time limit. The list is in order, and its total of staff is right.
 - **Posts.** Placed and unplaced posts add up exactly to the number offered, and no clinic gets more
   than it has room for.
 - **Where they go.** Each post goes to the clinic with room where it most reduces the shortfall that

@@ -115,9 +115,9 @@ export fn assess(region: Region, edit scores: [F64]) -> Report fails Problem {
 
   if scores.size != region.populations.size { fail :wrong_number_of_scores }
 
-  exact_scores = access.current_scores(region, access.catchments_of(region))
+  (summary, exact_scores) = report_and_scores(region)
   write_points(exact_scores, edit scores)
-  report_on(region, exact_scores, proof_only([]))
+  summary
 }
 
 // Places up to `offered` new posts, and fills `scores` with the access that they would bring. Each
@@ -269,9 +269,8 @@ export fn assess_by_district(
   if scores.size != region.populations.size { fail Problem.wrong_number_of_scores }
   check_codes(region, codes)
 
-  exact_scores = access.current_scores(region, access.catchments_of(region))
+  (summary, exact_scores) = report_and_scores(region)
   write_points(exact_scores, edit scores)
-  summary = report_on(region, exact_scores, proof_only([]))
   districts = districts_of(
     region.populations,
     codes,
@@ -425,8 +424,14 @@ inline fn plan_and_scores(region: Region, offered: u32, least_gain: u32) -> (Pla
 
   added = count_by_clinic(posts, region.clinics.size)
   unplaced = offered - posts.size
-  after = report_on(region, exact_scores, proof_only(posts))
+  after = report_on(region, catchments, exact_scores, proof_only(posts))
   (Plan { posts, added, unplaced, after }, exact_scores)
+}
+
+inline fn report_and_scores(region: Region) -> (Report, List<Score>) {
+  catchments = access.catchments_of(region)
+  exact_scores = access.current_scores(region, catchments)
+  (report_on(region, catchments, exact_scores, proof_only([])), exact_scores)
 }
 
 fn count_by_clinic(posts: [Int], clinic_count: Size) -> List<Int> {

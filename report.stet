@@ -1,7 +1,10 @@
-// Sums up a region's scores, and keeps apart the settlements that can't reach a clinic.
+// Sums up a region's scores, and keeps apart the settlements that can't reach a clinic, and the
+// clinics that nobody can reach.
 
-import ./access { Score }
-import ./greedy { own_gap, own_shortfall, reached_people, total_shortfall }
+part proofs/report
+
+import ./access { Catchment, Score, Share, are_catchments_of, are_shares_of }
+import ./greedy { each_is_best, own_gap, own_shortfall, reached_people, total_shortfall }
 import ./proofs/bounds
 import ./region { Region, can_reach_a_clinic, is_valid }
 import ./sharing {
@@ -62,10 +65,13 @@ pub spec fn has_reached_shortage(report: Report, region: Region, posts: [Int]) -
     )
 }
 
+spec fn is_unreached_clinic(region: Region, clinic: Int) -> Bool {
+  is_open(region, clinic) and people_near(region, clinic) == 0
+}
+
 // True if the report lists just the open clinics that nobody can reach, and gives their staff.
 pub spec fn lists_unreached_clinics(report: Report, region: Region) -> Bool {
-  report.unreached_clinics
-      == clinics(region).filter(at => is_open(region, at) and people_near(region, at) == 0)
+  report.unreached_clinics == clinics(region).filter(at => is_unreached_clinic(region, at))
     and report.unreached_staff == report.unreached_clinics.sum(at => workers_at(region, [], at))
 }
 
@@ -78,9 +84,15 @@ pub spec fn accounts_for_every_worker(report: Report, region: Region, posts: [In
 }
 
 // `scores` are those that `posts` give.
-pub fn report_on(region: Region, scores: [Score], posts: ProofOnly<List<Int>>) -> Report {
+pub fn report_on(
+  region: Region,
+  catchments: [Catchment],
+  scores: [Score],
+  posts: ProofOnly<List<Int>>,
+) -> Report {
   proved require is_valid(region) and are_scores(region, posts, scores)
   proved require region.target > 0 and posts.size <= 1 << 32
+  proved require are_catchments_of(region, catchments) and each_is_best(region, posts)
   claim never panics
   claim sets_unreached_apart(result, region)
   claim has_reached_mean(result, region, posts)
@@ -123,6 +135,9 @@ pub fn report_on(region: Region, scores: [Score], posts: ProofOnly<List<Int>>) -
     shortfall += shortage.shortfall(people, own, region.target)
   }
 
+  (unreached_clinics, unreached_staff) = unreached_clinics_and_staff(region, catchments)
+  proof workers_add_up(region, posts)
+
   Report {
     unreached,
     unreached_population,
@@ -130,9 +145,31 @@ pub fn report_on(region: Region, scores: [Score], posts: ProofOnly<List<Int>>) -
     mean_score: mean_score(score_sum, reached_population),
     missing_workers: shortage.gaps_in_workers(gap_sum),
     shortfall: shortage.shortfall_in_workers(shortfall, region.target),
-    unreached_clinics: [],
-    unreached_staff: 0,
+    unreached_clinics,
+    unreached_staff,
   }
+}
+
+fn unreached_clinics_and_staff(region: Region, catchments: [Catchment]) -> (List<Int>, i128) {
+  proved require are_catchments_of(region, catchments)
+  claim never panics
+  claim result.0 == clinics(region).filter(at => is_unreached_clinic(region, at))
+  claim result.1 == result.0.sum(at => workers_at(region, [], at))
+
+  var listed = List<Int>(), staff: i128 = 0
+  for at, clinic in region.clinics {
+    invariant listed == range_list(0, at).filter(done => is_unreached_clinic(region, done))
+    invariant staff == listed.sum(done => workers_at(region, [], done))
+    invariant 0 <= staff <= at * (1 << 32)
+
+    proof shares_show_reach(region, at, catchments[at].shares)
+    if not clinic.is_closed() and catchments[at].shares.all(share => share.lift == 0) {
+      listed.push(at)
+      staff += clinic.staff
+    }
+  }
+
+  (listed, staff)
 }
 
 pub fn mean_score(score_sum: i128, people: Int) -> F64? {

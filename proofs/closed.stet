@@ -7,9 +7,12 @@ import /greedy {
 import /offer { Offer, are_valid_sites }
 import /opening { Opening }
 import /region { Region, can_reach_a_clinic, is_valid }
-import /report { Report, has_reached_mean, has_reached_shortage, sets_unreached_apart }
+import /report {
+  Report, has_reached_mean, has_reached_shortage, lists_unreached_clinics, sets_unreached_apart,
+}
 import /sharing {
-  common_denominator, demand_on, is_open, lift, pull, score, sent, settlements, total_pull,
+  common_denominator, demand_on, is_open, lift, people_near, pull, score, sent, settlements,
+  total_pull,
 }
 import /siting {
   can_open, clinics_of, each_opening_is_best, is_best_opening, is_near, no_site_can_open,
@@ -150,10 +153,39 @@ pub proof fn same_posts(
   greedy.stricter_plan_is_cut(region, offered, posts, least_gain, trimmed_posts, least_gain)
 }
 
+proof fn same_people_near(region: Region, closed: Int, trimmed: Region, clinic: Int) {
+  require is_trimmed(region, closed, trimmed)
+  claim people_near(trimmed, clinic) == people_near(region, clinic)
+
+  prove every at in settlements(region) {
+    sharing.is_within_reach(trimmed, at, clinic) == sharing.is_within_reach(region, at, clinic)
+  }
+}
+
+proof fn same_unreached_clinics(
+  region: Region,
+  closed: Int,
+  trimmed: Region,
+  report: Report,
+  trimmed_report: Report,
+) {
+  require is_trimmed(region, closed, trimmed)
+  require lists_unreached_clinics(report, region), lists_unreached_clinics(trimmed_report, trimmed)
+  claim trimmed_report.unreached_clinics == report.unreached_clinics
+  claim trimmed_report.unreached_staff == report.unreached_staff
+
+  prove every at in sharing.clinics(region) {
+    people_near(trimmed, at) == people_near(region, at)
+  } by {
+    same_people_near(region, closed, trimmed, at)
+  }
+}
+
 spec fn is_report_on(report: Report, region: Region, posts: [Int]) -> Bool {
   sets_unreached_apart(report, region)
     and has_reached_mean(report, region, posts)
     and has_reached_shortage(report, region, posts)
+    and lists_unreached_clinics(report, region)
 }
 
 pub proof fn same_report(
@@ -169,6 +201,7 @@ pub proof fn same_report(
   claim identical(trimmed_report, report)
 
   same_access(region, closed, trimmed, posts)
+  same_unreached_clinics(region, closed, trimmed, report, trimmed_report)
   all = settlements(region)
   filter_same(
     all,

@@ -44,6 +44,19 @@ pub proof fn reduction_is_local(region: Region, posts: [Int], clinic: Int, share
   }
 }
 
+pub proof fn best_is_within_reach(region: Region, earlier: [Int], chosen: Int) {
+  require is_best(region, earlier, chosen)
+  claim sharing.people_near(region, chosen) > 0
+
+  reduction_by_settlement(region, earlier, chosen)
+  prove every at in settlements(region) {
+    own_reduction(region, earlier, chosen, at) == 0
+      or sharing.people_within_reach(region, at, chosen) > 0
+  } by {
+    sharing.shares_need_reach(region, at, chosen)
+  }
+}
+
 // A post never reduces the shortfall by more than it would have before some other post was placed.
 pub proof fn returns_diminish(region: Region, posts: [Int], placed: Int, clinic: Int) {
   require 0 <= placed < region.clinics.size, 0 <= clinic < region.clinics.size
