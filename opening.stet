@@ -10,8 +10,13 @@ import ./siting {
 }
 import ./tally { Tally }
 
-// `brought` is how many people could reach this clinic, and no other, when it opened.
-pub data Opening { clinic: Int, brought: Int }
+pub data Opening {
+  clinic: Int,
+  // How many people could reach this clinic, and no other that was open, when it opened.
+  brought: Int,
+  // How many can reach it, and no other that's open, once all of the plan's openings are made.
+  dependents: Int,
+}
 
 pub data Choice {
   openings: List<Opening>,
@@ -103,7 +108,7 @@ pub fn choose(region: Region, offer: Offer) -> Choice {
       continue
     }
 
-    made = Opening { clinic: site.clinic, brought: people }
+    made = Opening { clinic: site.clinic, brought: people, dependents: 0 }
     prove site_at(offer, site.clinic) == site
     prove every rival in offer.sites {
       if can_open(region, offer, openings, rival) { is_preferred(region, openings, site, rival) }

@@ -134,7 +134,8 @@ test "a district with the best mean shows that most of its people are out of rea
   expect agree(planned_districts, as_given)
 
   offer = Offer { sites: [site(2, 50, 0, 1)], budget: 1, posts: 50 }
-  (_, districts) = reach.open_clinics_by_district(sample.region(), codes, offer, edit scores)
+  (plan, districts) = reach.open_clinics_by_district(sample.region(), codes, offer, edit scores)
+  expect plan.openings.map(made => made.dependents) == [99_000]
   expect agree(districts, [district(1, 100_000, 55.0, 0), district(2, 100_000, 300.0, 0)])
 }
 

@@ -168,6 +168,22 @@ pub fn brings(sample: Sample, clinic: Int) -> Int {
   })
 }
 
+// Returns how many people can reach a clinic in time, and no other that's open.
+pub fn dependents(sample: Sample, clinic: Int) -> Int {
+  var total = 0
+  for settlement, people in sample.populations {
+    usable = sample.trips.filter(trip => {
+      trip.settlement == settlement
+        and trip.minutes <= sample.max_minutes
+        and not is_closed(sample, trip.clinic)
+    })
+
+    if usable.size == 1 and usable[0].clinic == clinic { total += people }
+  }
+
+  total
+}
+
 // Returns the site that opens next, by counting afresh what each one brings.
 pub fn next_site(proposal: Proposal) -> Site? {
   var best: Site? = none

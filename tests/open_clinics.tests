@@ -20,6 +20,8 @@ fn Outcome.openings(self) -> List<(Int, Int)> {
   @plan.openings.map(made => (made.clinic, made.brought))
 }
 
+fn Outcome.dependents(self) -> List<Int> { @plan.openings.map(made => made.dependents) }
+
 fn Outcome.has_scores(self, expected: [F64]) -> Bool {
   @scores.size == expected.size
     and List.filled_by(expected.size, at => is_close(@scores[at], expected[at])).all(it => it)
@@ -149,6 +151,50 @@ test "those who are listed as worse off are just those whose scores fall" {
   fallen = List.filled_by(before.size, at => at).filter(at => found.scores[at] < before[at])
   expect found.plan.worse_off == fallen
   expect found.plan.worse_off_population == fallen.sum(at => Int(proposal.sample.populations[at]))
+}
+
+test "nobody depends on a clinic that a later opening makes needless" {
+  sample = Sample {
+    populations: [1000, 4000],
+    clinics: [clinic(0, 0), clinic(0, 0)],
+    trips: [trip(0, 0, 10), trip(0, 1, 10), trip(1, 1, 10)],
+  }
+
+  sites = [site(0, 5, 0, 10), site(1, 20, 0, 60)]
+  var proposal = Proposal { sample, sites, budget: 70, posts: 25 }
+  expect outcome_of(proposal).openings() == [(0, 1000), (1, 4000)]
+  expect outcome_of(proposal).dependents() == [0, 4000]
+
+  proposal.sample.trips[1].minutes = 61
+  expect outcome_of(proposal).dependents() == [1000, 4000]
+}
+
+test "nobody may depend on either of two openings, though their people need one of them" {
+  sample = Sample {
+    populations: [1000, 2000, 3000, 500],
+    clinics: [clinic(0, 0), clinic(0, 0), clinic(0, 0), clinic(0, 1)],
+    trips: [
+      trip(0, 0, 10),
+      trip(0, 1, 10),
+      trip(1, 1, 10),
+      trip(1, 2, 10),
+      trip(2, 2, 10),
+      trip(3, 0, 10),
+      trip(3, 3, 10),
+    ],
+  }
+
+  sites = [site(0, 1, 0, 1), site(1, 1, 0, 10), site(2, 1, 0, 100)]
+  proposal = Proposal { sample, sites, budget: 111, posts: 3 }
+  found = outcome_of(proposal)
+  expect found.openings() == [(0, 1000), (1, 2000), (2, 3000)]
+  expect found.dependents() == [0, 0, 3000]
+
+  poorer = outcome_of(Proposal { ..proposal, budget: 110 })
+  expect poorer.openings() == [(0, 1000), (1, 2000)] and poorer.dependents() == [0, 2000]
+
+  without_both = outcome_of(Proposal { ..proposal, sites: [sites[2]] })
+  expect without_both.plan.rest.after.unreached == [0]
 }
 
 test "a hair more for each unit of cost is enough" {

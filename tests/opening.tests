@@ -56,7 +56,8 @@ test "the closest ratios of the largest costs are told apart" {
 test "one site may bring 30 billion people" {
   var proposal = apart(List.filled(10, u32(3_000_000_000)), [site(0, 1, 0, 1)])
   for edit row in proposal.sample.trips { row.clinic = 0 }
-  expect choice_of(proposal).openings == [Opening { clinic: 0, brought: 30_000_000_000 }]
+  expect choice_of(proposal).openings
+    == [Opening { clinic: 0, brought: 30_000_000_000, dependents: 30_000_000_000 }]
 }
 
 test "the openings are those of the plain version" {
@@ -68,9 +69,14 @@ test "the openings are those of the plain version" {
     openings.push(Opening {
       clinic: next.clinic,
       brought: model.brings(proposal.sample, next.clinic),
+      dependents: 0,
     })
 
     proposal = model.with_opening(proposal, next)
+  }
+
+  for edit made in openings {
+    made.dependents = model.dependents(proposal.sample, made.clinic)
   }
 
   expect found == Choice {

@@ -231,7 +231,7 @@ func goOpeningPlan(plan *C.reach_OpeningPlan) OpeningPlan {
 func goOpenings(list C.reach_OpeningList) []Opening {
 	openings := make([]Opening, list.size)
 	for i, item := range unsafe.Slice(list.data, list.size) {
-		openings[i] = Opening{Clinic: int(item.clinic), Brought: int64(item.brought)}
+		openings[i] = Opening{Clinic: int(item.clinic), Brought: int64(item.brought), Dependents: int64(item.dependents)}
 	}
 	return openings
 }

@@ -77,7 +77,7 @@ func ExampleOpenClinicsByDistrict() {
 		fmt.Printf("%d: %d people, mean %.0f\n", district.Code, district.Population, district.MeanScore)
 	}
 	// Output:
-	// [{1 2000}] [0 2] [400 280 160] <nil>
+	// [{1 2000 2000}] [0 2] [400 280 160] <nil>
 	// 1: 1000 people, mean 400
 	// 2: 3000 people, mean 200
 }

@@ -44,17 +44,33 @@ func ExampleOpenClinics() {
 	fmt.Printf("%.0f %.0f %.2f\n", scores, plan.Rest.After.MeanScore, plan.Rest.After.Shortfall)
 	// Output:
 	// [300 300 0] 300 0.50
-	// [{1 2000}] 30 <nil>
+	// [{1 2000 2000}] 30 <nil>
 	// 2 [0 2] 0
 	// [1] 1000
 	// [400 280 160] 250 3.24
+}
+
+func TestNobodyDependsOnANeedlessOpening(t *testing.T) {
+	region := Region{
+		Populations: []uint32{1000, 4000},
+		Clinics:     []Clinic{{}, {}},
+		Trips:       []Trip{{0, 0, 10}, {0, 1, 10}, {1, 1, 10}},
+		MaxMinutes:  60,
+		Target:      400,
+	}
+	offer := Offer{Sites: []Site{{0, 5, 0, 10}, {1, 20, 0, 60}}, Budget: 70, Posts: 25}
+	plan, err := OpenClinics(region, offer, make([]float64, 2))
+	want := []Opening{{Clinic: 0, Brought: 1000, Dependents: 0}, {Clinic: 1, Brought: 4000, Dependents: 4000}}
+	if err != nil || !slices.Equal(plan.Openings, want) {
+		t.Fatalf("got %+v, %v", plan, err)
+	}
 }
 
 func TestOpenClinicsWithALeastReachAndGain(t *testing.T) {
 	region, offer := province()
 	offer.LeastReach, offer.LeastGain = 501, 1400
 	plan, err := OpenClinics(region, offer, make([]float64, 4))
-	if err != nil || !slices.Equal(plan.Openings, []Opening{{1, 3000}}) || plan.BudgetLeft != 20 ||
+	if err != nil || !slices.Equal(plan.Openings, []Opening{{1, 3000, 3000}}) || plan.BudgetLeft != 20 ||
 		!slices.Equal(plan.Rest.Posts, []int{1, 1}) || plan.Rest.Unplaced != 6 {
 		t.Fatalf("got %+v, %v", plan, err)
 	}
@@ -70,7 +86,7 @@ func TestOpenClinicsWithTheLargestFigures(t *testing.T) {
 	}
 	offer := Offer{Sites: []Site{{0, most, most, most}}, Budget: most, Posts: most, LeastReach: most, LeastGain: most}
 	plan, err := OpenClinics(region, offer, make([]float64, 2))
-	if err != nil || !slices.Equal(plan.Openings, []Opening{{0, 2 * most}}) || plan.BudgetLeft != 0 || plan.TeamPosts != most {
+	if err != nil || !slices.Equal(plan.Openings, []Opening{{0, 2 * most, 2 * most}}) || plan.BudgetLeft != 0 || plan.TeamPosts != most {
 		t.Fatalf("got %+v, %v", plan, err)
 	}
 }

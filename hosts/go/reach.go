@@ -81,6 +81,10 @@ type Offer struct {
 type Opening struct {
 	Clinic  int   // An index into Region.Clinics.
 	Brought int64 // How many people could reach it, and no other open clinic, when it opened.
+
+	// How many can reach it, and no other open clinic, once all of the plan's openings are made. With 0,
+	// it alone could be dropped with nobody put out of reach. See README.md before dropping one.
+	Dependents int64
 }
 
 // OpeningPlan says which clinics open, and where the other posts go.
