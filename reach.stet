@@ -16,8 +16,8 @@ import ./report {
 }
 import ./sharing { are_given_scores, are_scores, people_in, score, settlements }
 import ./siting {
-  each_opening_is_best, no_site_can_open, people_out_of_reach, total_cost, total_teams,
-  with_openings,
+  each_opening_is_best, gives_dependents, gives_harm_of_closing, no_site_can_open,
+  people_out_of_reach, total_cost, total_teams, with_openings,
 }
 
 pub data Plan {
@@ -80,6 +80,8 @@ pub spec fn is_opening_plan_for(plan: OpeningPlan, region: Region, offer: Offer)
     and plan.team_posts == total_teams(offer, plan.openings)
     and each_opening_is_best(region, offer, plan.openings)
     and no_site_can_open(region, offer, plan.openings)
+    and gives_dependents(after, plan.openings)
+    and gives_harm_of_closing(after, plan.openings)
     and plan.openings.sum(made => made.brought)
       == people_out_of_reach(region) - plan.rest.after.unreached_population
     and plan.rest.after.unreached.all(at => not can_reach_a_clinic(region, at))
@@ -219,6 +221,12 @@ export fn open_clinics(region: Region, offer: Offer, edit scores: [F64]) -> Open
 
   claim if succeeds {
     every at in result.rest.after.unreached { not can_reach_a_clinic(region, at) }
+  }
+
+  // Each opening gives the people who would be put out of reach if it alone were closed again.
+  claim if succeeds {
+    after = with_openings(region, offer, result.openings)
+    gives_dependents(after, result.openings) and gives_harm_of_closing(after, result.openings)
   }
 
   // The rest is a plan of the remaining posts, in the region with those clinics open.

@@ -7,7 +7,7 @@ import ./offer { Offer, Site, are_valid_sites }
 import ./opening { Opening }
 import ./proofs/bounds
 import ./region { Clinic, Region, can_reach_a_clinic, is_valid }
-import ./sharing { is_open, people_in, settlements }
+import ./sharing { is_open, is_within_reach, people_in, settlements }
 
 // True if a settlement can get to a clinic within the time limit, whether or not that's open.
 pub spec fn is_near(region: Region, settlement: Int, clinic: Int) -> Bool {
@@ -101,4 +101,36 @@ pub spec fn clinic_after(region: Region, offer: Offer, openings: [Opening], at: 
 pub spec fn with_openings(region: Region, offer: Offer, openings: [Opening]) -> Region {
   clinics = range_list(0, region.clinics.size).map(at => clinic_after(region, offer, openings, at))
   Region { ..region, clinics }
+}
+
+// True if a settlement can reach this clinic, and no other that's open.
+pub spec fn depends_on(region: Region, settlement: Int, clinic: Int) -> Bool {
+  is_within_reach(region, settlement, clinic) and every other in 0..region.clinics.size {
+    other == clinic or not is_within_reach(region, settlement, other)
+  }
+}
+
+pub spec fn people_depending(region: Region, clinic: Int) -> Int {
+  settlements(region)
+    .sum(at => if depends_on(region, at, clinic) { people_in(region, at) } else { 0 })
+}
+
+// True if each opening gives the people who depend on it in `after`, where they're all open.
+pub spec fn gives_dependents(after: Region, openings: [Opening]) -> Bool {
+  every made in openings { made.dependents == people_depending(after, made.clinic) }
+}
+
+pub spec fn with_closed(region: Region, closed: Int) -> Region {
+  clinics = range_list(0, region.clinics.size)
+    .map(at => if at == closed { Clinic { staff: 0, room: 0 } } else { region.clinics[at] })
+  Region { ..region, clinics }
+}
+
+// True if closing any one opening again would put just as many out of reach as it says depend on
+// it.
+pub spec fn gives_harm_of_closing(after: Region, openings: [Opening]) -> Bool {
+  every made in openings {
+    people_out_of_reach(with_closed(after, made.clinic))
+      == people_out_of_reach(after) + made.dependents
+  }
 }

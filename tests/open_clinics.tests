@@ -280,6 +280,20 @@ test "the rest is the plan for what the plain version's openings leave" {
     == rest.after.reached_population - model.reached_population(given.sample)
 }
 
+test "closing one opening again puts just those who depend on it out of reach" {
+  var proposal = random_proposal(u64(each(0..300)))
+  found = outcome_of(proposal)
+  while model.next_site(proposal) is some(next) { proposal = model.with_opening(proposal, next) }
+
+  for made in found.plan.openings {
+    var without = copy proposal.sample
+    without.clinics[made.clinic] = clinic(0, 0)
+    var scores = without.blank_scores()
+    expect reach.assess(without.region(), edit scores).unreached_population
+      == found.plan.rest.after.unreached_population + made.dependents
+  }
+}
+
 test "the order of the sites and the trips makes no difference" (seed: u64) {
   proposal = random_proposal(seed)
   var turned = copy proposal
