@@ -31,6 +31,8 @@ rules 2 to 4, 7 and 11. Where a plan opens clinics, rules 2 to 8 are about the r
 16. The districts' populations add up exactly to the region's, counting the people out of reach.
 17. Giving districts changes no score, post or opening, and none of the region's own figures.
 18. The districts' people out of reach add up exactly to the region's. They're in no district's mean.
+19. The people who depend on an opening are exactly those who would be put out of reach if it alone were
+    closed again.
 
 ## Other rules
 - Demand is divided among the open clinics by travel time alone. A clinic's weight is

@@ -148,7 +148,7 @@ opened, err := reach.OpenClinics(region, offer, scores)
 if err != nil {
 	log.Fatal(err)
 }
-fmt.Println(opened.Openings, opened.BudgetLeft)                        // [{1 2000}] 30
+fmt.Println(opened.Openings, opened.BudgetLeft)                        // [{1 2000 2000}] 30
 fmt.Println(opened.TeamPosts, opened.Rest.Added, opened.Rest.Unplaced) // 2 [0 2] 0
 fmt.Println(opened.WorseOff, opened.WorseOffPopulation)                // [1] 1000
 ```
@@ -183,6 +183,21 @@ the example:
   brings 10,000. A least reach of 201 would pass over it.
 
 In the country of nine million trips, opening 2,000 of 10,000 sites adds about two seconds to a plan.
+
+### Who depends on an opening
+A later opening can reach the people that an earlier one brought, and the plan still pays for both. So
+each opening gives its `Clinic`, the people that it `Brought` when it opened, and its **`Dependents`**:
+the people who can reach it, and no other open clinic, once all of the plan's openings are made. With 0,
+it alone could be dropped with nobody put out of reach.
+
+Say that a cheap site brings a village of 1,000. A dearer one then brings a town of 4,000, and the
+village can reach that too. The first has 0 dependents, and the second has 4,000.
+
+- **Dropping two such openings may put people out of reach.** Those who can reach just those two depend
+  on neither. So take one site out of the offer at a time, and plan again. Other sites may then open, so
+  compare the people out of reach too.
+- **Dropping one may lower scores.** Its team and room go with it, and its demand moves to other clinics.
+  With teams of 5 and 20 and no room, the village falls from 722 to 400, and the town from 444 to 400.
 
 ## Report by district
 Give each settlement's **district**, as the ministry's own code from 0 to 4,294,967,295. The answer then
@@ -275,6 +290,8 @@ and to the posts that their teams leave.
   clinics", and its count of the people brought is right. When the openings end, no other site can open.
 - **Nobody is brought twice.** The people that the openings bring add up exactly to the fall in the
   people out of reach, and no settlement that was within reach ends out of it.
+- **Who depends on an opening.** Its dependents are just the people who can reach it and no other open
+  clinic, once all the openings are made. Closing it alone would put exactly that many out of reach.
 - **The rest is a plan of posts.** `Rest` and the scores are just what placing the remaining posts
   gives, with each opened clinic at its team and room, and every other as it was.
 - **Worse off.** A settlement is listed exactly when its score ends lower than in the region as given.

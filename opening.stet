@@ -2,11 +2,12 @@
 
 part proofs/opening
 
+import ./dependence { dependents_by_clinic }
 import ./offer { Offer, Site, are_valid_sites }
 import ./region { Clinic, Region, is_valid }
 import ./siting {
-  can_open, clinic_after, clinics_of, each_opening_is_best, is_best_opening, is_preferred,
-  no_site_can_open, people_brought, site_at, total_cost, total_teams,
+  are_same_choices, can_open, clinic_after, clinics_of, each_opening_is_best, gives_dependents,
+  is_best_opening, is_preferred, no_site_can_open, people_brought, site_at, total_cost, total_teams,
 }
 import ./tally { Tally }
 
@@ -54,6 +55,8 @@ pub fn choose(region: Region, offer: Offer) -> Choice {
   claim result.clinics.size == region.clinics.size and every at, clinic in result.clinics {
     clinic == clinic_after(region, offer, result.openings, at)
   }
+
+  claim gives_dependents(Region { ..region, clinics: result.clinics }, result.openings)
 
   var counts = Tally(region)
   var queue = Heap<Candidate>()
@@ -108,6 +111,7 @@ pub fn choose(region: Region, offer: Offer) -> Choice {
       continue
     }
 
+    // Who depends on it isn't known until the last has opened.
     made = Opening { clinic: site.clinic, brought: people, dependents: 0 }
     prove site_at(offer, site.clinic) == site
     prove every rival in offer.sites {
@@ -152,5 +156,19 @@ pub fn choose(region: Region, offer: Offer) -> Choice {
     }
   }
 
-  Choice { openings, clinics, budget_left, posts_left }
+  proof siting.openings_are_in_region(region, offer, openings)
+  finished = with_dependents(openings, Region { ..region, clinics })
+  proof siting.dependents_change_no_choice(region, offer, openings, finished)
+  Choice { openings: finished, clinics, budget_left, posts_left }
+}
+
+// Returns the openings with the people who depend on each in `after`, where they're all open.
+fn with_dependents(openings: [Opening], after: Region) -> List<Opening> {
+  proved require is_valid(after)
+  proved require every made in openings { 0 <= made.clinic < after.clinics.size }
+  claim never panics
+  claim are_same_choices(openings, result) and gives_dependents(after, result)
+
+  dependents = dependents_by_clinic(after)
+  openings.map(made => Opening { ..made, dependents: dependents[made.clinic] })
 }

@@ -387,6 +387,7 @@ inline fn opening_plan_and_scores(region: Region, offer: Offer) -> (OpeningPlan,
   opened = Region { ..region, clinics: choice.clinics }
   prove identical(opened, with_openings(region, offer, choice.openings))
   proof siting.brought_add_up(region, offer, choice.openings)
+  proof siting.dependents_are_the_harm(opened, choice.openings)
   (rest, after) = plan_and_scores(opened, choice.posts_left, offer.least_gain)
   prove rest.after.unreached_population == people_out_of_reach(opened)
 

@@ -7,7 +7,7 @@ import ./offer { Offer, Site, are_valid_sites }
 import ./opening { Opening }
 import ./proofs/bounds
 import ./region { Clinic, Region, can_reach_a_clinic, is_valid }
-import ./sharing { is_open, is_within_reach, people_in, settlements }
+import ./sharing { is_open, is_usable, is_within_reach, people_in, settlements }
 
 // True if a settlement can get to a clinic within the time limit, whether or not that's open.
 pub spec fn is_near(region: Region, settlement: Int, clinic: Int) -> Bool {

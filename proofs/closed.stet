@@ -11,12 +11,12 @@ import /report {
   Report, has_reached_mean, has_reached_shortage, lists_unreached_clinics, sets_unreached_apart,
 }
 import /sharing {
-  common_denominator, demand_on, is_open, lift, people_near, pull, score, sent, settlements,
-  total_pull,
+  common_denominator, demand_on, is_open, is_within_reach, lift, people_near, pull, score, sent,
+  settlements, total_pull,
 }
 import /siting {
-  can_open, clinics_of, each_opening_is_best, is_best_opening, is_near, no_site_can_open,
-  people_brought, people_waiting,
+  can_open, clinics_of, depends_on, each_opening_is_best, gives_dependents, is_best_opening,
+  is_near, no_site_can_open, people_brought, people_depending, people_waiting, with_openings,
 }
 
 // True if `trimmed` is the region with the trips to one closed clinic deleted.
@@ -158,7 +158,7 @@ proof fn same_people_near(region: Region, closed: Int, trimmed: Region, clinic: 
   claim people_near(trimmed, clinic) == people_near(region, clinic)
 
   prove every at in settlements(region) {
-    sharing.is_within_reach(trimmed, at, clinic) == sharing.is_within_reach(region, at, clinic)
+    is_within_reach(trimmed, at, clinic) == is_within_reach(region, at, clinic)
   }
 }
 
@@ -305,6 +305,19 @@ proof fn same_sites(
   }
 }
 
+proof fn same_dependents(region: Region, closed: Int, trimmed: Region, clinic: Int) {
+  require is_trimmed(region, closed, trimmed)
+  claim people_depending(trimmed, clinic) == people_depending(region, clinic)
+
+  prove every at in settlements(region) {
+    depends_on(trimmed, at, clinic) == depends_on(region, at, clinic)
+  } by {
+    prove every other in 0..region.clinics.size {
+      is_within_reach(trimmed, at, other) == is_within_reach(region, at, other)
+    }
+  }
+}
+
 pub proof fn same_openings(
   region: Region,
   closed: Int,
@@ -317,11 +330,22 @@ pub proof fn same_openings(
   require each_opening_is_best(region, offer, openings), no_site_can_open(region, offer, openings)
   require each_opening_is_best(trimmed, offer, trimmed_openings),
     no_site_can_open(trimmed, offer, trimmed_openings)
+  require gives_dependents(with_openings(region, offer, openings), openings),
+    gives_dependents(with_openings(trimmed, offer, trimmed_openings), trimmed_openings)
   claim trimmed_openings == openings
 
   same_sites(region, closed, trimmed, offer, openings)
   prove every at, made in openings { is_best_opening(trimmed, offer, openings[..at], made) } by {
     same_sites(region, closed, trimmed, offer, openings[..at])
+  }
+
+  after = with_openings(region, offer, openings)
+  trimmed_after = with_openings(trimmed, offer, openings)
+  prove is_trimmed(after, closed, trimmed_after)
+  prove every made in openings {
+    people_depending(trimmed_after, made.clinic) == people_depending(after, made.clinic)
+  } by {
+    same_dependents(after, closed, trimmed_after, made.clinic)
   }
 
   siting.openings_are_unique(trimmed, offer, openings, trimmed_openings)

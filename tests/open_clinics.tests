@@ -165,6 +165,10 @@ test "nobody depends on a clinic that a later opening makes needless" {
   expect outcome_of(proposal).openings() == [(0, 1000), (1, 4000)]
   expect outcome_of(proposal).dependents() == [0, 4000]
 
+  // Dropping it puts nobody out of reach, but does lower the scores.
+  expect outcome_of(proposal).has_scores([6500.0 / 9.0, 4000.0 / 9.0])
+  expect outcome_of(Proposal { ..proposal, sites: [sites[1]] }).has_scores([400.0, 400.0])
+
   proposal.sample.trips[1].minutes = 61
   expect outcome_of(proposal).dependents() == [1000, 4000]
 }

@@ -195,6 +195,23 @@ func TestOpeningClinicsInALargeCountry(t *testing.T) {
 	if _, err := Assess(region, hired); err != nil || !slices.Equal(scores, hired) {
 		t.Errorf("the scores aren't those of the region with its clinics open: %v", err)
 	}
+
+	options, dependents := make([][]uint32, len(region.Populations)), make([]int64, len(region.Clinics))
+	for _, trip := range region.Trips {
+		if trip.Minutes <= uint32(region.MaxMinutes) && region.Clinics[trip.Clinic] != (Clinic{}) {
+			options[trip.Settlement] = append(options[trip.Settlement], trip.Clinic)
+		}
+	}
+	for i, clinics := range options {
+		if len(clinics) == 1 {
+			dependents[clinics[0]] += int64(region.Populations[i])
+		}
+	}
+	for _, opening := range plan.Openings {
+		if opening.Dependents != dependents[opening.Clinic] {
+			t.Fatalf("got %+v, and %d depend on it", opening, dependents[opening.Clinic])
+		}
+	}
 }
 
 // Multiplying by an odd number gives each settlement a code of its own, in no order.
