@@ -199,6 +199,42 @@ village can reach that too. The first has 0 dependents, and the second has 4,000
 - **Dropping one may lower scores.** Its team and room go with it, and its demand moves to other clinics.
   With teams of 5 and 20 and no room, the village falls from 722 to 400, and the town from 444 to 400.
 
+### Sites never open to add room
+**A site opens only for people who are out of reach.** Anyone who can reach an open clinic is within
+reach, even if it's at the edge of the time limit, has no staff and has room for only one. So a town can
+be left with almost nobody, while the whole budget and most of the posts are unspent:
+
+```go
+region = reach.Region{
+	Populations: []uint32{50_000},
+	Clinics:     []reach.Clinic{{Room: 1}, {}}, // The second is the town's own site.
+	Trips: []reach.Trip{
+		{Settlement: 0, Clinic: 0, Minutes: 60},
+		{Settlement: 0, Clinic: 1, Minutes: 0},
+	},
+	MaxMinutes: 60,
+	Target:     400,
+}
+site := reach.Site{Clinic: 1, Team: 10, Room: 200, Cost: 1}
+offer = reach.Offer{Sites: []reach.Site{site}, Budget: 100, Posts: 200}
+scores = make([]float64, len(region.Populations))
+
+opened, err = reach.OpenClinics(region, offer, scores)
+fmt.Println(opened.Openings, opened.BudgetLeft, opened.Rest.Unplaced, scores) // [] 100 199 [2]
+```
+
+The sign is unplaced posts beside low scores. To try such a site, list it as open with its team and room,
+take the team out of the posts, and compare the two plans:
+
+```go
+region.Clinics[site.Clinic] = reach.Clinic{Staff: site.Team, Room: site.Room}
+plan, err = reach.PlacePosts(region, offer.Posts-site.Team, scores)
+fmt.Println(plan.Added, plan.Unplaced, scores) // [1 189] 0 [400]
+```
+
+If other sites may open too, call `OpenClinics` again instead. Take this site out of the offer, since an
+open one is refused, and take its cost off the budget and its team off the posts.
+
 ## Report by district
 Give each settlement's **district**, as the ministry's own code from 0 to 4,294,967,295. The answer then
 also lists each district that has a settlement, once, lowest code first, with its population, its people

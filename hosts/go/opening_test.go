@@ -50,6 +50,30 @@ func ExampleOpenClinics() {
 	// [400 280 160] 250 3.24
 }
 
+// So is this.
+func ExampleOpenClinics_tryingASiteForItsRoom() {
+	region := Region{
+		Populations: []uint32{50_000},
+		Clinics:     []Clinic{{Room: 1}, {}},
+		Trips:       []Trip{{0, 0, 60}, {0, 1, 0}},
+		MaxMinutes:  60,
+		Target:      400,
+	}
+	site := Site{Clinic: 1, Team: 10, Room: 200, Cost: 1}
+	offer := Offer{Sites: []Site{site}, Budget: 100, Posts: 200}
+	scores := make([]float64, len(region.Populations))
+
+	opened, err := OpenClinics(region, offer, scores)
+	fmt.Println(opened.Openings, opened.BudgetLeft, opened.Rest.Unplaced, scores, err)
+
+	region.Clinics[site.Clinic] = Clinic{Staff: site.Team, Room: site.Room}
+	plan, err := PlacePosts(region, offer.Posts-site.Team, scores)
+	fmt.Println(plan.Added, plan.Unplaced, scores, err)
+	// Output:
+	// [] 100 199 [2] <nil>
+	// [1 189] 0 [400] <nil>
+}
+
 func TestNobodyDependsOnANeedlessOpening(t *testing.T) {
 	region := Region{
 		Populations: []uint32{1000, 4000},

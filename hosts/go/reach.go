@@ -134,6 +134,9 @@ func PlacePostsWithLeastGain(region Region, offered, leastGain uint32, scores []
 // OpenClinics opens sites one at a time, each the one that brings the most people within reach for
 // its cost, until none can open. It then places the posts that their teams leave, and fills scores,
 // as PlacePostsWithLeastGain would with those clinics open.
+//
+// A site opens only for people who are out of reach, and never to add room. README.md shows how to
+// try one for people whose clinics are too small.
 func OpenClinics(region Region, offer Offer, scores []float64) (OpeningPlan, error) {
 	return openClinics(region, offer, scores)
 }
