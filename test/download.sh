@@ -30,7 +30,7 @@ stet build --lib c reach.stet -o hosts/go/lib
 cd hosts/go
 expect "$(go run ./demo 8 | head -n 1)" "Posts: 8 placed, 0 unplaced"
 
-# These are the tests that use the folder's path. hosts.sh runs the rest.
+# These tests link to the package by its path. hosts.sh runs the rest.
 go test -count=1 -run Vendor .
 
 printed='[100 100 0] [2]

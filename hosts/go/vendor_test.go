@@ -5,10 +5,11 @@ import (
 	"os"
 	"os/exec"
 	"path/filepath"
+	"strings"
 	"testing"
 )
 
-const vendoringCaller = `package main
+const callerSource = `package main
 
 import (
 	"fmt"
@@ -34,22 +35,54 @@ func runGo(t *testing.T, folder string, args ...string) string {
 	return string(output)
 }
 
-// vendoringModule sets up a caller as README.md says to, vendors this package, and returns its folder.
-func vendoringModule(t *testing.T) string {
+// oddName has every printable ASCII character that Go lets a cgo package's path have, and some others.
+func oddName() string {
+	name := "é – コピー"
+	for c := ' '; c <= '~'; c++ {
+		if !strings.ContainsRune(`/\"`, c) {
+			name += string(c)
+		}
+	}
+	return name
+}
+
+// callingModule sets up a caller as README.md says to for vendoring, and returns its folder. That has
+// an odd name, and Go sees the package as inside it.
+func callingModule(t *testing.T) string {
 	t.Helper()
 	here, err := os.Getwd()
 	if err != nil {
 		t.Fatal(err)
 	}
 
-	module := t.TempDir()
-	if err := os.WriteFile(filepath.Join(module, "main.go"), []byte(vendoringCaller), 0o644); err != nil {
+	module := filepath.Join(t.TempDir(), oddName())
+	if err := os.Mkdir(module, 0o755); err != nil {
+		t.Fatal(err)
+	}
+
+	// Go can't vendor from a path that has a space, and this folder's may.
+	if err := os.Symlink(here, filepath.Join(module, "reach")); err != nil {
+		t.Fatal(err)
+	}
+	if err := os.WriteFile(filepath.Join(module, "main.go"), []byte(callerSource), 0o644); err != nil {
 		t.Fatal(err)
 	}
 	runGo(t, module, "mod", "init", "planner")
-	runGo(t, module, "mod", "edit", "-require", "reach@v0.0.0", "-replace", "reach="+here)
+	runGo(t, module, "mod", "edit", "-require", "reach@v0.0.0", "-replace", "reach=./reach")
+	return module
+}
+
+func vendoringModule(t *testing.T) string {
+	t.Helper()
+	module := callingModule(t)
 	runGo(t, module, "mod", "vendor")
 	return module
+}
+
+func TestACallerRunsWhateverItsFolderIsNamed(t *testing.T) {
+	if output := runGo(t, callingModule(t), "run", "."); output != "8 <nil>" {
+		t.Errorf("the caller printed %q", output)
+	}
 }
 
 func TestAVendoredCopyRuns(t *testing.T) {
