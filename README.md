@@ -25,7 +25,17 @@ You need Stet, Go 1.22 or later, and a C compiler for cgo.
 
 ## Call it
 In your own module, with this project in ../reach, run
-`go mod edit -require reach@v0.0.0 -replace reach=../reach/hosts/go`.
+`go mod edit -require reach@v0.0.0 -replace "reach=../reach/hosts/go"`.
+
+The folder may have another name, such as `reach (1)`, so long as its path has no `"` or `\`, which Go
+can't handle. Go also can't use a vendored copy if the path after `reach=` has a space, and says
+"inconsistent vendoring". Then give it a link that has none:
+
+    ln -s "../reach (1)/hosts/go" reach
+    go mod edit -require reach@v0.0.0 -replace reach=./reach
+    go mod vendor
+
+Here's a first program:
 
 ```go
 package main
@@ -360,8 +370,9 @@ and to the posts that their teams leave.
   posts of a larger one, where no clinic opens.
 - Which fault is named, when a call has several.
 - The figures above for choosing a least gain, for opening clinics and for districts.
-- The Go package, including calls from several goroutines, a vendored copy, and the countries of nine
-  million and two million trips above, one with a million districts. The times were measured by hand.
+- The Go package, including calls from several goroutines, a vendored copy, folders with odd names, and the
+  countries of nine million and two million trips above, one with a million districts. The times were
+  measured by hand.
 
 ## What's checked at run time
 A call whose `scores` overlap its region, sites or codes returns `ErrStopped`. So does one where the

@@ -39,6 +39,11 @@ printed='[100 100 0] [2]
 new_caller "$top/beside" "../reach (1)/hosts/go"
 expect "$(go run .)" "$printed"
 
+ln -s "../reach (1)/hosts/go" reach
+go mod edit -replace reach=./reach
+go mod vendor
+expect "$(go run -mod=vendor .)" "$printed"
+
 new_caller "$project/inside" ../hosts/go
 go mod vendor
 expect "$(go run -mod=vendor .)" "$printed"

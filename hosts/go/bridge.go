@@ -1,6 +1,7 @@
 package reach
 
-// #cgo LDFLAGS: ${SRCDIR}/lib/libreach.a
+// // Go finds lib from this folder. With ${SRCDIR}, it would refuse a path such as "reach (1)".
+// #cgo LDFLAGS: -Llib -lreach
 // #include <stdlib.h>
 // #include "lib/reach.h"
 //
