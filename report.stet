@@ -158,8 +158,7 @@ fn unreached_clinics_and_staff(region: Region, catchments: [Catchment]) -> (List
 
   var listed = List<Int>(), staff: i128 = 0
   for at, clinic in region.clinics {
-    invariant listed == range_list(0, at).filter(done => is_unreached_clinic(region, done))
-    invariant staff == listed.sum(done => workers_at(region, [], done))
+    // This is why the total fits.
     invariant 0 <= staff <= at * (1 << 32)
 
     proof shares_show_reach(region, at, catchments[at].shares)

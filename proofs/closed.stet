@@ -311,10 +311,6 @@ proof fn same_dependents(region: Region, closed: Int, trimmed: Region, clinic: I
 
   prove every at in settlements(region) {
     depends_on(trimmed, at, clinic) == depends_on(region, at, clinic)
-  } by {
-    prove every other in 0..region.clinics.size {
-      is_within_reach(trimmed, at, other) == is_within_reach(region, at, other)
-    }
   }
 }
 

@@ -85,10 +85,6 @@ proof fn closing_strands_dependents(region: Region, closed: Int) {
     == people_out_of_reach(region) + people_depending(region, closed)
 
   without = with_closed(region, closed)
-  prove every trip in region.trips {
-    is_open(without, trip.clinic) == (is_open(region, trip.clinic) and trip.clinic != closed)
-  }
-
   prove every at in settlements(region) {
     can_reach_a_clinic(without, at)
       == (can_reach_a_clinic(region, at) and not depends_on(region, at, closed))
@@ -145,7 +141,6 @@ pub proof fn dependents_change_no_choice(region: Region, offer: Offer, a: [Openi
   same_choices_leave_the_same(offer, a, b)
   prove every at, made in b { is_best_opening(region, offer, b[..at], made) } by {
     same_choices_leave_the_same(offer, a[..at], b[..at])
-    prove is_best_opening(region, offer, a[..at], a[at])
   }
 }
 
@@ -161,7 +156,6 @@ proof fn best_openings_agree(region: Region, offer: Offer, a: [Opening], b: [Ope
     same_choices_leave_the_same(offer, a[..last], b[..last])
     prove is_best_opening(region, offer, a[..last], a[last])
     prove is_best_opening(region, offer, b[..last], b[last])
-    prove a[last].clinic == b[last].clinic
   }
 }
 
@@ -188,5 +182,4 @@ pub proof fn openings_are_unique(region: Region, offer: Offer, a: [Opening], b: 
 
   choices_are_unique(region, offer, a, b)
   prove identical(with_openings(region, offer, a), with_openings(region, offer, b))
-  prove every at, made in a { b[at] == made }
 }
