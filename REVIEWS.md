@@ -92,3 +92,10 @@ Three smaller things:
   Spaces and accents are fine.
 - Placing posts one at a time lost little. In 20,000 regions of three clinics, a plan always gained over
   95% of what the best set would.
+
+## What the owner decided
+- **Gaps 1, 8 and 10 are closed.** A district gives its people out of reach, an opening gives the people
+  who depend on it, and a report lists the open clinics that nobody can reach.
+- **Gap 3's rule stays.** README.md gives the limit, and shows how to try such a site.
+- **The Go package builds in `reach (1)`.** Vendoring from a path with a space takes a link, as README.md shows.
+- **The other gaps are accepted limits,** and change no rule.
