@@ -34,7 +34,7 @@ fn agree(found: [District], expected: [District]) -> Bool {
 
 const only_posts = Offer { sites: [], budget: 0, posts: 10 }
 
-fn province() -> Sample {
+fn three_towns() -> Sample {
   Sample {
     populations: [1000, 3000, 3000],
     clinics: [clinic(8, 0), clinic(3, 6)],
@@ -43,7 +43,7 @@ fn province() -> Sample {
 }
 
 test "a district's mean counts each of its settlements by its people" {
-  sample = province()
+  sample = three_towns()
   var scores = sample.blank_scores()
   (_, districts) = reach.assess_by_district(sample.region(), [12, 7, 12], edit scores)
   expect is_close(scores[0], 200.0) and is_close(scores[1], 200.0) and is_close(scores[2], 100.0)
@@ -54,7 +54,7 @@ test "a district's mean counts each of its settlements by its people" {
 }
 
 test "a plan's districts are as they would be with its posts filled" {
-  sample = province()
+  sample = three_towns()
   var scores = sample.blank_scores()
   (plan, districts) = reach.place_posts_by_district(sample.region(), [12, 7, 12], 10, edit scores)
   expect plan.added == [0, 6] and plan.unplaced == 4
@@ -88,26 +88,26 @@ test "the people that an opening brings are in their district's mean" {
 }
 
 test "districts are listed once each, lowest code first" {
-  expect agree(assessed(province(), [4_294_967_295, 0, 5]), [
+  expect agree(assessed(three_towns(), [4_294_967_295, 0, 5]), [
     district(0, 3000, 200.0),
     district(5, 3000, 100.0),
     district(4_294_967_295, 1000, 200.0),
   ])
-  expect agree(assessed(province(), [0, 0, 0]), [district(0, 7000, 157.0 + 1.0 / 7.0)])
+  expect agree(assessed(three_towns(), [0, 0, 0]), [district(0, 7000, 157.0 + 1.0 / 7.0)])
 }
 
 test "a settlement with no people gets its district listed, and changes no mean" {
-  var sample = province()
+  var sample = three_towns()
   sample.populations.push(0)
   sample.trips.push(trip(3, 0, 5))
 
-  before = assessed(province(), [12, 7, 12])
+  before = assessed(three_towns(), [12, 7, 12])
   expect assessed(sample, [12, 7, 12, 9]) == [before[0], district(9, 0, none), before[1]]
   expect assessed(sample, [12, 7, 12, 12]) == before
 }
 
 test "people out of reach are in their district's population, and not in its mean" {
-  var sample = province()
+  var sample = three_towns()
   sample.populations.extend([500, 70])
   sample.trips.push(trip(3, 0, 61))
 
@@ -174,7 +174,7 @@ test "a district's scores may add up to more than fits in 64 bits" {
 }
 
 test "a list of districts that's too short or too long is refused" {
-  sample = province()
+  sample = three_towns()
   codes: List<u32> = if each(true, false) { [12, 7] } else { [12, 7, 12, 7] }
   var scores = sample.blank_scores()
   expect reach.assess_by_district(
@@ -198,7 +198,7 @@ test "a list of districts that's too short or too long is refused" {
 }
 
 test "a faulty site is still refused, once the districts are right" {
-  sample = province()
+  sample = three_towns()
   offer = Offer { ..only_posts, sites: [site(0, 1, 0, 1)] }
   var scores = sample.blank_scores()
   expect reach.open_clinics_by_district(
@@ -217,7 +217,7 @@ test "a faulty site is still refused, once the districts are right" {
 }
 
 test "the scores' length is checked before the districts', and the region after" {
-  sample = Sample { ..province(), target: 0 }
+  sample = Sample { ..three_towns(), target: 0 }
   var scores = sample.blank_scores(), too_few = [0.0]
   expect reach.assess_by_district(
     sample.region(),
@@ -234,61 +234,61 @@ test "the scores' length is checked before the districts', and the region after"
 }
 
 test "with an empty list, a call answers as it does without districts" {
-  sample = province()
-  var scores = sample.blank_scores(), plain_scores = sample.blank_scores()
-  summary = reach.assess(sample.region(), edit plain_scores)
+  sample = three_towns()
+  var scores = sample.blank_scores(), scores_without = sample.blank_scores()
+  summary = reach.assess(sample.region(), edit scores_without)
   expect reach.assess_by_district(sample.region(), [], edit scores) == (summary, [])
-  expect scores == plain_scores
+  expect scores == scores_without
 
-  plan = reach.place_posts(sample.region(), 10, edit plain_scores)
+  plan = reach.place_posts(sample.region(), 10, edit scores_without)
   expect reach.place_posts_by_district(sample.region(), [], 10, edit scores) == (plan, [])
-  expect scores == plain_scores
+  expect scores == scores_without
 
   scores = sample.blank_scores()
-  opened = reach.open_clinics(sample.region(), only_posts, edit plain_scores)
+  opened = reach.open_clinics(sample.region(), only_posts, edit scores_without)
   expect reach.open_clinics_by_district(sample.region(), [], only_posts, edit scores)
     == (opened, [])
-  expect scores == plain_scores
+  expect scores == scores_without
 }
 
-test "assessing by district agrees with the plain version, and changes nothing else" {
+test "assessing by district agrees with the model, and changes nothing else" {
   seed = u64(each(0..300))
   sample = random_sample(seed)
   codes = random_codes(sample, seed)
-  var scores = sample.blank_scores(), plain_scores = sample.blank_scores()
+  var scores = sample.blank_scores(), scores_without = sample.blank_scores()
   (summary, districts) = reach.assess_by_district(sample.region(), codes, edit scores)
 
   expect agree(districts, model.districts(sample, codes))
   expect districts.sum(it => it.population) == sample.populations.sum(people => Int(people))
   expect districts.sum(it => it.unreached_population) == summary.unreached_population
-  expect summary == reach.assess(sample.region(), edit plain_scores) and scores == plain_scores
+  expect summary == reach.assess(sample.region(), edit scores_without) and scores == scores_without
 }
 
-test "placing posts by district agrees with the plain version, and changes nothing else" {
+test "placing posts by district agrees with the model, and changes nothing else" {
   seed = u64(each(0..200))
   least_gain = u32(each(0, 900))
   var sample = random_sample(seed)
   codes = random_codes(sample, seed)
-  var scores = sample.blank_scores(), plain_scores = sample.blank_scores()
+  var scores = sample.blank_scores(), scores_without = sample.blank_scores()
   (plan, districts) =
     reach.place_posts_by_district(sample.region(), codes, 12, edit scores, least_gain)
-  expect plan == reach.place_posts(sample.region(), 12, edit plain_scores, least_gain)
-  expect scores == plain_scores
+  expect plan == reach.place_posts(sample.region(), 12, edit scores_without, least_gain)
+  expect scores == scores_without
 
   for post in plan.posts { sample = model.with_post(sample, post) }
   expect agree(districts, model.districts(sample, codes))
 }
 
-test "opening clinics by district agrees with the plain version, and changes nothing else" {
+test "opening clinics by district agrees with the model, and changes nothing else" {
   seed = u64(each(0..200))
   var proposal = random_proposal(seed)
   var sample = proposal.sample
   codes = random_codes(sample, seed)
-  var scores = sample.blank_scores(), plain_scores = sample.blank_scores()
+  var scores = sample.blank_scores(), scores_without = sample.blank_scores()
   (plan, districts) =
     reach.open_clinics_by_district(sample.region(), codes, proposal.offer(), edit scores)
-  expect plan == reach.open_clinics(sample.region(), proposal.offer(), edit plain_scores)
-  expect scores == plain_scores
+  expect plan == reach.open_clinics(sample.region(), proposal.offer(), edit scores_without)
+  expect scores == scores_without
 
   while model.next_site(proposal) is some(next) { proposal = model.with_opening(proposal, next) }
   sample = proposal.sample

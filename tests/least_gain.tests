@@ -76,7 +76,7 @@ test "the largest least gain fits, at the largest target" {
   expect outcome_of(sample, 3, u32.max_value()).plan.unplaced == 3
 }
 
-test "a least gain cuts the plan just before the first post that gains less in the plain version" {
+test "a least gain cuts the plan just before the first post that gains less in the model" {
   sample = random_sample(u64(each(0..150)))
   least_gain: u32 = each(1, 10, 250, 1000)
   found = outcome_of(sample, 30, least_gain)

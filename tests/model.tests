@@ -1,5 +1,5 @@
-// A slow, plain version in floats. It's written from SPEC.md and NOTES.md, and calls none of the
-// library's code.
+// The model: a slow, simple version of the library, in floats. It's written from SPEC.md, README.md
+// and NOTES.md, and calls none of the library's code.
 
 import /district { District }
 import /offer { Site }

@@ -69,7 +69,7 @@ test "the largest gain fits" {
   expect plan_of(sample, 3).posts == [0, 0]
 }
 
-test "each post is the best that the plain version can find, and none is held back" {
+test "each post is the best that the model can find, and none is held back" {
   seed = each(0..300)
   var sample = random_sample(u64(seed))
   offered = u32(seed % 25)

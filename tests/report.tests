@@ -57,7 +57,7 @@ test "the largest shortfall fits" {
   expect is_close(report_of(sample).shortfall, 19_660_500_000.0)
 }
 
-test "a report agrees with the plain version" {
+test "a report agrees with the model" {
   sample = random_sample(u64(each(0..500)))
   found = report_of(sample)
   expected = model.totals(sample)

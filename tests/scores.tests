@@ -66,7 +66,7 @@ test "a refused call leaves the scores as they were" {
   expect scores == [7.0, 7.0, 7.0]
 }
 
-test "scores agree with the plain version" {
+test "scores agree with the model" {
   sample = random_sample(u64(each(0..500)))
   expected = model.scores(sample)
   for settlement, score in scores_of(sample) { expect is_close(score, expected[settlement]) }

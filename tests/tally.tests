@@ -26,7 +26,7 @@ test "a clinic brings those who are near it and can't yet reach another" {
   expect counts.brings == [0, 0, 0]
 }
 
-test "the counts are those of the plain version, as clinics open one by one" {
+test "the counts are those of the model, as clinics open one by one" {
   var sample = random_sample(u64(each(0..200)))
   for at, edit listed in sample.clinics {
     if at > 0 { listed = clinic(0, 0) }

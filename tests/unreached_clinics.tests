@@ -71,7 +71,7 @@ test "no site is listed, whether it opens or stays closed" {
   for summary in reports_on(sample) { expect listed_in(summary) == ([], 0) }
 }
 
-test "every call lists the clinics that the plain version does" {
+test "every call lists the clinics that the model does" {
   sample = random_sample(u64(each(0..300)))
   expected = model.unreached_clinics(sample)
   staff = expected.sum(at => i128(sample.clinics[at].staff))

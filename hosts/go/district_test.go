@@ -104,7 +104,7 @@ func TestADistrictWithTheLargestFigures(t *testing.T) {
 }
 
 func TestDistrictsChangeNothingElse(t *testing.T) {
-	region, offer := province()
+	region, offer := overlappingSites()
 	for _, c := range []struct {
 		codes  []uint32
 		listed int

@@ -12,7 +12,7 @@ import (
 )
 
 // Clinic 1 reaches all that clinic 2 does, and one settlement more.
-func province() (Region, Offer) {
+func overlappingSites() (Region, Offer) {
 	region := Region{
 		Populations: []uint32{1000, 2000, 1000, 500},
 		Clinics:     []Clinic{{Staff: 4}, {}, {}, {}},
@@ -91,7 +91,7 @@ func TestNobodyDependsOnANeedlessOpening(t *testing.T) {
 }
 
 func TestOpenClinicsWithALeastReachAndGain(t *testing.T) {
-	region, offer := province()
+	region, offer := overlappingSites()
 	offer.LeastReach, offer.LeastGain = 501, 1400
 	plan, err := OpenClinics(region, offer, make([]float64, 4))
 	if err != nil || !slices.Equal(plan.Openings, []Opening{{1, 3000, 3000}}) || plan.BudgetLeft != 20 ||
@@ -134,7 +134,7 @@ func TestSiteRefusals(t *testing.T) {
 		{Site{1, 0, 1, 1}, ErrNoTeam, "reach: site 2: its team must be at least 1"},
 		{Site{1, 1, 1, 0}, ErrNoCost, "reach: site 2: its cost must be at least 1"},
 	} {
-		region, offer := province()
+		region, offer := overlappingSites()
 		offer.Sites[2] = c.site
 		scores := []float64{-1, -1, -1, -1}
 
@@ -153,7 +153,7 @@ func TestSiteRefusals(t *testing.T) {
 }
 
 func TestScoresMayNotOverlapTheSites(t *testing.T) {
-	region, offer := province()
+	region, offer := overlappingSites()
 	scores := unsafe.Slice((*float64)(unsafe.Pointer(&offer.Sites[0])), 4)
 	if _, err := OpenClinics(region, offer, scores); !errors.Is(err, ErrStopped) {
 		t.Errorf("got %v", err)
@@ -161,7 +161,7 @@ func TestScoresMayNotOverlapTheSites(t *testing.T) {
 }
 
 func TestGoroutinesShareARegionAndItsSites(t *testing.T) {
-	region, offer := province()
+	region, offer := overlappingSites()
 	var group sync.WaitGroup
 	for posts := range uint32(12) {
 		own := Offer{Sites: offer.Sites, Budget: offer.Budget, Posts: posts}
@@ -179,7 +179,7 @@ func TestGoroutinesShareARegionAndItsSites(t *testing.T) {
 	}
 	group.Wait()
 
-	if givenRegion, givenOffer := province(); !reflect.DeepEqual(region, givenRegion) || !reflect.DeepEqual(offer, givenOffer) {
+	if givenRegion, givenOffer := overlappingSites(); !reflect.DeepEqual(region, givenRegion) || !reflect.DeepEqual(offer, givenOffer) {
 		t.Errorf("the region and the offer changed to %+v and %+v", region, offer)
 	}
 }

@@ -1,4 +1,5 @@
-// A plan that opens clinics, and then places the remaining posts.
+// The whole answer of `open_clinics`: its openings, its other posts, who is worse off, and its
+// refusals. The rules for which site comes next are in choosing_sites.tests.
 
 import /offer { SiteProblem }
 import /opening { Opening }
@@ -28,7 +29,7 @@ fn Outcome.has_scores(self, expected: [F64]) -> Bool {
 }
 
 // Clinic 1 reaches all that clinic 2 does, and one settlement more.
-fn province() -> Proposal {
+fn overlapping_sites() -> Proposal {
   sample = Sample {
     populations: [1000, 2000, 1000, 500],
     clinics: [clinic(4, 0), clinic(0, 0), clinic(0, 0), clinic(0, 0)],
@@ -47,7 +48,7 @@ fn province() -> Proposal {
 }
 
 test "a site stays closed once others reach all of its people" {
-  found = outcome_of(province())
+  found = outcome_of(overlapping_sites())
   expect found.openings() == [(1, 3000), (3, 500)] and found.plan.budget_left == 10
 
   rest = found.plan.rest
@@ -57,7 +58,7 @@ test "a site stays closed once others reach all of its people" {
 }
 
 test "a dearer site comes later, and wins a tie if its clinic is earlier" {
-  var proposal = Proposal { ..province(), posts: 4 }
+  var proposal = Proposal { ..overlapping_sites(), posts: 4 }
   proposal.sites[2].cost = 20
   found = outcome_of(proposal)
   expect found.openings() == [(2, 2000), (1, 1000)] and found.plan.budget_left == 0
@@ -72,24 +73,25 @@ test "a dearer site comes later, and wins a tie if its clinic is earlier" {
 }
 
 test "a site opens if it brings the least reach or more" {
-  expect outcome_of(Proposal { ..province(), least_reach: 500 }) == outcome_of(province())
+  expect outcome_of(Proposal { ..overlapping_sites(), least_reach: 500 })
+    == outcome_of(overlapping_sites())
 
-  found = outcome_of(Proposal { ..province(), least_reach: 501 })
+  found = outcome_of(Proposal { ..overlapping_sites(), least_reach: 501 })
   expect found.openings() == [(1, 3000)] and found.plan.budget_left == 20
   expect found.plan.rest.unplaced == 4 and found.plan.rest.after.unreached == [3]
 }
 
 test "the least gain doesn't apply to teams" {
-  found = outcome_of(Proposal { ..province(), least_gain: 1400 })
+  found = outcome_of(Proposal { ..overlapping_sites(), least_gain: 1400 })
   expect found.openings() == [(1, 3000), (3, 500)]
   expect found.plan.rest.added == [0, 2, 0, 0] and found.plan.rest.unplaced == 4
 
-  strict = outcome_of(Proposal { ..province(), least_gain: 4_294_967_295 })
+  strict = outcome_of(Proposal { ..overlapping_sites(), least_gain: 4_294_967_295 })
   expect strict.openings() == found.openings() and strict.plan.rest.unplaced == 6
 }
 
 test "posts that are too few for a team are placed" {
-  var proposal = Proposal { ..province(), posts: 3 }
+  var proposal = Proposal { ..overlapping_sites(), posts: 3 }
   proposal.sites[2].team = 4
   found = outcome_of(proposal)
   expect found.openings() == [(2, 2000)] and found.plan.budget_left == 20
@@ -215,7 +217,10 @@ test "a hair more for each unit of cost is enough" {
 }
 
 test "with no budget or no sites, it's a plan of posts alone" {
-  proposal = each(Proposal { ..province(), budget: 0 }, Proposal { ..province(), sites: [] })
+  proposal = each(
+    Proposal { ..overlapping_sites(), budget: 0 },
+    Proposal { ..overlapping_sites(), sites: [] },
+  )
   found = outcome_of(proposal)
   expect found.openings() == [] and found.plan.team_posts == 0
   expect found.plan.budget_left == proposal.budget
@@ -242,7 +247,7 @@ fn refusal_of(proposal: Proposal) -> SiteProblem? {
 }
 
 test "a faulty site is refused, even if it would never open" {
-  valid = Proposal { ..province(), budget: each(30, 0) }
+  valid = Proposal { ..overlapping_sites(), budget: each(30, 0) }
   expect refusal_of(Proposal { ..valid, sites: valid.sites + [site(4, 1, 0, 1)] })
     == :unknown_clinic(3)
   expect refusal_of(Proposal { ..valid, sites: valid.sites + [site(0, 1, 0, 1)] })
@@ -258,7 +263,7 @@ test "a faulty site is refused, even if it would never open" {
 }
 
 test "a fault in the region or the scores is refused first" {
-  var proposal = province()
+  var proposal = overlapping_sites()
   proposal.sites[0].cost = 0
   proposal.sample.trips.push(trip(3, 4, 5))
 
@@ -269,7 +274,7 @@ test "a fault in the region or the scores is refused first" {
   expect scores == proposal.sample.blank_scores()
 }
 
-test "the rest is the plan for what the plain version's openings leave" {
+test "the rest is the plan for what the model's openings leave" {
   given = random_proposal(u64(each(0..300)))
   found = outcome_of(given)
 

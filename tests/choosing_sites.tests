@@ -1,4 +1,4 @@
-// Which sites open, and in what order.
+// Which sites `opening.choose` opens, and in what order. The whole call is in opening_plans.tests.
 
 import /offer { Site }
 import /opening { Choice, Opening }
@@ -60,7 +60,7 @@ test "one site may bring 30 billion people" {
     == [Opening { clinic: 0, brought: 30_000_000_000, dependents: 30_000_000_000 }]
 }
 
-test "the openings are those of the plain version" {
+test "the openings are those of the model" {
   var proposal = random_proposal(u64(each(0..500)))
   found = choice_of(proposal)
 
