@@ -3,7 +3,7 @@
 import /offer { Site }
 import /opening { Choice, Opening }
 import ./model
-import ./samples { Proposal, Sample, clinic, random_proposal, site, trip }
+import ./samples { Proposal, apart, clinic, random_proposal, site }
 
 fn choice_of(proposal: Proposal) -> Choice {
   opening.choose(proposal.sample.region(), proposal.offer())
@@ -11,78 +11,57 @@ fn choice_of(proposal: Proposal) -> Choice {
 
 fn opened(proposal: Proposal) -> List<Int> { choice_of(proposal).openings.map(made => made.clinic) }
 
-// Each settlement has a closed clinic to itself.
-fn apart(populations: [u32], sites: [Site]) -> Proposal {
-  sample = Sample {
-    populations,
-    clinics: List.filled(populations.size, clinic(0, 0)),
-    trips: List.filled_by(populations.size, at => trip(u32(at), u32(at), 10)),
-  }
-
+// Each settlement has a closed clinic to itself, and the budget and the posts are all there can be.
+fn unserved(populations: [u32], sites: [Site]) -> Proposal {
+  sample = apart(populations, List.filled(populations.size, clinic(0, 0)))
   Proposal { sample, sites, budget: u32.max_value(), posts: u32.max_value() }
 }
 
 test "the most people for each unit of cost come first, and a tie goes to the earlier clinic" {
   sites = [site(3, 1, 0, 1), site(2, 1, 0, 3), site(1, 1, 0, 6), site(0, 1, 0, 100)]
-  expect opened(apart([900, 200, 100, 34], sites)) == [3, 1, 2, 0]
+  expect opened(unserved([900, 200, 100, 34], sites)) == [3, 1, 2, 0]
 }
 
 test "a site that the budget or the posts don't cover is passed over" {
-  proposal = apart([900, 500, 10], [site(0, 4, 0, 5), site(1, 3, 0, 6), site(2, 2, 0, 4)])
+  proposal = unserved([900, 500, 10], [site(0, 4, 0, 5), site(1, 3, 0, 6), site(2, 2, 0, 4)])
   expect opened(Proposal { ..proposal, budget: 9 }) == [0, 2]
   expect opened(Proposal { ..proposal, posts: 6 }) == [0, 2]
   expect opened(Proposal { ..proposal, budget: 11, posts: 7 }) == [0, 1]
 }
 
 test "a cheap site can leave too little for one that would bring far more" {
-  proposal = apart([200, 10_000], [site(0, 1, 0, 1), site(1, 1, 0, 100)])
+  proposal = unserved([200, 10_000], [site(0, 1, 0, 1), site(1, 1, 0, 100)])
   expect opened(Proposal { ..proposal, budget: 100 }) == [0]
   expect opened(Proposal { ..proposal, budget: 100, least_reach: 201 }) == [1]
 }
 
 test "a site that's near only an empty settlement stays closed" {
-  expect opened(apart([0], [site(0, 1, 0, 1)])) == []
+  expect opened(unserved([0], [site(0, 1, 0, 1)])) == []
 }
 
 test "the closest ratios of the largest costs are told apart" {
   most = u32.max_value()
   sites = [site(0, 1, 0, most), site(1, 1, 0, most - 1)]
-  expect opened(apart([1, 1], sites)) == [1]
-  expect opened(apart([most - 1, most - 2], sites)) == [0]
-  expect opened(apart([most, most - 1], sites)) == [0]
-  expect opened(apart([most - 1, most - 1], sites)) == [1]
+  expect opened(unserved([1, 1], sites)) == [1]
+  expect opened(unserved([most - 1, most - 2], sites)) == [0]
+  expect opened(unserved([most, most - 1], sites)) == [0]
+  expect opened(unserved([most - 1, most - 1], sites)) == [1]
 }
 
 test "one site may bring 30 billion people" {
-  var proposal = apart(List.filled(10, u32(3_000_000_000)), [site(0, 1, 0, 1)])
+  var proposal = unserved(List.filled(10, u32(3_000_000_000)), [site(0, 1, 0, 1)])
   for edit row in proposal.sample.trips { row.clinic = 0 }
   expect choice_of(proposal).openings
     == [Opening { clinic: 0, brought: 30_000_000_000, dependents: 30_000_000_000 }]
 }
 
 test "the openings are those of the model" {
-  var proposal = random_proposal(u64(each(0..500)))
-  found = choice_of(proposal)
-
-  var openings = List<Opening>()
-  while model.next_site(proposal) is some(next) {
-    openings.push(Opening {
-      clinic: next.clinic,
-      brought: model.brings(proposal.sample, next.clinic),
-      dependents: 0,
-    })
-
-    proposal = model.with_opening(proposal, next)
-  }
-
-  for edit made in openings {
-    made.dependents = model.dependents(proposal.sample, made.clinic)
-  }
-
-  expect found == Choice {
+  proposal = random_proposal(u64(each(0..500)))
+  (openings, left) = model.open_sites(proposal)
+  expect choice_of(proposal) == Choice {
     openings,
-    clinics: proposal.sample.clinics,
-    budget_left: proposal.budget,
-    posts_left: proposal.posts,
+    clinics: left.sample.clinics,
+    budget_left: left.budget,
+    posts_left: left.posts,
   }
 }

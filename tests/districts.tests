@@ -281,7 +281,7 @@ test "placing posts by district agrees with the model, and changes nothing else"
 
 test "opening clinics by district agrees with the model, and changes nothing else" {
   seed = u64(each(0..200))
-  var proposal = random_proposal(seed)
+  proposal = random_proposal(seed)
   var sample = proposal.sample
   codes = random_codes(sample, seed)
   var scores = sample.blank_scores(), scores_without = sample.blank_scores()
@@ -290,8 +290,8 @@ test "opening clinics by district agrees with the model, and changes nothing els
   expect plan == reach.open_clinics(sample.region(), proposal.offer(), edit scores_without)
   expect scores == scores_without
 
-  while model.next_site(proposal) is some(next) { proposal = model.with_opening(proposal, next) }
-  sample = proposal.sample
+  (_, left) = model.open_sites(proposal)
+  sample = left.sample
   for post in plan.rest.posts { sample = model.with_post(sample, post) }
   expect agree(districts, model.districts(sample, codes))
 }

@@ -2,20 +2,8 @@
 
 import /reach { Plan }
 import ./model
-import ./samples { Sample, clinic, is_close, random_sample, trip }
-
-data Outcome { plan: Plan, scores: List<F64> }
-
-fn outcome_of(sample: Sample, offered: u32, least_gain: u32) -> Outcome {
-  var scores = sample.blank_scores()
-  plan = reach.place_posts(sample.region(), offered, edit scores, least_gain)
-  Outcome { plan, scores }
-}
-
-// One settlement, which needs 4 workers for each 1,000 people, has a clinic to itself.
-fn alone(people: u32, staff: u32) -> Sample {
-  Sample { populations: [people], clinics: [clinic(staff, 10)], trips: [trip(0, 0, 5)] }
-}
+import ./outcomes { Outcome, after_placing }
+import ./samples { Sample, apart, clinic, is_close, random_sample, trip }
 
 test "a post is placed if it gains the least gain or more" {
   // The first four posts would gain 1.75, 1.25, 0.75 and 0.25.
@@ -29,7 +17,7 @@ test "a post is placed if it gains the least gain or more" {
   ]
 
   (least_gain, placed, score, shortfall) = cases[each(0..cases.size)]
-  found = outcome_of(alone(1000, 0), 10, least_gain)
+  found = after_placing(apart([1000], [clinic(0, 10)]), 10, least_gain)
   expect found.plan.added == [placed] and found.plan.unplaced == 10 - placed
   expect found.scores == [score] and found.plan.after.shortfall == shortfall
 }
@@ -42,53 +30,53 @@ test "a least gain keeps posts from a well-staffed town that would pass on only 
     target: 445,
   }
 
-  expect outcome_of(sample, 200, 0).plan.posts == List.filled(2, 0) + List.filled(198, 1)
-  plan = outcome_of(sample, 200, 10).plan
+  expect after_placing(sample, 200, 0).plan.posts == List.filled(2, 0) + List.filled(198, 1)
+  plan = after_placing(sample, 200, 10).plan
   expect plan.posts == [0, 0] and plan.unplaced == 198
 }
 
 test "the comparison is exact, on the rounded scores" {
   // Unrounded, these posts would gain just 1.75 and 0.75. A worker adds a third of 100 to the
   // score, and rounding that up makes the first gain a hair more, and the second a hair less.
-  expect outcome_of(alone(3000, 1), 1, 1750).plan.posts == [0]
-  expect outcome_of(alone(3000, 7), 1, 750).plan.posts == []
-  expect outcome_of(alone(3000, 7), 1, 749).plan.posts == [0]
+  expect after_placing(apart([3000], [clinic(1, 10)]), 1, 1750).plan.posts == [0]
+  expect after_placing(apart([3000], [clinic(7, 10)]), 1, 750).plan.posts == []
+  expect after_placing(apart([3000], [clinic(7, 10)]), 1, 749).plan.posts == [0]
 }
 
 test "the last posts of a large city gain little too" {
   // It needs 4,450 workers. A post gains 45 / 4,450 when it lacks 23, and 43 / 4,450 after that.
-  city = Sample { ..alone(1_000_000, 0), clinics: [clinic(3000, 2000)], target: 445 }
-  expect outcome_of(city, 2000, 0).plan.after.missing_workers == 0.0
-  expect outcome_of(city, 2000, 10).plan.after.missing_workers == 22.0
-  expect outcome_of(city, 2000, 100).plan.after.missing_workers == 222.0
-  expect outcome_of(city, 2000, 500).plan.after.missing_workers == 1112.0
+  city = Sample { ..apart([1_000_000], [clinic(3000, 2000)]), target: 445 }
+  expect after_placing(city, 2000, 0).plan.after.missing_workers == 0.0
+  expect after_placing(city, 2000, 10).plan.after.missing_workers == 22.0
+  expect after_placing(city, 2000, 100).plan.after.missing_workers == 222.0
+  expect after_placing(city, 2000, 500).plan.after.missing_workers == 1112.0
 }
 
 test "a village that needs less than a worker can gain no more than it needs" {
-  village = Sample { ..alone(60, 0), target: 445 }
-  expect outcome_of(village, 1, 267).plan.posts == [0]
-  expect outcome_of(village, 1, 268).plan.posts == []
+  village = Sample { ..apart([60], [clinic(0, 10)]), target: 445 }
+  expect after_placing(village, 1, 267).plan.posts == [0]
+  expect after_placing(village, 1, 268).plan.posts == []
 }
 
 test "the largest least gain fits, at the largest target" {
-  sample = Sample { ..alone(u32.max_value(), 0), target: 65_535 }
-  expect outcome_of(sample, 3, 1999).plan.unplaced == 0
-  expect outcome_of(sample, 3, u32.max_value()).plan.unplaced == 3
+  sample = Sample { ..apart([u32.max_value()], [clinic(0, 10)]), target: 65_535 }
+  expect after_placing(sample, 3, 1999).plan.unplaced == 0
+  expect after_placing(sample, 3, u32.max_value()).plan.unplaced == 3
 }
 
 test "a least gain cuts the plan just before the first post that gains less in the model" {
   sample = random_sample(u64(each(0..150)))
   least_gain: u32 = each(1, 10, 250, 1000)
-  found = outcome_of(sample, 30, least_gain)
+  found = after_placing(sample, 30, least_gain)
   placed = found.plan.posts.size
 
-  uncut = outcome_of(sample, u32(placed), 0)
+  uncut = after_placing(sample, u32(placed), 0)
   expect found == Outcome { ..uncut, plan: Plan { ..uncut.plan, unplaced: 30 - placed } }
 
   // Floats can't judge a gain that's just the least, so the tests above do that.
   least = F64(least_gain) / 1000.0
   var hired = copy sample
-  for at, chosen in outcome_of(sample, 30, 0).plan.posts.first_items(placed + 1) {
+  for at, chosen in after_placing(sample, 30, 0).plan.posts.first_items(placed + 1) {
     next = model.with_post(hired, chosen)
     gain = model.totals(hired).shortfall - model.totals(next).shortfall
     expect (gain > least) == (at < placed) or is_close(gain, least)

@@ -3,6 +3,7 @@
 
 import /district { District }
 import /offer { Site }
+import /opening { Opening }
 import /region { Clinic }
 import ./samples { Proposal, Sample }
 
@@ -169,7 +170,7 @@ pub fn brings(sample: Sample, clinic: Int) -> Int {
 }
 
 // Returns how many people can reach a clinic in time, and no other that's open.
-pub fn dependents(sample: Sample, clinic: Int) -> Int {
+fn dependents(sample: Sample, clinic: Int) -> Int {
   var total = 0
   for settlement, people in sample.populations {
     usable = sample.trips.filter(trip => {
@@ -185,7 +186,7 @@ pub fn dependents(sample: Sample, clinic: Int) -> Int {
 }
 
 // Returns the site that opens next, by counting afresh what each one brings.
-pub fn next_site(proposal: Proposal) -> Site? {
+fn next_site(proposal: Proposal) -> Site? {
   var best: Site? = none
   for site in proposal.sites.sorted_by(site => site.clinic) {
     people = brings(proposal.sample, site.clinic)
@@ -204,11 +205,27 @@ pub fn next_site(proposal: Proposal) -> Site? {
 }
 
 // Returns what's left to decide once a site has opened.
-pub fn with_opening(proposal: Proposal, site: Site) -> Proposal {
+fn with_opening(proposal: Proposal, site: Site) -> Proposal {
   var next = copy proposal
   next.sample.clinics[site.clinic] = Clinic { staff: site.team, room: site.room }
   next.sites.retain(other => other != site)
   next.budget -= site.cost
   next.posts -= site.team
   next
+}
+
+// Opens sites until none can. Returns the openings, and the region, budget and posts that they
+// leave.
+pub fn open_sites(proposal: Proposal) -> (List<Opening>, Proposal) {
+  var left = copy proposal, chosen = List<(Int, Int)>()
+  while next_site(left) is some(site) {
+    chosen.push((site.clinic, brings(left.sample, site.clinic)))
+    left = with_opening(left, site)
+  }
+
+  openings = chosen.map(((clinic, brought)) => {
+    Opening { clinic, brought, dependents: dependents(left.sample, clinic) }
+  })
+
+  (openings, left)
 }

@@ -2,30 +2,19 @@
 // refusals. The rules for which site comes next are in choosing_sites.tests.
 
 import /offer { SiteProblem }
-import /opening { Opening }
 import /reach { OpeningPlan }
 import /region { Problem }
 import ./model
+import ./outcomes { Outcome, after_opening }
 import ./samples { Proposal, Sample, clinic, is_close, random_proposal, scores_of, site, trip }
 
-data Outcome { plan: OpeningPlan, scores: List<F64> }
-
-fn outcome_of(proposal: Proposal) -> Outcome {
-  var scores = proposal.sample.blank_scores()
-  plan = reach.open_clinics(proposal.sample.region(), proposal.offer(), edit scores)
-  Outcome { plan, scores }
-}
-
 // Returns the clinic of each opening, and the people that it brought.
-fn Outcome.openings(self) -> List<(Int, Int)> {
-  @plan.openings.map(made => (made.clinic, made.brought))
+fn brought_by(found: Outcome<OpeningPlan>) -> List<(Int, Int)> {
+  found.plan.openings.map(made => (made.clinic, made.brought))
 }
 
-fn Outcome.dependents(self) -> List<Int> { @plan.openings.map(made => made.dependents) }
-
-fn Outcome.has_scores(self, expected: [F64]) -> Bool {
-  @scores.size == expected.size
-    and List.filled_by(expected.size, at => is_close(@scores[at], expected[at])).all(it => it)
+fn dependents_of(found: Outcome<OpeningPlan>) -> List<Int> {
+  found.plan.openings.map(made => made.dependents)
 }
 
 // Clinic 1 reaches all that clinic 2 does, and one settlement more.
@@ -48,8 +37,8 @@ fn overlapping_sites() -> Proposal {
 }
 
 test "a site stays closed once others reach all of its people" {
-  found = outcome_of(overlapping_sites())
-  expect found.openings() == [(1, 3000), (3, 500)] and found.plan.budget_left == 10
+  found = after_opening(overlapping_sites())
+  expect brought_by(found) == [(1, 3000), (3, 500)] and found.plan.budget_left == 10
 
   rest = found.plan.rest
   expect found.plan.team_posts == 4 and rest.added == [0, 4, 0, 0] and rest.unplaced == 2
@@ -60,41 +49,41 @@ test "a site stays closed once others reach all of its people" {
 test "a dearer site comes later, and wins a tie if its clinic is earlier" {
   var proposal = Proposal { ..overlapping_sites(), posts: 4 }
   proposal.sites[2].cost = 20
-  found = outcome_of(proposal)
-  expect found.openings() == [(2, 2000), (1, 1000)] and found.plan.budget_left == 0
+  found = after_opening(proposal)
+  expect brought_by(found) == [(2, 2000), (1, 1000)] and found.plan.budget_left == 0
   expect found.plan.team_posts == 4
     and found.plan.rest.posts == []
     and found.plan.rest.unplaced == 0
   expect found.has_scores([400.0, 150.0, 100.0, 0.0]) and found.plan.rest.after.unreached == [3]
 
-  poorer = outcome_of(Proposal { ..proposal, budget: 29 })
-  expect poorer.openings() == [(2, 2000), (3, 500)] and poorer.plan.budget_left == 9
+  poorer = after_opening(Proposal { ..proposal, budget: 29 })
+  expect brought_by(poorer) == [(2, 2000), (3, 500)] and poorer.plan.budget_left == 9
   expect poorer.has_scores([400.0, 100.0, 0.0, 400.0])
 }
 
 test "a site opens if it brings the least reach or more" {
-  expect outcome_of(Proposal { ..overlapping_sites(), least_reach: 500 })
-    == outcome_of(overlapping_sites())
+  expect after_opening(Proposal { ..overlapping_sites(), least_reach: 500 })
+    == after_opening(overlapping_sites())
 
-  found = outcome_of(Proposal { ..overlapping_sites(), least_reach: 501 })
-  expect found.openings() == [(1, 3000)] and found.plan.budget_left == 20
+  found = after_opening(Proposal { ..overlapping_sites(), least_reach: 501 })
+  expect brought_by(found) == [(1, 3000)] and found.plan.budget_left == 20
   expect found.plan.rest.unplaced == 4 and found.plan.rest.after.unreached == [3]
 }
 
 test "the least gain doesn't apply to teams" {
-  found = outcome_of(Proposal { ..overlapping_sites(), least_gain: 1400 })
-  expect found.openings() == [(1, 3000), (3, 500)]
+  found = after_opening(Proposal { ..overlapping_sites(), least_gain: 1400 })
+  expect brought_by(found) == [(1, 3000), (3, 500)]
   expect found.plan.rest.added == [0, 2, 0, 0] and found.plan.rest.unplaced == 4
 
-  strict = outcome_of(Proposal { ..overlapping_sites(), least_gain: 4_294_967_295 })
-  expect strict.openings() == found.openings() and strict.plan.rest.unplaced == 6
+  strict = after_opening(Proposal { ..overlapping_sites(), least_gain: 4_294_967_295 })
+  expect brought_by(strict) == brought_by(found) and strict.plan.rest.unplaced == 6
 }
 
 test "posts that are too few for a team are placed" {
   var proposal = Proposal { ..overlapping_sites(), posts: 3 }
   proposal.sites[2].team = 4
-  found = outcome_of(proposal)
-  expect found.openings() == [(2, 2000)] and found.plan.budget_left == 20
+  found = after_opening(proposal)
+  expect brought_by(found) == [(2, 2000)] and found.plan.budget_left == 20
   expect found.plan.rest.posts == [2] and found.has_scores([400.0, 150.0, 0.0, 0.0])
 
   after = found.plan.rest.after
@@ -115,12 +104,12 @@ fn valley(people: u32, posts: u32) -> Proposal {
 test "a village that trades some of a good clinic for a thin one is listed as worse off" {
   expect scores_of(valley(1000, 4).sample) == [300.0, 300.0, 0.0]
 
-  found = outcome_of(valley(1000, 4))
-  expect found.openings() == [(1, 2000)] and found.plan.rest.added == [0, 2]
+  found = after_opening(valley(1000, 4))
+  expect brought_by(found) == [(1, 2000)] and found.plan.rest.added == [0, 2]
   expect found.has_scores([400.0, 280.0, 160.0])
   expect found.plan.worse_off == [1] and found.plan.worse_off_population == 1000
 
-  even = outcome_of(valley(1000, 5))
+  even = after_opening(valley(1000, 5))
   expect even.has_scores([400.0, 300.0, 200.0])
   expect even.plan.worse_off == [] and even.plan.worse_off_population == 0
 }
@@ -128,7 +117,7 @@ test "a village that trades some of a good clinic for a thin one is listed as wo
 test "rounding alone can make a settlement worse off, by a hair" {
   // Unrounded, settlement 1 would score just the same.
   proposal = valley(1017, 5)
-  found = outcome_of(proposal)
+  found = after_opening(proposal)
   expect scores_of(proposal.sample)[1] == 294.985250742 and found.scores[1] == 294.985250741
   expect found.plan.worse_off == [1]
 }
@@ -140,13 +129,13 @@ test "a fall that's too small for the floats to show is listed" {
     trips: [trip(0, 0, 0), trip(0, 1, 0), trip(0, 2, 0), trip(1, 1, 0), trip(2, 2, 0)],
   }
 
-  found = outcome_of(Proposal { sample, sites: [site(2, 1, 0, 1)], budget: 1, posts: 1 })
+  found = after_opening(Proposal { sample, sites: [site(2, 1, 0, 1)], budget: 1, posts: 1 })
   expect found.scores[0] == scores_of(sample)[0] and found.plan.worse_off == [0]
 }
 
 test "those who are listed as worse off are just those whose scores fall" {
   proposal = random_proposal(u64(each(0..300)))
-  found = outcome_of(proposal)
+  found = after_opening(proposal)
   before = scores_of(proposal.sample)
 
   // These scores are small enough for floats to keep every billionth.
@@ -164,15 +153,15 @@ test "nobody depends on a clinic that a later opening makes needless" {
 
   sites = [site(0, 5, 0, 10), site(1, 20, 0, 60)]
   var proposal = Proposal { sample, sites, budget: 70, posts: 25 }
-  expect outcome_of(proposal).openings() == [(0, 1000), (1, 4000)]
-  expect outcome_of(proposal).dependents() == [0, 4000]
+  expect brought_by(after_opening(proposal)) == [(0, 1000), (1, 4000)]
+  expect dependents_of(after_opening(proposal)) == [0, 4000]
 
   // Dropping it puts nobody out of reach, but does lower the scores.
-  expect outcome_of(proposal).has_scores([6500.0 / 9.0, 4000.0 / 9.0])
-  expect outcome_of(Proposal { ..proposal, sites: [sites[1]] }).has_scores([400.0, 400.0])
+  expect after_opening(proposal).has_scores([6500.0 / 9.0, 4000.0 / 9.0])
+  expect after_opening(Proposal { ..proposal, sites: [sites[1]] }).has_scores([400.0, 400.0])
 
   proposal.sample.trips[1].minutes = 61
-  expect outcome_of(proposal).dependents() == [1000, 4000]
+  expect dependents_of(after_opening(proposal)) == [1000, 4000]
 }
 
 test "nobody may depend on either of two openings, though their people need one of them" {
@@ -192,14 +181,14 @@ test "nobody may depend on either of two openings, though their people need one 
 
   sites = [site(0, 1, 0, 1), site(1, 1, 0, 10), site(2, 1, 0, 100)]
   proposal = Proposal { sample, sites, budget: 111, posts: 3 }
-  found = outcome_of(proposal)
-  expect found.openings() == [(0, 1000), (1, 2000), (2, 3000)]
-  expect found.dependents() == [0, 0, 3000]
+  found = after_opening(proposal)
+  expect brought_by(found) == [(0, 1000), (1, 2000), (2, 3000)]
+  expect dependents_of(found) == [0, 0, 3000]
 
-  poorer = outcome_of(Proposal { ..proposal, budget: 110 })
-  expect poorer.openings() == [(0, 1000), (1, 2000)] and poorer.dependents() == [0, 2000]
+  poorer = after_opening(Proposal { ..proposal, budget: 110 })
+  expect brought_by(poorer) == [(0, 1000), (1, 2000)] and dependents_of(poorer) == [0, 2000]
 
-  without_both = outcome_of(Proposal { ..proposal, sites: [sites[2]] })
+  without_both = after_opening(Proposal { ..proposal, sites: [sites[2]] })
   expect without_both.plan.rest.after.unreached == [0]
 }
 
@@ -211,8 +200,8 @@ test "a hair more for each unit of cost is enough" {
   }
 
   sites = [site(0, 1, 0, 4_294_967_294), site(1, 1, 0, 4_294_967_293)]
-  found = outcome_of(Proposal { sample, sites, budget: 4_294_967_295, posts: 2 })
-  expect found.openings() == [(1, 4_294_967_294)]
+  found = after_opening(Proposal { sample, sites, budget: 4_294_967_295, posts: 2 })
+  expect brought_by(found) == [(1, 4_294_967_294)]
   expect found.plan.budget_left == 2 and found.plan.rest.unplaced == 1
 }
 
@@ -221,8 +210,8 @@ test "with no budget or no sites, it's a plan of posts alone" {
     Proposal { ..overlapping_sites(), budget: 0 },
     Proposal { ..overlapping_sites(), sites: [] },
   )
-  found = outcome_of(proposal)
-  expect found.openings() == [] and found.plan.team_posts == 0
+  found = after_opening(proposal)
+  expect brought_by(found) == [] and found.plan.team_posts == 0
   expect found.plan.budget_left == proposal.budget
 
   var scores = proposal.sample.blank_scores()
@@ -276,10 +265,9 @@ test "a fault in the region or the scores is refused first" {
 
 test "the rest is the plan for what the model's openings leave" {
   given = random_proposal(u64(each(0..300)))
-  found = outcome_of(given)
+  found = after_opening(given)
 
-  var left = copy given
-  while model.next_site(left) is some(next) { left = model.with_opening(left, next) }
+  (_, left) = model.open_sites(given)
   var scores = left.sample.blank_scores()
   rest = reach.place_posts(left.sample.region(), left.posts, edit scores, left.least_gain)
   expect found.plan.rest == rest and found.scores == scores
@@ -290,12 +278,12 @@ test "the rest is the plan for what the model's openings leave" {
 }
 
 test "closing one opening again puts just those who depend on it out of reach" {
-  var proposal = random_proposal(u64(each(0..300)))
-  found = outcome_of(proposal)
-  while model.next_site(proposal) is some(next) { proposal = model.with_opening(proposal, next) }
+  proposal = random_proposal(u64(each(0..300)))
+  found = after_opening(proposal)
+  (_, left) = model.open_sites(proposal)
 
   for made in found.plan.openings {
-    var without = copy proposal.sample
+    var without = copy left.sample
     without.clinics[made.clinic] = clinic(0, 0)
     var scores = without.blank_scores()
     expect reach.assess(without.region(), edit scores).unreached_population
@@ -308,12 +296,12 @@ test "the order of the sites and the trips makes no difference" (seed: u64) {
   var turned = copy proposal
   turned.sites.reverse()
   turned.sample.trips.reverse()
-  expect outcome_of(turned) == outcome_of(proposal)
+  expect after_opening(turned) == after_opening(proposal)
 }
 
 test "deleting the trips of the clinics that stay closed changes no answer" (seed: u64) {
   proposal = random_proposal(seed)
-  found = outcome_of(proposal)
+  found = after_opening(proposal)
 
   var trimmed = copy proposal
   trimmed.sample.trips.retain(row => {
@@ -321,5 +309,5 @@ test "deleting the trips of the clinics that stay closed changes no answer" (see
       or found.plan.openings.any(made => made.clinic == row.clinic)
   })
 
-  expect outcome_of(trimmed) == found
+  expect after_opening(trimmed) == found
 }

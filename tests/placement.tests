@@ -1,28 +1,17 @@
-import /reach { Plan }
+import /reach
 import ./model
-import ./samples { Sample, clinic, is_close, random_sample, trip }
-
-fn plan_of(sample: Sample, offered: u32) -> Plan {
-  var scores = sample.blank_scores()
-  reach.place_posts(sample.region(), offered, edit scores)
-}
-
-// Each settlement has a clinic to itself, and needs 4 workers for each 1,000 people.
-fn apart(populations: [u32], staff: [u32], room: u32) -> Sample {
-  Sample {
-    populations,
-    clinics: staff.map(count => clinic(count, room)),
-    trips: List.filled_by(staff.size, at => trip(u32(at), u32(at), 10)),
-  }
-}
+import ./outcomes { after_placing }
+import ./samples { Sample, apart, clinic, is_close, random_sample, trip }
 
 test "posts go to the deepest shortage, and not to the largest" {
   // The city lacks 40 of its 400 workers, and the village lacks 3 of its 4.
-  expect plan_of(apart([100_000, 1000], [360, 1], 99), 5).posts == [1, 1, 1, 0, 0]
+  sample = apart([100_000, 1000], [clinic(360, 99), clinic(1, 99)])
+  expect after_placing(sample, 5).plan.posts == [1, 1, 1, 0, 0]
 }
 
 test "a tie goes to the earlier clinic, and each post counts those before it" {
-  expect plan_of(apart([1000, 1000, 1000], [1, 1, 1], 9), 5).posts == [0, 1, 2, 0, 1]
+  sample = apart([1000, 1000, 1000], List.filled(3, clinic(1, 9)))
+  expect after_placing(sample, 5).plan.posts == [0, 1, 2, 0, 1]
 }
 
 test "a post at one clinic lowers the need for one at its neighbor" {
@@ -32,26 +21,27 @@ test "a post at one clinic lowers the need for one at its neighbor" {
     trips: [trip(0, 0, 10), trip(0, 1, 10), trip(1, 2, 10)],
   }
 
-  expect plan_of(sample, 3).posts == [0, 2, 1]
+  expect after_placing(sample, 3).plan.posts == [0, 2, 1]
 }
 
 test "posts are left over when the clinics are full" {
-  plan = plan_of(apart([9000, 1000], [0, 0], 2), 7)
+  plan = after_placing(apart([9000, 1000], [clinic(0, 2), clinic(0, 2)]), 7).plan
   expect plan.added == [2, 2] and plan.unplaced == 3 and plan.after.missing_workers > 0.0
 }
 
 test "posts are left over when the target is met, even if the shares don't divide evenly" {
-  plan = plan_of(apart([3000, 7000], [12, 27], u32.max_value()), u32.max_value())
+  most = u32.max_value()
+  plan = after_placing(apart([3000, 7000], [clinic(12, most), clinic(27, most)]), most).plan
   expect plan.posts == [1] and plan.unplaced == 4_294_967_294 and plan.after.shortfall == 0.0
 }
 
 test "a clinic that nobody can reach gets no posts" {
-  plan = plan_of(Sample { ..apart([1000], [0], 9), max_minutes: 9 }, 3)
+  plan = after_placing(Sample { ..apart([1000], [clinic(0, 9)]), max_minutes: 9 }, 3).plan
   expect plan.added == [0] and plan.unplaced == 3 and plan.after.unreached == [0]
 }
 
 test "a refused plan leaves the scores as they were" {
-  sample = Sample { ..apart([1000], [0], 9), target: 0 }
+  sample = Sample { ..apart([1000], [clinic(0, 9)]), target: 0 }
   var scores = [7.0, 7.0]
   expect reach.place_posts(sample.region(), 1, edit scores) fails :wrong_number_of_scores
   expect reach.place_posts(sample.region(), 1, edit scores[..1]) fails :no_target
@@ -66,14 +56,14 @@ test "the largest gain fits" {
     target: 65_535,
   }
 
-  expect plan_of(sample, 3).posts == [0, 0]
+  expect after_placing(sample, 3).plan.posts == [0, 0]
 }
 
 test "each post is the best that the model can find, and none is held back" {
   seed = each(0..300)
   var sample = random_sample(u64(seed))
   offered = u32(seed % 25)
-  plan = plan_of(sample, offered)
+  plan = after_placing(sample, offered).plan
   expect plan.posts.size + plan.unplaced == offered and plan.unplaced >= 0
 
   for chosen in plan.posts {
@@ -102,7 +92,8 @@ test "a plan gives the scores that hiring would, and nobody's are lower" (seed: 
 
 test "a smaller offer gets the first posts of a larger one" (seed: u64, offered: u8) {
   sample = random_sample(seed)
-  expect plan_of(sample, offered).posts == plan_of(sample, 255).posts.first_items(offered)
+  expect after_placing(sample, offered).plan.posts
+    == after_placing(sample, 255).plan.posts.first_items(offered)
 }
 
 test "a target that's just met through several clinics draws no posts" {
@@ -113,6 +104,6 @@ test "a target that's just met through several clinics draws no posts" {
     trips: [0, 1, 2].flat_map(at => [trip(0, u32(at), 7), trip(u32(at + 1), u32(at), 33)]),
   }
 
-  expect plan_of(sample, 5).unplaced == 5
-  expect plan_of(Sample { ..sample, target: 401 }, 5).posts == [0, 1, 2]
+  expect after_placing(sample, 5).plan.unplaced == 5
+  expect after_placing(Sample { ..sample, target: 401 }, 5).plan.posts == [0, 1, 2]
 }

@@ -42,6 +42,13 @@ pub fn site(clinic: u32, team: u32, room: u32, cost: u32) -> Site {
   Site { clinic, team, room, cost }
 }
 
+// Returns a region where each settlement has a clinic to itself. At the usual target, it needs 4
+// workers for each 1,000 people.
+pub fn apart(populations: [u32], clinics: [Clinic]) -> Sample {
+  trips = List.filled_by(populations.size, at => trip(u32(at), u32(at), 10))
+  Sample { populations, clinics, trips }
+}
+
 // A region and an offer, which owns its sites.
 pub data Proposal {
   sample: Sample,

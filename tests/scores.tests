@@ -3,9 +3,9 @@ import ./model
 import ./samples { Sample, clinic, is_close, random_sample, scores_of, trip }
 
 test "settlements that share a clinic compete for its staff" {
-  alone = Sample { populations: [1000, 3000], clinics: [clinic(4, 0)], trips: [trip(0, 0, 10)] }
-  expect scores_of(alone) == [400.0, 0.0]
-  expect scores_of(Sample { ..alone, trips: [trip(0, 0, 10), trip(1, 0, 50)] }) == [100.0, 100.0]
+  sample = Sample { populations: [1000, 3000], clinics: [clinic(4, 0)], trips: [trip(0, 0, 10)] }
+  expect scores_of(sample) == [400.0, 0.0]
+  expect scores_of(Sample { ..sample, trips: [trip(0, 0, 10), trip(1, 0, 50)] }) == [100.0, 100.0]
 }
 
 test "a settlement sends more of its demand to the nearer clinic" {
