@@ -2,11 +2,13 @@
 
 import /district { District, DistrictProblem }
 import /offer { Offer, SiteProblem }
+import /opening { Opening }
 import /reach
-import /region { Problem }
+import /region { Problem, Region }
 import ./model
+import ./outcomes { Outcome }
 import ./samples {
-  Proposal, Sample, clinic, is_close, random_codes, random_proposal, random_sample, site, trip,
+  Sample, apart, clinic, is_close, random_codes, random_proposal, random_sample, site, trip,
 }
 
 fn district(code: u32, population: Int, mean_score: F64?, unreached: Int = 0) -> District {
@@ -84,6 +86,41 @@ test "the people that an opening brings are in their district's mean" {
   expect agree(assessed(sample, [1, 2, 2]), [
     district(1, 1000, 300.0),
     district(2, 3000, 300.0, 2000),
+  ])
+}
+
+test "one call opens a site, places posts, and reports on the clinics and the districts" {
+  sample = Sample {
+    populations: [1000, 1000, 2000, 500, 0],
+    clinics: [clinic(6, 0), clinic(0, 0), clinic(9, 0), clinic(0, 0)],
+    trips: [
+      trip(0, 0, 10),
+      trip(1, 0, 30),
+      trip(1, 1, 30),
+      trip(2, 1, 10),
+      trip(3, 3, 10),
+      trip(4, 2, 10),
+    ],
+  }
+
+  sites = [site(1, 2, 5, 70), site(3, 1, 0, 1)]
+  offer = Offer { sites, budget: 100, posts: 10, least_reach: 501, least_gain: 1200 }
+  var scores = sample.blank_scores()
+  (plan, districts) =
+    reach.open_clinics_by_district(sample.region(), [1, 2, 2, 2, 3], offer, edit scores)
+
+  expect plan.openings == [Opening { clinic: 1, brought: 2000, dependents: 2000 }]
+  expect plan.budget_left == 30
+  expect plan.team_posts == 2 and plan.rest.posts == [1] and plan.rest.unplaced == 7
+  expect Outcome { plan, scores }.has_scores([400.0, 260.0, 120.0, 0.0, 0.0])
+  expect plan.worse_off == [1] and plan.worse_off_population == 1000
+
+  after = plan.rest.after
+  expect after.unreached == [3] and after.unreached_clinics == [2] and after.unreached_staff == 9
+  expect agree(districts, [
+    district(1, 1000, 400.0, 0),
+    district(2, 3500, 500.0 / 3.0, 500),
+    district(3, 0, none, 0),
   ])
 }
 
@@ -231,6 +268,46 @@ test "the scores' length is checked before the districts', and the region after"
   ) fails DistrictProblem.wrong_number_of_codes
   expect reach.assess_by_district(sample.region(), [1, 1, 1], edit scores) fails Problem.no_target
   expect scores == sample.blank_scores()
+}
+
+test "a plan is refused for its scores, then its codes, then its target, and then its sites" {
+  sample = apart([1000], [clinic(4, 0)])
+  valid = sample.region()
+  aimless = Region { ..valid, target: 0 }
+  offer = Offer { ..only_posts, sites: [site(0, 0, 0, 0)] }
+  var two = [-1.0, -1.0], one = [-1.0]
+
+  expect reach.open_clinics_by_district(
+    aimless,
+    [1, 1],
+    offer,
+    edit two,
+  ) fails Problem.wrong_number_of_scores
+  expect reach.open_clinics_by_district(
+    aimless,
+    [1, 1],
+    offer,
+    edit one,
+  ) fails DistrictProblem.wrong_number_of_codes
+  expect reach.open_clinics_by_district(aimless, [1], offer, edit one) fails Problem.no_target
+  expect reach.open_clinics_by_district(valid, [1], offer, edit one) fails SiteProblem.already_open(
+    0
+  )
+
+  expect reach.place_posts_by_district(
+    aimless,
+    [1, 1],
+    10,
+    edit two,
+  ) fails Problem.wrong_number_of_scores
+  expect reach.place_posts_by_district(
+    aimless,
+    [1, 1],
+    10,
+    edit one,
+  ) fails DistrictProblem.wrong_number_of_codes
+  expect reach.place_posts_by_district(aimless, [1], 10, edit one) fails Problem.no_target
+  expect reach.place_posts_by_district(valid, [1], 10, edit one).1 == [district(1, 1000, 400.0)]
 }
 
 test "with an empty list, a call answers as it does without districts" {

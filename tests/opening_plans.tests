@@ -6,7 +6,9 @@ import /reach { OpeningPlan }
 import /region { Problem }
 import ./model
 import ./outcomes { Outcome, after_opening }
-import ./samples { Proposal, Sample, clinic, is_close, random_proposal, scores_of, site, trip }
+import ./samples {
+  Proposal, Sample, apart, clinic, is_close, random_proposal, scores_of, site, trip,
+}
 
 // Returns the clinic of each opening, and the people that it brought.
 fn brought_by(found: Outcome<OpeningPlan>) -> List<(Int, Int)> {
@@ -88,6 +90,35 @@ test "posts that are too few for a team are placed" {
 
   after = found.plan.rest.after
   expect after.unreached == [2, 3] and after.unreached_population == 1500
+}
+
+test "a hamlet's team can take every post from a town with nobody, unless there's a least reach" {
+  sample = apart([5, 50_000], [clinic(0, 0), clinic(0, 100)])
+  proposal = Proposal { sample, sites: [site(0, 10, 0, 1)], budget: 1, posts: 10, least_gain: 1000 }
+  found = after_opening(proposal)
+  expect brought_by(found) == [(0, 5)] and found.scores == [200_000.0, 0.0]
+  expect found.plan.worse_off == []
+
+  passed_over = after_opening(Proposal { ..proposal, least_reach: 6 })
+  expect brought_by(passed_over) == [] and passed_over.plan.rest.added == [0, 10]
+  expect passed_over.scores == [0.0, 20.0] and passed_over.plan.rest.after.unreached == [0]
+}
+
+test "an opening brings an empty settlement within reach too, if the posts cover its team" {
+  sample = Sample {
+    populations: [1000, 0],
+    clinics: [clinic(0, 0)],
+    trips: [trip(0, 0, 10), trip(1, 0, 10)],
+  }
+
+  proposal = Proposal { sample, sites: [site(0, 4, 0, 1)], budget: 1, posts: 4 }
+  found = after_opening(proposal)
+  expect brought_by(found) == [(0, 1000)] and found.scores == [400.0, 0.0]
+  expect found.plan.rest.after.unreached == []
+
+  short = after_opening(Proposal { ..proposal, posts: 3 })
+  expect brought_by(short) == [] and short.plan.rest.unplaced == 3
+  expect short.plan.rest.after.unreached == [0, 1] and short.plan.rest.after.mean_score is none
 }
 
 // Settlement 1 is halfway between a good clinic and the site.
@@ -249,6 +280,14 @@ test "a faulty site is refused, even if it would never open" {
   expect refusal_of(spoiled) == :no_team(1)
   spoiled.sites[1] = site(2, 2, 4, 0)
   expect refusal_of(spoiled) == :no_cost(1)
+}
+
+test "a site's clinic is checked before its team, and its team before its cost" {
+  sample = apart([1000], [clinic(0, 0)])
+  proposal = Proposal { sample, sites: [site(0, 0, 0, 0)], budget: 1, posts: 1 }
+  expect refusal_of(proposal) == :no_team(0)
+  expect refusal_of(Proposal { ..proposal, sites: [site(0, 1, 0, 1), site(0, 0, 0, 0)] })
+    == :repeated_site(1)
 }
 
 test "a fault in the region or the scores is refused first" {

@@ -66,6 +66,21 @@ test "a refused call leaves the scores as they were" {
   expect scores == [7.0, 7.0, 7.0]
 }
 
+test "a region is refused for its target, then an unknown place, and then a repeated trip" {
+  var sample = Sample {
+    populations: [1000],
+    clinics: [clinic(4, 0)],
+    trips: [trip(0, 0, 10), trip(0, 0, 20), trip(1, 1, 10)],
+  }
+
+  expect scores_of(Sample { ..sample, target: 0 }) fails :no_target
+  expect scores_of(sample) fails :unknown_settlement(2)
+  sample.trips[2] = trip(0, 1, 10)
+  expect scores_of(sample) fails :unknown_clinic(2)
+  sample.trips.truncate(2)
+  expect scores_of(sample) fails :repeated_trip(1)
+}
+
 test "scores agree with the model" {
   sample = random_sample(u64(each(0..500)))
   expected = model.scores(sample)

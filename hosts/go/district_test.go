@@ -82,6 +82,37 @@ func ExampleOpenClinicsByDistrict() {
 	// 2: 3000 people, mean 200
 }
 
+func ExampleOpenClinicsByDistrict_everyFeature() {
+	region := Region{
+		Populations: []uint32{1000, 1000, 2000, 500, 0},
+		Clinics:     []Clinic{{Staff: 6}, {}, {Staff: 9}, {}},
+		Trips:       []Trip{{0, 0, 10}, {1, 0, 30}, {1, 1, 30}, {2, 1, 10}, {3, 3, 10}, {4, 2, 10}},
+		MaxMinutes:  60,
+		Target:      400,
+	}
+	offer := Offer{Sites: []Site{{1, 2, 5, 70}, {3, 1, 0, 1}}, Budget: 100, Posts: 10, LeastReach: 501, LeastGain: 1200}
+	scores := make([]float64, 5)
+	plan, districts, err := OpenClinicsByDistrict(region, []uint32{1, 2, 2, 2, 3}, offer, scores)
+
+	after := plan.Rest.After
+	fmt.Println("openings", plan.Openings, "budget left", plan.BudgetLeft, err)
+	fmt.Println("teams", plan.TeamPosts, "posts", plan.Rest.Posts, "unplaced", plan.Rest.Unplaced)
+	fmt.Printf("scores %.2f worse off %v %d\n", scores, plan.WorseOff, plan.WorseOffPopulation)
+	fmt.Println("out of reach", after.Unreached, "clinics", after.UnreachedClinics, after.UnreachedStaff)
+	for _, district := range districts {
+		fmt.Printf("%d: %d people, %d out of reach, mean %.2f\n",
+			district.Code, district.Population, district.UnreachedPopulation, district.MeanScore)
+	}
+	// Output:
+	// openings [{1 2000 2000}] budget left 30 <nil>
+	// teams 2 posts [1] unplaced 7
+	// scores [400.00 260.00 120.00 0.00 0.00] worse off [1] 1000
+	// out of reach [3] clinics [2] 9
+	// 1: 1000 people, 0 out of reach, mean 400.00
+	// 2: 3500 people, 500 out of reach, mean 166.67
+	// 3: 0 people, 0 out of reach, mean NaN
+}
+
 func TestADistrictWithTheLargestFigures(t *testing.T) {
 	const most = math.MaxUint32
 	region := Region{
