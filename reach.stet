@@ -5,15 +5,12 @@ import ./access { Score }
 import ./district {
   District, DistrictProblem, are_districts_of, are_valid_codes, check_codes, districts_of,
 }
-import ./greedy { each_gains_enough, each_is_best, is_plan, no_post_gains_enough }
+import ./greedy { is_plan }
 import ./offer { Offer, SiteProblem, are_valid_sites, check_sites, has_site_problem }
 import ./opening { Opening }
 import ./placement
 import ./region { Problem, Region, can_reach_a_clinic, has_problem, is_valid }
-import ./report {
-  Report, accounts_for_every_worker, has_reached_mean, has_reached_shortage,
-  lists_unreached_clinics, report_on, sets_unreached_apart,
-}
+import ./report { Report, is_report_on, report_on }
 import ./sharing { are_given_scores, are_scores, people_in, score, settlements }
 import ./siting {
   each_opening_is_best, gives_dependents, gives_harm_of_closing, no_site_can_open,
@@ -56,36 +53,44 @@ spec fn has_fault(region: Region, score_count: Int, problem: Problem) -> Bool {
   }
 }
 
-// True if a plan meets all that `place_posts` claims of one.
+// The rules for a plan of posts. Every call that places posts claims them.
 pub spec fn is_plan_for(plan: Plan, region: Region, offered: Int, least_gain: Int) -> Bool {
-  plan.posts.size + plan.unplaced == offered
+  // No post is lost or made up.
+  plan.unplaced >= 0
+    and plan.posts.size + plan.unplaced == offered
     and plan.added.sum() + plan.unplaced == offered
+    // No clinic gets more posts than it has room for.
     and plan.added.size == region.clinics.size
     and every at, added in plan.added {
       added == plan.posts.count_of(at) and added <= region.clinics[at].room
     }
+    // Each post goes where it most reduces the shortfall, and gains enough. None that could is held
+    // back.
     and is_plan(region, plan.posts, offered, least_gain)
-    and sets_unreached_apart(plan.after, region)
-    and has_reached_mean(plan.after, region, plan.posts)
-    and has_reached_shortage(plan.after, region, plan.posts)
-    and lists_unreached_clinics(plan.after, region)
-    and accounts_for_every_worker(plan.after, region, plan.posts)
+    and is_report_on(plan.after, region, plan.posts)
 }
 
-// True if a plan meets all that `open_clinics` claims of one.
+// The rules for a plan that opens clinics. Every call that opens them claims these.
 pub spec fn is_opening_plan_for(plan: OpeningPlan, region: Region, offer: Offer) -> Bool {
   after = with_openings(region, offer, plan.openings)
+
+  // The openings never cost more than the budget.
   plan.budget_left >= 0
     and total_cost(offer, plan.openings) + plan.budget_left == offer.budget
+    // The posts that the teams leave have a plan of their own, with those clinics open.
     and plan.team_posts == total_teams(offer, plan.openings)
+    and is_plan_for(plan.rest, after, offer.posts - plan.team_posts, offer.least_gain)
+    // Each opening is the best that could be made then, and none is held back.
     and each_opening_is_best(region, offer, plan.openings)
     and no_site_can_open(region, offer, plan.openings)
-    and gives_dependents(after, plan.openings)
-    and gives_harm_of_closing(after, plan.openings)
+    // Nobody is counted as brought twice, and nobody is put out of reach.
     and plan.openings.sum(made => made.brought)
       == people_out_of_reach(region) - plan.rest.after.unreached_population
     and plan.rest.after.unreached.all(at => not can_reach_a_clinic(region, at))
-    and is_plan_for(plan.rest, after, offer.posts - plan.team_posts, offer.least_gain)
+    // Each opening gives the people who would be put out of reach if it alone were closed again.
+    and gives_dependents(after, plan.openings)
+    and gives_harm_of_closing(after, plan.openings)
+    // Just those who end worse off are listed.
     and plan.worse_off
       == settlements(region).filter(at => score(after, plan.rest.posts, at) < score(region, [], at))
     and plan.worse_off_population == plan.worse_off.sum(at => people_in(region, at))
@@ -104,16 +109,8 @@ export fn assess(region: Region, edit scores: [F64]) -> Report fails Problem {
     has_fault(region, (old scores).size, problem) and identical(scores, old scores)
   }
 
+  claim if succeeds { is_report_on(result, region, []) }
   claim if succeeds { are_given_scores(region, [], scores) }
-
-  // Settlements that can't reach a clinic are listed, and are in no average or total.
-  claim if succeeds { sets_unreached_apart(result, region) }
-  claim if succeeds { has_reached_mean(result, region, []) }
-  claim if succeeds { has_reached_shortage(result, region, []) }
-
-  // Clinics that nobody can reach are listed, so no worker vanishes.
-  claim if succeeds { lists_unreached_clinics(result, region) }
-  claim if succeeds { accounts_for_every_worker(result, region, []) }
 
   if scores.size != region.populations.size { fail :wrong_number_of_scores }
 
@@ -137,41 +134,8 @@ export fn place_posts(region: Region, offered: u32, edit scores: [F64], least_ga
     has_fault(region, (old scores).size, problem) and identical(scores, old scores)
   }
 
-  // No post is lost or made up.
-  claim if succeeds {
-    result.unplaced >= 0 and result.posts.size + result.unplaced == offered
-  }
-
-  claim if succeeds { result.added.sum() + result.unplaced == offered }
-
-  // No clinic gets more posts than it has room for.
-  claim if succeeds {
-    result.added.size == region.clinics.size and every at, added in result.added {
-      added == result.posts.count_of(at) and added <= region.clinics[at].room
-    }
-  }
-
-  // Each post goes where it most reduces the shortfall.
-  claim if succeeds { each_is_best(region, result.posts) }
-
-  // Each post gains enough, and none that could is held back.
-  claim if succeeds { each_gains_enough(region, result.posts, least_gain) }
-  claim if succeeds {
-    result.unplaced == 0 or no_post_gains_enough(region, result.posts, least_gain)
-  }
-
+  claim if succeeds { is_plan_for(result, region, offered, least_gain) }
   claim if succeeds { are_given_scores(region, result.posts, scores) }
-
-  // Settlements that can't reach a clinic are listed, and are in no average or total.
-  claim if succeeds { sets_unreached_apart(result.after, region) }
-  claim if succeeds { has_reached_mean(result.after, region, result.posts) }
-  claim if succeeds { has_reached_shortage(result.after, region, result.posts) }
-
-  // Clinics that nobody can reach are listed, so no worker vanishes.
-  claim if succeeds { lists_unreached_clinics(result.after, region) }
-  claim if succeeds {
-    accounts_for_every_worker(result.after, region, result.posts)
-  }
 
   if scores.size != region.populations.size { fail :wrong_number_of_scores }
 
@@ -196,52 +160,9 @@ export fn open_clinics(region: Region, offer: Offer, edit scores: [F64]) -> Open
   claim if fails SiteProblem(problem) { has_site_problem(region, offer.sites, problem) }
   claim if fails { identical(scores, old scores) }
 
-  // The openings never cost more than the budget.
+  claim if succeeds { is_opening_plan_for(result, region, offer) }
   claim if succeeds {
-    result.budget_left >= 0
-      and total_cost(offer, result.openings) + result.budget_left == offer.budget
-  }
-
-  // No post is lost or made up.
-  claim if succeeds {
-    result.team_posts == total_teams(offer, result.openings)
-      and result.rest.unplaced >= 0
-      and result.team_posts + result.rest.posts.size + result.rest.unplaced == offer.posts
-  }
-
-  // Each opening is the best that could be made then, and none is held back.
-  claim if succeeds { each_opening_is_best(region, offer, result.openings) }
-  claim if succeeds { no_site_can_open(region, offer, result.openings) }
-
-  // Nobody is counted as brought twice, and nobody is put out of reach.
-  claim if succeeds {
-    result.openings.sum(made => made.brought)
-      == people_out_of_reach(region) - result.rest.after.unreached_population
-  }
-
-  claim if succeeds {
-    every at in result.rest.after.unreached { not can_reach_a_clinic(region, at) }
-  }
-
-  // Each opening gives the people who would be put out of reach if it alone were closed again.
-  claim if succeeds {
-    after = with_openings(region, offer, result.openings)
-    gives_dependents(after, result.openings) and gives_harm_of_closing(after, result.openings)
-  }
-
-  // The rest is a plan of the remaining posts, in the region with those clinics open.
-  claim if succeeds {
-    after = with_openings(region, offer, result.openings)
-    is_plan_for(result.rest, after, offer.posts - result.team_posts, offer.least_gain)
-      and are_given_scores(after, result.rest.posts, scores)
-  }
-
-  // Just those who end worse off are listed.
-  claim if succeeds {
-    after = with_openings(region, offer, result.openings)
-    result.worse_off == settlements(region)
-        .filter(at => score(after, result.rest.posts, at) < score(region, [], at))
-      and result.worse_off_population == result.worse_off.sum(at => people_in(region, at))
+    are_given_scores(with_openings(region, offer, result.openings), result.rest.posts, scores)
   }
 
   if scores.size != region.populations.size { fail Problem.wrong_number_of_scores }
@@ -266,12 +187,8 @@ export fn assess_by_district(
   claim if fails DistrictProblem(_) { not are_valid_codes(region, codes) }
   claim if fails { identical(scores, old scores) }
 
+  claim if succeeds { is_report_on(result.0, region, []) }
   claim if succeeds { are_given_scores(region, [], scores) }
-  claim if succeeds { sets_unreached_apart(result.0, region) }
-  claim if succeeds { has_reached_mean(result.0, region, []) }
-  claim if succeeds { has_reached_shortage(result.0, region, []) }
-  claim if succeeds { lists_unreached_clinics(result.0, region) }
-  claim if succeeds { accounts_for_every_worker(result.0, region, []) }
   claim if succeeds { are_districts_of(result.1, region, [], codes) }
 
   if scores.size != region.populations.size { fail Problem.wrong_number_of_scores }

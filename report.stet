@@ -43,7 +43,7 @@ pub spec fn sets_unreached_apart(report: Report, region: Region) -> Bool {
 }
 
 // True if the mean is over just the people who can reach a clinic, and is missing only if none can.
-pub spec fn has_reached_mean(report: Report, region: Region, posts: [Int]) -> Bool {
+spec fn has_reached_mean(report: Report, region: Region, posts: [Int]) -> Bool {
   people = settlements(region).sum(at => reached_people(region, at))
   total = settlements(region).sum(at => reached_people(region, at) * score(region, posts, at))
   if report.mean_score is some(mean) {
@@ -54,7 +54,7 @@ pub spec fn has_reached_mean(report: Report, region: Region, posts: [Int]) -> Bo
 }
 
 // True if the missing workers and the shortfall are those of just the same people.
-pub spec fn has_reached_shortage(report: Report, region: Region, posts: [Int]) -> Bool {
+spec fn has_reached_shortage(report: Report, region: Region, posts: [Int]) -> Bool {
   gaps = settlements(region)
     .sum(at => reached_people(region, at) * own_gap(score(region, posts, at), region.target))
   region.target > 0
@@ -77,10 +77,21 @@ pub spec fn lists_unreached_clinics(report: Report, region: Region) -> Bool {
 
 // True if each worker, old or new, is either credited to settlements or in the report's unreached
 // staff, apart from rounding.
-pub spec fn accounts_for_every_worker(report: Report, region: Region, posts: [Int]) -> Bool {
+spec fn accounts_for_every_worker(report: Report, region: Region, posts: [Int]) -> Bool {
   workers = clinics(region).sum(at => workers_at(region, posts, at))
   rounding = clinics(region).sum(at => workers_at(region, posts, at) * people_near(region, at))
   0 <= total_credit(region, posts) + (report.unreached_staff - workers) * one_worker <= rounding
+}
+
+// True if this is the region's report once the posts are filled. Every call claims this of its own.
+pub spec fn is_report_on(report: Report, region: Region, posts: [Int]) -> Bool {
+  // Settlements that can't reach a clinic are listed, and are in no average or total.
+  sets_unreached_apart(report, region)
+    and has_reached_mean(report, region, posts)
+    and has_reached_shortage(report, region, posts)
+    // Clinics that nobody can reach are listed, so no worker vanishes.
+    and lists_unreached_clinics(report, region)
+    and accounts_for_every_worker(report, region, posts)
 }
 
 // `scores` are those that `posts` give.
@@ -94,11 +105,7 @@ pub fn report_on(
   proved require region.target > 0 and posts.size <= 1 << 32
   proved require are_catchments_of(region, catchments) and each_is_best(region, posts)
   claim never panics
-  claim sets_unreached_apart(result, region)
-  claim has_reached_mean(result, region, posts)
-  claim has_reached_shortage(result, region, posts)
-  claim lists_unreached_clinics(result, region)
-  claim accounts_for_every_worker(result, region, posts)
+  claim is_report_on(result, region, posts)
 
   var unreached = List<Int>(), unreached_population = 0, reached_population = 0
   var score_sum: i128 = 0, gap_sum: i128 = 0, shortfall: i128 = 0
@@ -106,6 +113,11 @@ pub fn report_on(
 
   for settlement, people in region.populations {
     spec done = range_list(0, settlement)
+
+    // Left to find these two by itself, the prover takes far longer.
+    invariant unreached == done.filter(at => not can_reach_a_clinic(region, at))
+    invariant unreached_population
+      == done.sum(at => if can_reach_a_clinic(region, at) { 0 } else { region.populations[at] })
 
     invariant reached_population == done.sum(at => reached_people(region, at))
     invariant score_sum == done.sum(at => reached_people(region, at) * score(region, posts, at))

@@ -7,9 +7,7 @@ import /greedy {
 import /offer { Offer, are_valid_sites }
 import /opening { Opening }
 import /region { Region, can_reach_a_clinic, is_valid }
-import /report {
-  Report, has_reached_mean, has_reached_shortage, lists_unreached_clinics, sets_unreached_apart,
-}
+import /report { Report, is_report_on, lists_unreached_clinics }
 import /sharing {
   common_denominator, demand_on, is_open, is_within_reach, lift, people_near, pull, score, sent,
   settlements, total_pull,
@@ -179,13 +177,6 @@ proof fn same_unreached_clinics(
   } by {
     same_people_near(region, closed, trimmed, at)
   }
-}
-
-spec fn is_report_on(report: Report, region: Region, posts: [Int]) -> Bool {
-  sets_unreached_apart(report, region)
-    and has_reached_mean(report, region, posts)
-    and has_reached_shortage(report, region, posts)
-    and lists_unreached_clinics(report, region)
 }
 
 pub proof fn same_report(
