@@ -98,18 +98,19 @@ fn Totals.district(self, code: u32) -> District {
 // Returns each district that has a settlement, lowest code first. `scores` and `report` are those
 // that `posts` give in `region`.
 pub fn districts_of(
-  populations: [u32],
+  region: Region,
   codes: [u32],
   scores: [Score],
   report: Report,
-  region: ProofOnly<Region>,
   posts: ProofOnly<List<Int>>,
 ) -> List<District> {
-  proved require is_valid(region) and populations == region.populations and posts.size <= 1 << 32
+  proved require is_valid(region) and posts.size <= 1 << 32
   proved require are_valid_codes(region, codes)
   proved require are_scores(region, posts, scores) and sets_unreached_apart(report, region)
   claim never panics
   claim are_districts_of(result, region, posts, codes)
+
+  if codes.is_empty() { return [] }
 
   var listed = codes.sorted()
   listed.dedup()
@@ -117,7 +118,7 @@ pub fn districts_of(
   prove every code in codes { listed.has(code) }
   prove every code in listed { codes.has(code) }
 
-  var is_reached = List.filled(populations.size, true)
+  var is_reached = List.filled(region.populations.size, true)
   for settlement in report.unreached { is_reached[settlement] = false }
   prove every at, reached in is_reached { reached == can_reach_a_clinic(region, at) }
 
@@ -127,11 +128,11 @@ pub fn districts_of(
       are_totals_of(own, region, posts, members(codes, listed[place], settlement))
     }
 
-    invariant totals.sum(own => own.population) == populations[..settlement].sum()
+    invariant totals.sum(own => own.population) == region.populations[..settlement].sum()
     invariant totals.sum(own => own.population - own.reached_population)
       == range_list(0, settlement).sum(at => people_in(region, at) - reached_people(region, at))
 
-    people = populations[settlement]
+    people = region.populations[settlement]
     place = place_of(code, listed)
     proof one_more_member(region, posts, codes, settlement)
     proof totals_fit(region, posts, codes, code, settlement + 1)
@@ -144,6 +145,10 @@ pub fn districts_of(
       own.reached_population += people
       own.score_sum += scores[settlement] * people
     }
+  }
+
+  prove every at, own in totals { 0 <= own.reached_population <= own.population } by {
+    totals_fit(region, posts, codes, listed[at], codes.size)
   }
 
   var districts = List<District>()

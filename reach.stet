@@ -96,6 +96,9 @@ pub spec fn is_opening_plan_for(plan: OpeningPlan, region: Region, offer: Offer)
     and plan.worse_off_population == plan.worse_off.sum(at => people_in(region, at))
 }
 
+// Each plain call is its call by district with no codes. Its claims prove that it never says this.
+const empty_codes_refused = "an empty list of codes was refused"
+
 // Fills `scores` with each settlement's access, in workers for each 100,000 people. A call that
 // fails leaves them as they were.
 export fn assess(region: Region, edit scores: [F64]) -> Report fails Problem {
@@ -112,11 +115,9 @@ export fn assess(region: Region, edit scores: [F64]) -> Report fails Problem {
   claim if succeeds { is_report_on(result, region, []) }
   claim if succeeds { are_given_scores(region, [], scores) }
 
-  if scores.size != region.populations.size { fail :wrong_number_of_scores }
-
-  (summary, exact_scores) = report_and_scores(region)
-  write_points(exact_scores, edit scores)
-  summary
+  assess_by_district(region, [], edit scores).0 catch DistrictProblem(_) {
+    panic(empty_codes_refused)
+  }
 }
 
 // Places up to `offered` new posts, and fills `scores` with the access that they would bring. Each
@@ -137,11 +138,9 @@ export fn place_posts(region: Region, offered: u32, edit scores: [F64], least_ga
   claim if succeeds { is_plan_for(result, region, offered, least_gain) }
   claim if succeeds { are_given_scores(region, result.posts, scores) }
 
-  if scores.size != region.populations.size { fail :wrong_number_of_scores }
-
-  (plan, exact_scores) = plan_and_scores(region, offered, least_gain)
-  write_points(exact_scores, edit scores)
-  plan
+  place_posts_by_district(region, [], offered, edit scores, least_gain).0 catch DistrictProblem(_) {
+    panic(empty_codes_refused)
+  }
 }
 
 // Opens sites for the people who are out of reach, then places the posts that their teams leave,
@@ -165,11 +164,9 @@ export fn open_clinics(region: Region, offer: Offer, edit scores: [F64]) -> Open
     are_given_scores(with_openings(region, offer, result.openings), result.rest.posts, scores)
   }
 
-  if scores.size != region.populations.size { fail Problem.wrong_number_of_scores }
-
-  (plan, exact_scores) = opening_plan_and_scores(region, offer)
-  write_points(exact_scores, edit scores)
-  plan
+  open_clinics_by_district(region, [], offer, edit scores).0 catch DistrictProblem(_) {
+    panic(empty_codes_refused)
+  }
 }
 
 // This is `assess`, with each district's figures too. `codes` has each settlement's district, or is
@@ -191,19 +188,11 @@ export fn assess_by_district(
   claim if succeeds { are_given_scores(region, [], scores) }
   claim if succeeds { are_districts_of(result.1, region, [], codes) }
 
-  if scores.size != region.populations.size { fail Problem.wrong_number_of_scores }
-  check_codes(region, codes)
+  check_lengths(region, codes, scores.size)
 
   (summary, exact_scores) = report_and_scores(region)
   write_points(exact_scores, edit scores)
-  districts = districts_of(
-    region.populations,
-    codes,
-    exact_scores,
-    summary,
-    proof_only(region),
-    proof_only([]),
-  )
+  districts = districts_of(region, codes, exact_scores, summary, proof_only([]))
   (summary, districts)
 }
 
@@ -227,19 +216,11 @@ export fn place_posts_by_district(
   claim if succeeds { is_plan_for(result.0, region, offered, least_gain) }
   claim if succeeds { are_districts_of(result.1, region, result.0.posts, codes) }
 
-  if scores.size != region.populations.size { fail Problem.wrong_number_of_scores }
-  check_codes(region, codes)
+  check_lengths(region, codes, scores.size)
 
   (plan, exact_scores) = plan_and_scores(region, offered, least_gain)
   write_points(exact_scores, edit scores)
-  districts = districts_of(
-    region.populations,
-    codes,
-    exact_scores,
-    plan.after,
-    proof_only(region),
-    proof_only(plan.posts),
-  )
+  districts = districts_of(region, codes, exact_scores, plan.after, proof_only(plan.posts))
   (plan, districts)
 }
 
@@ -270,32 +251,7 @@ export fn open_clinics_by_district(
       and are_districts_of(result.1, after, result.0.rest.posts, codes)
   }
 
-  if scores.size != region.populations.size { fail Problem.wrong_number_of_scores }
-  check_codes(region, codes)
-
-  (plan, exact_scores) = opening_plan_and_scores(region, offer)
-  write_points(exact_scores, edit scores)
-  districts = districts_of(
-    region.populations,
-    codes,
-    exact_scores,
-    plan.rest.after,
-    proof_only(with_openings(region, offer, plan.openings)),
-    proof_only(plan.rest.posts),
-  )
-  (plan, districts)
-}
-
-inline fn opening_plan_and_scores(region: Region, offer: Offer) -> (OpeningPlan, List<Score>) {
-  claim terminates
-  claim never panics
-  claim succeeds == (is_valid(region) and are_valid_sites(region, offer.sites))
-  claim if fails Problem(problem) { has_problem(region, problem) }
-  claim if fails SiteProblem(problem) { has_site_problem(region, offer.sites, problem) }
-  claim if succeeds { is_opening_plan_for(result.0, region, offer) }
-  claim if succeeds {
-    are_scores(with_openings(region, offer, result.0.openings), result.0.rest.posts, result.1)
-  }
+  check_lengths(region, codes, scores.size)
 
   before = access.current_scores(region, access.catchments_of(region))
   check_sites(region, offer.sites)
@@ -332,7 +288,14 @@ inline fn opening_plan_and_scores(region: Region, offer: Offer) -> (OpeningPlan,
     worse_off_population,
   }
 
-  (plan, after)
+  write_points(after, edit scores)
+  districts = districts_of(opened, codes, after, plan.rest.after, proof_only(plan.rest.posts))
+  (plan, districts)
+}
+
+fn check_lengths(region: Region, codes: [u32], score_count: Int) fails Problem | DistrictProblem {
+  if score_count != region.populations.size { fail Problem.wrong_number_of_scores }
+  check_codes(region, codes)
 }
 
 // If this is built as a function of its own, placing posts takes 3% more instructions.
