@@ -16,6 +16,7 @@ import ./siting {
   each_opening_is_best, gives_dependents, gives_harm_of_closing, no_site_can_open,
   people_out_of_reach, total_cost, total_teams, with_openings,
 }
+import ./worse_off { worse_off_in }
 
 pub data Plan {
   // The clinic of each post that was placed, in the order that they were chosen.
@@ -264,28 +265,14 @@ export fn open_clinics_by_district(
   (rest, after) = plan_and_scores(opened, choice.posts_left, offer.least_gain)
   prove rest.after.unreached_population == people_out_of_reach(opened)
 
-  // The floats would miss a small fall in a very high score.
-  var worse_off = List<Int>(), worse_off_population = 0
-  for settlement, people in region.populations {
-    invariant worse_off == range_list(0, settlement)
-      .filter(at => score(opened, rest.posts, at) < score(region, [], at))
-    invariant worse_off_population == worse_off.sum(at => people_in(region, at))
-    invariant worse_off_population <= region.populations[..settlement].sum()
-
-    prove region.populations[..settlement].sum() + people <= 30_000_000_000
-    if after[settlement] < before[settlement] {
-      worse_off.push(settlement)
-      worse_off_population += people
-    }
-  }
-
+  fallen = worse_off_in(region, before, after)
   plan = OpeningPlan {
     openings: choice.openings,
     budget_left: choice.budget_left,
     team_posts: offer.posts - choice.posts_left,
     rest,
-    worse_off,
-    worse_off_population,
+    worse_off: fallen.settlements,
+    worse_off_population: fallen.population,
   }
 
   write_points(after, edit scores)
