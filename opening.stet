@@ -6,11 +6,16 @@ import ./dependence { dependents_by_clinic }
 import ./offer { Offer, Site, are_valid_sites }
 import ./region { Clinic, Region, is_valid }
 import ./siting {
-  are_same_choices, can_open, clinic_after, clinics_of, each_opening_is_best, gives_dependents,
-  is_best_opening, is_preferred, no_site_can_open, people_brought, site_at, total_cost, total_teams,
+  can_open, choices_of, clinic_after, clinics_of, each_opening_is_best, gives_dependents,
+  is_best_opening, is_preferred, no_site_can_open, site_at, total_cost, total_teams,
 }
 import ./tally { Tally }
 
+// A site that was chosen to open. `brought` is how many people could reach its clinic then, and no
+// other that was open.
+pub data Choice { clinic: Int, brought: Int }
+
+// A choice as a finished plan gives it. Who depends on it isn't known until the last is made.
 pub data Opening {
   clinic: Int,
   // How many people could reach this clinic, and no other that was open, when it opened.
@@ -19,8 +24,9 @@ pub data Opening {
   dependents: Int,
 }
 
-pub data Choice {
-  openings: List<Opening>,
+// The choices that have been made, in order, and what they leave.
+pub data Selection {
+  choices: List<Choice>,
   // The region's clinics, where each that opened has its team and room.
   clinics: List<Clinic>,
   budget_left: u32,
@@ -43,20 +49,18 @@ fn worth_of(people: Int, cost: u32) -> i128 {
   i128(people) * (1 << 64) / cost
 }
 
-pub fn choose(region: Region, offer: Offer) -> Choice {
+pub fn choose(region: Region, offer: Offer) -> Selection {
   proved require is_valid(region) and are_valid_sites(region, offer.sites)
   claim terminates
   claim never panics
-  claim each_opening_is_best(region, offer, result.openings)
-  claim no_site_can_open(region, offer, result.openings)
-  claim total_cost(offer, result.openings) + result.budget_left == offer.budget
-  claim total_teams(offer, result.openings) + result.posts_left == offer.posts
+  claim each_opening_is_best(region, offer, result.choices)
+  claim no_site_can_open(region, offer, result.choices)
+  claim total_cost(offer, result.choices) + result.budget_left == offer.budget
+  claim total_teams(offer, result.choices) + result.posts_left == offer.posts
   claim result.posts_left <= offer.posts
   claim result.clinics.size == region.clinics.size and every at, clinic in result.clinics {
-    clinic == clinic_after(region, offer, result.openings, at)
+    clinic == clinic_after(region, offer, result.choices, at)
   }
-
-  claim gives_dependents(Region { ..region, clinics: result.clinics }, result.openings)
 
   var counts = Tally(region)
   var queue = Heap<Candidate>()
@@ -70,7 +74,7 @@ pub fn choose(region: Region, offer: Offer) -> Choice {
     queue.push(Candidate { worth, site }, comes_first)
   }
 
-  var openings = List<Opening>(), clinics = copy region.clinics
+  var choices = List<Choice>(), clinics = copy region.clinics
   var budget_left = offer.budget, posts_left = offer.posts
 
   // An opening can only lower what the others bring. So the worths in the queue are upper bounds,
@@ -79,18 +83,18 @@ pub fn choose(region: Region, offer: Offer) -> Choice {
     // Each pass opens a site, drops one, or lowers the worth that's queued for one.
     decreases queued_worths(queue.items())
 
-    invariant identical(counts.region, region) and counts.opened == clinics_of(openings)
-    invariant total_cost(offer, openings) + budget_left == offer.budget
-    invariant total_teams(offer, openings) + posts_left == offer.posts and posts_left <= offer.posts
+    invariant identical(counts.region, region) and counts.opened == clinics_of(choices)
+    invariant total_cost(offer, choices) + budget_left == offer.budget
+    invariant total_teams(offer, choices) + posts_left == offer.posts and posts_left <= offer.posts
     invariant clinics.size == region.clinics.size
-      and every at, clinic in clinics { clinic == clinic_after(region, offer, openings, at) }
+      and every at, clinic in clinics { clinic == clinic_after(region, offer, choices, at) }
 
     // The openings so far follow the rules, and the queue overlooks no site that could be next.
-    invariant each_opening_is_best(region, offer, openings)
+    invariant each_opening_is_best(region, offer, choices)
     invariant is_heap(queue.items(), comes_first)
     invariant every candidate in queue.items() { is_upper_bound(offer, counts.brings, candidate) }
     invariant every site in offer.sites {
-      if can_open(region, offer, openings, site) { is_queued(queue.items(), site) }
+      if can_open(region, offer, choices, site) { is_queued(queue.items(), site) }
     }
 
     spec queued = queue.items()
@@ -111,11 +115,10 @@ pub fn choose(region: Region, offer: Offer) -> Choice {
       continue
     }
 
-    // Who depends on it isn't known until the last has opened.
-    made = Opening { clinic: site.clinic, brought: people, dependents: 0 }
+    made = Choice { clinic: site.clinic, brought: people }
     prove site_at(offer, site.clinic) == site
     prove every rival in offer.sites {
-      if can_open(region, offer, openings, rival) { is_preferred(region, openings, site, rival) }
+      if can_open(region, offer, choices, rival) { is_preferred(region, choices, site, rival) }
     } by {
       prove exact_worth(counts.brings[rival.clinic], rival.cost) < worth
         or (exact_worth(counts.brings[rival.clinic], rival.cost) == worth
@@ -124,15 +127,15 @@ pub fn choose(region: Region, offer: Offer) -> Choice {
       worths_are_exact(counts.brings[rival.clinic], rival.cost, people, site.cost)
     }
 
-    prove is_best_opening(region, offer, openings, made)
+    prove is_best_opening(region, offer, choices, made)
 
     spec brought = counts.brings
-    spec earlier = openings
+    spec earlier = choices
     counts.open(site.clinic)
     prove every at, now in counts.brings {
       0 <= now <= brought[at] and (at != site.clinic or now == 0)
     } by {
-      siting.opening_lowers_the_rest(region, clinics_of(openings), site.clinic, at)
+      siting.opening_lowers_the_rest(region, clinics_of(choices), site.clinic, at)
     }
 
     prove every candidate in queue.items() { is_upper_bound(offer, counts.brings, candidate) } by {
@@ -143,32 +146,33 @@ pub fn choose(region: Region, offer: Offer) -> Choice {
       )
     }
 
-    openings.push(made)
+    choices.push(made)
     clinics[site.clinic] = Clinic { staff: site.team, room: site.room }
     budget_left -= site.cost
     posts_left -= site.team
 
-    prove clinics_of(openings) == clinics_of(earlier) + [site.clinic]
+    prove clinics_of(choices) == clinics_of(earlier) + [site.clinic]
     prove every other in offer.sites {
-      if can_open(region, offer, openings, other) {
+      if can_open(region, offer, choices, other) {
         can_open(region, offer, earlier, other) and other != site
       }
     }
   }
 
-  proof siting.openings_are_in_region(region, offer, openings)
-  finished = with_dependents(openings, Region { ..region, clinics })
-  proof siting.dependents_change_no_choice(region, offer, openings, finished)
-  Choice { openings: finished, clinics, budget_left, posts_left }
+  Selection { choices, clinics, budget_left, posts_left }
 }
 
-// Returns the openings with the people who depend on each in `after`, where they're all open.
-fn with_dependents(openings: [Opening], after: Region) -> List<Opening> {
+// Returns each choice with the people who depend on it in `after`, where they're all open.
+pub fn openings_of(choices: [Choice], after: Region) -> List<Opening> {
   proved require is_valid(after)
-  proved require every made in openings { 0 <= made.clinic < after.clinics.size }
+  proved require every made in choices { 0 <= made.clinic < after.clinics.size }
   claim never panics
-  claim are_same_choices(openings, result) and gives_dependents(after, result)
+  claim choices_of(result) == choices and gives_dependents(after, result)
 
   dependents = dependents_by_clinic(after)
-  openings.map(made => Opening { ..made, dependents: dependents[made.clinic] })
+  choices.map(made => Opening {
+    clinic: made.clinic,
+    brought: made.brought,
+    dependents: dependents[made.clinic],
+  })
 }

@@ -4,10 +4,10 @@ import ./district { are_valid_codes }
 import ./greedy { is_cut_from }
 import ./offer { Offer, are_valid_sites }
 import ./proofs/closed
-import ./reach
+import ./reach { opened_by }
 import ./region { Clinic, Region, is_valid }
 import ./sharing { from_billionths, is_open, score, settlements }
-import ./siting { clinics_of, with_openings }
+import ./siting
 
 // No score that `place_posts` gives is lower than the one that `assess` does. For the floats, the
 // prover can only show that up to 2^63 billionths, which is over 90,000 workers for each person.
@@ -120,8 +120,8 @@ pub fn closed_trips_change_no_openings(
   trimmed_plan = reach.open_clinics(trimmed, offer, edit trimmed_scores)
 
   proof closed.same_openings(region, clinic, trimmed, offer, plan.openings, trimmed_plan.openings)
-  spec after = with_openings(region, offer, plan.openings)
-  spec trimmed_after = with_openings(trimmed, offer, plan.openings)
+  spec after = opened_by(plan, region, offer)
+  spec trimmed_after = opened_by(plan, trimmed, offer)
   prove closed.is_trimmed(after, clinic, trimmed_after)
   proof closed.same_posts(
     after,
@@ -197,8 +197,8 @@ pub fn closed_trips_change_no_opened_districts(
     reach.open_clinics_by_district(trimmed, codes, offer, edit scores)
 
   proof closed.same_openings(region, clinic, trimmed, offer, plan.openings, trimmed_plan.openings)
-  spec after = with_openings(region, offer, plan.openings)
-  spec trimmed_after = with_openings(trimmed, offer, plan.openings)
+  spec after = opened_by(plan, region, offer)
+  spec trimmed_after = opened_by(plan, trimmed, offer)
   prove closed.is_trimmed(after, clinic, trimmed_after)
   proof closed.same_posts(
     after,
@@ -233,7 +233,7 @@ pub fn the_rest_is_a_plan_of_posts(
   left = u32(offer.posts - plan.team_posts)
   plain = reach.place_posts(after, left, edit plain_scores, offer.least_gain)
 
-  spec is_opened = identical(after, with_openings(region, offer, plan.openings))
+  spec is_opened = identical(after, opened_by(plan, region, offer))
   prove if is_opened { plan.rest.posts == plain.posts } by {
     greedy.stricter_plan_is_cut(
       after, left, plan.rest.posts, offer.least_gain, plain.posts, offer.least_gain,
@@ -260,7 +260,7 @@ pub fn no_lower_score_goes_unlisted(
   _ = reach.assess(region, edit before)
   plan = reach.open_clinics(region, offer, edit after)
 
-  spec last = score(with_openings(region, offer, plan.openings), plan.rest.posts, settlement)
+  spec last = score(opened_by(plan, region, offer), plan.rest.posts, settlement)
   prove settlements(region)[settlement] == settlement
   prove if last < 1 << 63 and not plan.worse_off.has(settlement) {
     after[settlement] >= before[settlement]
@@ -321,7 +321,7 @@ pub fn districts_change_no_openings(region: Region, codes: [u32], offer: Offer) 
 
   proof siting.openings_are_unique(region, offer, plan.openings, plain.openings)
   proof greedy.stricter_plan_is_cut(
-    with_openings(region, offer, plan.openings),
+    opened_by(plan, region, offer),
     offer.posts - plan.team_posts,
     plan.rest.posts,
     offer.least_gain,

@@ -7,14 +7,14 @@ import ./district {
 }
 import ./greedy { is_plan }
 import ./offer { Offer, SiteProblem, are_valid_sites, check_sites, has_site_problem }
-import ./opening { Opening }
+import ./opening { Opening, openings_of }
 import ./placement
 import ./region { Problem, Region, can_reach_a_clinic, has_problem, is_valid }
 import ./report { Report, is_report_on, report_on }
 import ./sharing { are_given_scores, are_scores, people_in, score, settlements }
 import ./siting {
-  each_opening_is_best, gives_dependents, gives_harm_of_closing, no_site_can_open,
-  people_out_of_reach, total_cost, total_teams, with_openings,
+  are_openings_for, choices_of, gives_harm_of_closing, people_out_of_reach, total_cost, total_teams,
+  with_openings,
 }
 import ./worse_off { worse_off_in }
 
@@ -71,25 +71,31 @@ pub spec fn is_plan_for(plan: Plan, region: Region, offered: Int, least_gain: In
     and is_report_on(plan.after, region, plan.posts)
 }
 
+// Returns the region where each clinic that a plan opens has its team and room.
+pub spec fn opened_by(plan: OpeningPlan, region: Region, offer: Offer) -> Region {
+  with_openings(region, offer, choices_of(plan.openings))
+}
+
 // The rules for a plan that opens clinics. Every call that opens them claims these.
 pub spec fn is_opening_plan_for(plan: OpeningPlan, region: Region, offer: Offer) -> Bool {
-  after = with_openings(region, offer, plan.openings)
+  choices = choices_of(plan.openings)
+  after = opened_by(plan, region, offer)
 
   // The openings never cost more than the budget.
   plan.budget_left >= 0
-    and total_cost(offer, plan.openings) + plan.budget_left == offer.budget
+    and total_cost(offer, choices) + plan.budget_left == offer.budget
     // The posts that the teams leave have a plan of their own, with those clinics open.
-    and plan.team_posts == total_teams(offer, plan.openings)
+    and plan.team_posts == total_teams(offer, choices)
     and is_plan_for(plan.rest, after, offer.posts - plan.team_posts, offer.least_gain)
-    // Each opening is the best that could be made then, and none is held back.
-    and each_opening_is_best(region, offer, plan.openings)
-    and no_site_can_open(region, offer, plan.openings)
+    // Each opening is the best that could be made then, and gives its dependents. None is held
+    // back.
+    and are_openings_for(plan.openings, region, offer)
     // Nobody is counted as brought twice, and nobody is put out of reach.
-    and plan.openings.sum(made => made.brought)
+    and choices.sum(made => made.brought)
       == people_out_of_reach(region) - plan.rest.after.unreached_population
     and plan.rest.after.unreached.all(at => not can_reach_a_clinic(region, at))
-    // Each opening gives the people who would be put out of reach if it alone were closed again.
-    and gives_dependents(after, plan.openings)
+    // An opening's dependents are those who would be put out of reach if it alone were closed
+    // again.
     and gives_harm_of_closing(after, plan.openings)
     // Just those who end worse off are listed.
     and plan.worse_off
@@ -162,7 +168,7 @@ export fn open_clinics(region: Region, offer: Offer, edit scores: [F64]) -> Open
 
   claim if succeeds { is_opening_plan_for(result, region, offer) }
   claim if succeeds {
-    are_given_scores(with_openings(region, offer, result.openings), result.rest.posts, scores)
+    are_given_scores(opened_by(result, region, offer), result.rest.posts, scores)
   }
 
   open_clinics_by_district(region, [], offer, edit scores).0 catch DistrictProblem(_) {
@@ -247,7 +253,7 @@ export fn open_clinics_by_district(
 
   claim if succeeds { is_opening_plan_for(result.0, region, offer) }
   claim if succeeds {
-    after = with_openings(region, offer, result.0.openings)
+    after = opened_by(result.0, region, offer)
     are_given_scores(after, result.0.rest.posts, scores)
       and are_districts_of(result.1, after, result.0.rest.posts, codes)
   }
@@ -257,19 +263,22 @@ export fn open_clinics_by_district(
   before = access.current_scores(region, access.catchments_of(region))
   check_sites(region, offer.sites)
 
-  choice = opening.choose(region, offer)
-  opened = Region { ..region, clinics: choice.clinics }
-  prove identical(opened, with_openings(region, offer, choice.openings))
-  proof siting.brought_add_up(region, offer, choice.openings)
-  proof siting.dependents_are_the_harm(opened, choice.openings)
-  (rest, after) = plan_and_scores(opened, choice.posts_left, offer.least_gain)
+  chosen = opening.choose(region, offer)
+  opened = Region { ..region, clinics: chosen.clinics }
+  prove identical(opened, with_openings(region, offer, chosen.choices))
+  proof siting.brought_add_up(region, offer, chosen.choices)
+  proof siting.choices_are_in_region(region, offer, chosen.choices)
+
+  openings = openings_of(chosen.choices, opened)
+  proof siting.dependents_are_the_harm(opened, openings)
+  (rest, after) = plan_and_scores(opened, chosen.posts_left, offer.least_gain)
   prove rest.after.unreached_population == people_out_of_reach(opened)
 
   fallen = worse_off_in(region, before, after)
   plan = OpeningPlan {
-    openings: choice.openings,
-    budget_left: choice.budget_left,
-    team_posts: offer.posts - choice.posts_left,
+    openings,
+    budget_left: chosen.budget_left,
+    team_posts: offer.posts - chosen.posts_left,
     rest,
     worse_off: fallen.settlements,
     worse_off_population: fallen.population,

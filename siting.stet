@@ -4,7 +4,7 @@
 part proofs/siting
 
 import ./offer { Offer, Site, are_valid_sites }
-import ./opening { Opening }
+import ./opening { Choice, Opening }
 import ./proofs/bounds
 import ./region { Clinic, Region, can_reach_a_clinic, is_valid }
 import ./sharing { is_open, is_usable, is_within_reach, people_in, settlements }
@@ -34,23 +34,28 @@ pub spec fn people_brought(region: Region, opened: [Int], clinic: Int) -> Int {
     .sum(at => if is_near(region, at, clinic) { people_waiting(region, opened, at) } else { 0 })
 }
 
-pub spec fn clinics_of(openings: [Opening]) -> [Int] { openings.map(made => made.clinic) }
+// Returns the choices that a plan's openings came from. The rules for choosing are about those.
+pub spec fn choices_of(openings: [Opening]) -> [Choice] {
+  openings.map(made => Choice { clinic: made.clinic, brought: made.brought })
+}
+
+pub spec fn clinics_of(choices: [Choice]) -> [Int] { choices.map(made => made.clinic) }
 
 pub spec fn site_at(offer: Offer, clinic: Int) -> Site? {
   offer.sites.first_where(site => site.clinic == clinic)
 }
 
-pub spec fn total_cost(offer: Offer, openings: [Opening]) -> Int {
-  openings.sum(made => site_at(offer, made.clinic)?.cost else 0)
+pub spec fn total_cost(offer: Offer, choices: [Choice]) -> Int {
+  choices.sum(made => site_at(offer, made.clinic)?.cost else 0)
 }
 
-pub spec fn total_teams(offer: Offer, openings: [Opening]) -> Int {
-  openings.sum(made => site_at(offer, made.clinic)?.team else 0)
+pub spec fn total_teams(offer: Offer, choices: [Choice]) -> Int {
+  choices.sum(made => site_at(offer, made.clinic)?.team else 0)
 }
 
 // True if a site brings enough people, and what the earlier openings left covers its cost and its
 // team.
-pub spec fn can_open(region: Region, offer: Offer, earlier: [Opening], site: Site) -> Bool {
+pub spec fn can_open(region: Region, offer: Offer, earlier: [Choice], site: Site) -> Bool {
   people = people_brought(region, clinics_of(earlier), site.clinic)
   people > 0
     and people >= offer.least_reach
@@ -60,19 +65,14 @@ pub spec fn can_open(region: Region, offer: Offer, earlier: [Opening], site: Sit
 
 // True if `site` brings more people for each unit of cost than `rival`, or just as many and isn't
 // later in the region.
-pub spec fn is_preferred(region: Region, earlier: [Opening], site: Site, rival: Site) -> Bool {
+pub spec fn is_preferred(region: Region, earlier: [Choice], site: Site, rival: Site) -> Bool {
   ours = people_brought(region, clinics_of(earlier), site.clinic) * rival.cost
   theirs = people_brought(region, clinics_of(earlier), rival.clinic) * site.cost
   ours > theirs or (ours == theirs and site.clinic <= rival.clinic)
 }
 
 // True if an opening is of the best site that could open, and says how many people that brought.
-pub spec fn is_best_opening(
-  region: Region,
-  offer: Offer,
-  earlier: [Opening],
-  made: Opening,
-) -> Bool {
+pub spec fn is_best_opening(region: Region, offer: Offer, earlier: [Choice], made: Choice) -> Bool {
   site = site_at(offer, made.clinic) else return false
   made.brought == people_brought(region, clinics_of(earlier), made.clinic)
     and can_open(region, offer, earlier, site)
@@ -81,25 +81,30 @@ pub spec fn is_best_opening(
     }
 }
 
-pub spec fn each_opening_is_best(region: Region, offer: Offer, openings: [Opening]) -> Bool {
-  every at, made in openings { is_best_opening(region, offer, openings[..at], made) }
+pub spec fn each_opening_is_best(region: Region, offer: Offer, choices: [Choice]) -> Bool {
+  every at, made in choices { is_best_opening(region, offer, choices[..at], made) }
 }
 
-pub spec fn no_site_can_open(region: Region, offer: Offer, openings: [Opening]) -> Bool {
-  every site in offer.sites { not can_open(region, offer, openings, site) }
+pub spec fn no_site_can_open(region: Region, offer: Offer, choices: [Choice]) -> Bool {
+  every site in offer.sites { not can_open(region, offer, choices, site) }
+}
+
+// True if each choice is the best that could be made then, and none is held back.
+pub spec fn are_best_choices(region: Region, offer: Offer, choices: [Choice]) -> Bool {
+  each_opening_is_best(region, offer, choices) and no_site_can_open(region, offer, choices)
 }
 
 // Returns a clinic with its site's team and room if it has opened, and otherwise as it was given.
-pub spec fn clinic_after(region: Region, offer: Offer, openings: [Opening], at: Int) -> Clinic {
-  if clinics_of(openings).has(at) and site_at(offer, at) is some(site) {
+pub spec fn clinic_after(region: Region, offer: Offer, choices: [Choice], at: Int) -> Clinic {
+  if clinics_of(choices).has(at) and site_at(offer, at) is some(site) {
     Clinic { staff: site.team, room: site.room }
   } else {
     region.clinics.get(at) else Clinic { staff: 0, room: 0 }
   }
 }
 
-pub spec fn with_openings(region: Region, offer: Offer, openings: [Opening]) -> Region {
-  clinics = range_list(0, region.clinics.size).map(at => clinic_after(region, offer, openings, at))
+pub spec fn with_openings(region: Region, offer: Offer, choices: [Choice]) -> Region {
+  clinics = range_list(0, region.clinics.size).map(at => clinic_after(region, offer, choices, at))
   Region { ..region, clinics }
 }
 
@@ -118,6 +123,13 @@ pub spec fn people_depending(region: Region, clinic: Int) -> Int {
 // True if each opening gives the people who depend on it in `after`, where they're all open.
 pub spec fn gives_dependents(after: Region, openings: [Opening]) -> Bool {
   every made in openings { made.dependents == people_depending(after, made.clinic) }
+}
+
+// True if these are the best choices, each with its dependents. Only one list of openings can be.
+pub spec fn are_openings_for(openings: [Opening], region: Region, offer: Offer) -> Bool {
+  choices = choices_of(openings)
+  are_best_choices(region, offer, choices)
+    and gives_dependents(with_openings(region, offer, choices), openings)
 }
 
 pub spec fn with_closed(region: Region, closed: Int) -> Region {

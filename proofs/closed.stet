@@ -5,7 +5,7 @@ import /greedy {
   gains_enough, is_best, is_plan, own_gap, reached_people, reduction, total_shortfall,
 }
 import /offer { Offer, are_valid_sites }
-import /opening { Opening }
+import /opening { Choice, Opening }
 import /region { Region, can_reach_a_clinic, is_valid }
 import /report { Report, is_report_on, lists_unreached_clinics }
 import /sharing {
@@ -13,8 +13,8 @@ import /sharing {
   settlements, total_pull,
 }
 import /siting {
-  can_open, clinics_of, depends_on, each_opening_is_best, gives_dependents, is_best_opening,
-  is_near, no_site_can_open, people_brought, people_depending, people_waiting, with_openings,
+  are_openings_for, choices_of, clinics_of, depends_on, is_best_opening, is_near, people_brought,
+  people_depending, people_waiting, with_openings,
 }
 
 // True if `trimmed` is the region with the trips to one closed clinic deleted.
@@ -278,13 +278,7 @@ proof fn same_brought(region: Region, closed: Int, trimmed: Region, opened: [Int
   }
 }
 
-proof fn same_sites(
-  region: Region,
-  closed: Int,
-  trimmed: Region,
-  offer: Offer,
-  earlier: [Opening],
-) {
+proof fn same_sites(region: Region, closed: Int, trimmed: Region, offer: Offer, earlier: [Choice]) {
   require is_trimmed(region, closed, trimmed), every made in earlier { made.clinic != closed }
 
   spec opened = clinics_of(earlier)
@@ -314,20 +308,18 @@ pub proof fn same_openings(
   trimmed_openings: [Opening],
 ) {
   require is_trimmed(region, closed, trimmed), every made in openings { made.clinic != closed }
-  require each_opening_is_best(region, offer, openings), no_site_can_open(region, offer, openings)
-  require each_opening_is_best(trimmed, offer, trimmed_openings),
-    no_site_can_open(trimmed, offer, trimmed_openings)
-  require gives_dependents(with_openings(region, offer, openings), openings),
-    gives_dependents(with_openings(trimmed, offer, trimmed_openings), trimmed_openings)
+  require are_openings_for(openings, region, offer),
+    are_openings_for(trimmed_openings, trimmed, offer)
   claim trimmed_openings == openings
 
-  same_sites(region, closed, trimmed, offer, openings)
-  prove every at, made in openings { is_best_opening(trimmed, offer, openings[..at], made) } by {
-    same_sites(region, closed, trimmed, offer, openings[..at])
+  choices = choices_of(openings)
+  same_sites(region, closed, trimmed, offer, choices)
+  prove every at, made in choices { is_best_opening(trimmed, offer, choices[..at], made) } by {
+    same_sites(region, closed, trimmed, offer, choices[..at])
   }
 
-  after = with_openings(region, offer, openings)
-  trimmed_after = with_openings(trimmed, offer, openings)
+  after = with_openings(region, offer, choices)
+  trimmed_after = with_openings(trimmed, offer, choices)
   prove is_trimmed(after, closed, trimmed_after)
   prove every made in openings {
     people_depending(trimmed_after, made.clinic) == people_depending(after, made.clinic)

@@ -20,17 +20,17 @@ spec fn all_waiting(region: Region, opened: [Int]) -> Int {
 }
 
 // Each opening takes just the people that it brought off those who are waiting.
-proof fn waiting_fall(region: Region, offer: Offer, openings: [Opening], count: Int) {
-  require each_opening_is_best(region, offer, openings), 0 <= count <= openings.size
-  claim openings[..count].sum(made => made.brought)
-    == people_out_of_reach(region) - all_waiting(region, clinics_of(openings[..count]))
+proof fn waiting_fall(region: Region, offer: Offer, choices: [Choice], count: Int) {
+  require each_opening_is_best(region, offer, choices), 0 <= count <= choices.size
+  claim choices[..count].sum(made => made.brought)
+    == people_out_of_reach(region) - all_waiting(region, clinics_of(choices[..count]))
 
   if count > 0 {
     last = count - 1
-    waiting_fall(region, offer, openings, last)
-    prove is_best_opening(region, offer, openings[..last], openings[last])
-    prove clinics_of(openings[..count]) == clinics_of(openings[..last]) + [openings[last].clinic]
-    one_more_opening(region, clinics_of(openings[..last]), openings[last].clinic)
+    waiting_fall(region, offer, choices, last)
+    prove is_best_opening(region, offer, choices[..last], choices[last])
+    prove clinics_of(choices[..count]) == clinics_of(choices[..last]) + [choices[last].clinic]
+    one_more_opening(region, clinics_of(choices[..last]), choices[last].clinic)
   }
 }
 
@@ -40,43 +40,43 @@ proof fn one_more_opening(region: Region, opened: [Int], next: Int) {
 }
 
 // A clinic ends open if it was, or if it's one of the openings.
-proof fn open_after(region: Region, offer: Offer, openings: [Opening], clinic: Int) {
-  require are_valid_sites(region, offer.sites), each_opening_is_best(region, offer, openings)
-  claim is_open(with_openings(region, offer, openings), clinic)
-    == (is_open(region, clinic) or clinics_of(openings).has(clinic))
+proof fn open_after(region: Region, offer: Offer, choices: [Choice], clinic: Int) {
+  require are_valid_sites(region, offer.sites), each_opening_is_best(region, offer, choices)
+  claim is_open(with_openings(region, offer, choices), clinic)
+    == (is_open(region, clinic) or clinics_of(choices).has(clinic))
 
-  prove every at, made in openings { site_at(offer, made.clinic) is not none } by {
-    prove is_best_opening(region, offer, openings[..at], made)
+  prove every at, made in choices { site_at(offer, made.clinic) is not none } by {
+    prove is_best_opening(region, offer, choices[..at], made)
   }
 }
 
-proof fn reach_after(region: Region, offer: Offer, openings: [Opening], settlement: Int) {
-  require are_valid_sites(region, offer.sites), each_opening_is_best(region, offer, openings)
-  claim can_reach_a_clinic(with_openings(region, offer, openings), settlement)
+proof fn reach_after(region: Region, offer: Offer, choices: [Choice], settlement: Int) {
+  require are_valid_sites(region, offer.sites), each_opening_is_best(region, offer, choices)
+  claim can_reach_a_clinic(with_openings(region, offer, choices), settlement)
     == (can_reach_a_clinic(region, settlement)
-      or any clinic in clinics_of(openings) { is_near(region, settlement, clinic) })
+      or any clinic in clinics_of(choices) { is_near(region, settlement, clinic) })
 
   prove every trip in region.trips {
-    is_open(with_openings(region, offer, openings), trip.clinic)
-      == (is_open(region, trip.clinic) or clinics_of(openings).has(trip.clinic))
+    is_open(with_openings(region, offer, choices), trip.clinic)
+      == (is_open(region, trip.clinic) or clinics_of(choices).has(trip.clinic))
   } by {
-    open_after(region, offer, openings, trip.clinic)
+    open_after(region, offer, choices, trip.clinic)
   }
 }
 
-pub proof fn brought_add_up(region: Region, offer: Offer, openings: [Opening]) {
-  require are_valid_sites(region, offer.sites), each_opening_is_best(region, offer, openings)
+pub proof fn brought_add_up(region: Region, offer: Offer, choices: [Choice]) {
+  require are_valid_sites(region, offer.sites), each_opening_is_best(region, offer, choices)
 
-  spec after = with_openings(region, offer, openings)
-  claim openings.sum(made => made.brought)
+  spec after = with_openings(region, offer, choices)
+  claim choices.sum(made => made.brought)
     == people_out_of_reach(region) - people_out_of_reach(after)
   claim every at in settlements(region) {
     can_reach_a_clinic(after, at) or not can_reach_a_clinic(region, at)
   } by {
-    reach_after(region, offer, openings, at)
+    reach_after(region, offer, choices, at)
   }
 
-  waiting_fall(region, offer, openings, openings.size)
+  waiting_fall(region, offer, choices, choices.size)
 }
 
 // Closing a clinic puts just the people who depend on it out of reach.
@@ -108,65 +108,33 @@ pub proof fn dependents_are_the_harm(after: Region, openings: [Opening]) {
   }
 }
 
-pub proof fn openings_are_in_region(region: Region, offer: Offer, openings: [Opening]) {
-  require are_valid_sites(region, offer.sites), each_opening_is_best(region, offer, openings)
-  claim every at, made in openings { 0 <= made.clinic < region.clinics.size } by {
-    prove is_best_opening(region, offer, openings[..at], made)
+pub proof fn choices_are_in_region(region: Region, offer: Offer, choices: [Choice]) {
+  require are_valid_sites(region, offer.sites), each_opening_is_best(region, offer, choices)
+  claim every at, made in choices { 0 <= made.clinic < region.clinics.size } by {
+    prove is_best_opening(region, offer, choices[..at], made)
   }
 }
 
-// True if two lists of openings differ only in their dependents.
-pub spec fn are_same_choices(a: [Opening], b: [Opening]) -> Bool {
-  a.size == b.size and every at, made in a {
-    b[at].clinic == made.clinic and b[at].brought == made.brought
-  }
-}
-
-// The same choices leave the same to choose from.
-proof fn same_choices_leave_the_same(offer: Offer, a: [Opening], b: [Opening]) {
-  require are_same_choices(a, b)
-  claim clinics_of(a) == clinics_of(b)
-  claim total_cost(offer, a) == total_cost(offer, b)
-  claim total_teams(offer, a) == total_teams(offer, b)
-}
-
-pub proof fn dependents_change_no_choice(region: Region, offer: Offer, a: [Opening], b: [Opening]) {
-  require are_same_choices(a, b)
-  require each_opening_is_best(region, offer, a), no_site_can_open(region, offer, a)
-  claim each_opening_is_best(region, offer, b) and no_site_can_open(region, offer, b)
-  claim clinics_of(a) == clinics_of(b)
-  claim total_cost(offer, a) == total_cost(offer, b)
-  claim total_teams(offer, a) == total_teams(offer, b)
-
-  same_choices_leave_the_same(offer, a, b)
-  prove every at, made in b { is_best_opening(region, offer, b[..at], made) } by {
-    same_choices_leave_the_same(offer, a[..at], b[..at])
-  }
-}
-
-// Only one site can be the best, so two lists of best openings agree as far as both go.
-proof fn best_openings_agree(region: Region, offer: Offer, a: [Opening], b: [Opening], count: Int) {
+// Only one site can be the best, so two lists of best choices agree as far as both go.
+proof fn best_choices_agree(region: Region, offer: Offer, a: [Choice], b: [Choice], count: Int) {
   require each_opening_is_best(region, offer, a), each_opening_is_best(region, offer, b)
   require 0 <= count <= min(a.size, b.size)
-  claim are_same_choices(a[..count], b[..count])
+  claim a[..count] == b[..count]
 
   if count > 0 {
     last = count - 1
-    best_openings_agree(region, offer, a, b, last)
-    same_choices_leave_the_same(offer, a[..last], b[..last])
+    best_choices_agree(region, offer, a, b, last)
     prove is_best_opening(region, offer, a[..last], a[last])
     prove is_best_opening(region, offer, b[..last], b[last])
   }
 }
 
-proof fn choices_are_unique(region: Region, offer: Offer, a: [Opening], b: [Opening]) {
-  require each_opening_is_best(region, offer, a), no_site_can_open(region, offer, a)
-  require each_opening_is_best(region, offer, b), no_site_can_open(region, offer, b)
-  claim are_same_choices(a, b) and clinics_of(a) == clinics_of(b)
+proof fn choices_are_unique(region: Region, offer: Offer, a: [Choice], b: [Choice]) {
+  require are_best_choices(region, offer, a), are_best_choices(region, offer, b)
+  claim a == b
 
   count = min(a.size, b.size)
-  best_openings_agree(region, offer, a, b, count)
-  same_choices_leave_the_same(offer, a[..count], b[..count])
+  best_choices_agree(region, offer, a, b, count)
 
   // Neither can stop first, since the other's next site could have opened for it too.
   if a.size < b.size { prove is_best_opening(region, offer, b[..count], b[count]) }
@@ -174,12 +142,9 @@ proof fn choices_are_unique(region: Region, offer: Offer, a: [Opening], b: [Open
 }
 
 pub proof fn openings_are_unique(region: Region, offer: Offer, a: [Opening], b: [Opening]) {
-  require each_opening_is_best(region, offer, a), no_site_can_open(region, offer, a)
-  require each_opening_is_best(region, offer, b), no_site_can_open(region, offer, b)
-  require gives_dependents(with_openings(region, offer, a), a)
-  require gives_dependents(with_openings(region, offer, b), b)
+  require are_openings_for(a, region, offer), are_openings_for(b, region, offer)
   claim a == b
 
-  choices_are_unique(region, offer, a, b)
-  prove identical(with_openings(region, offer, a), with_openings(region, offer, b))
+  choices_are_unique(region, offer, choices_of(a), choices_of(b))
+  prove every at, made in a { b[at] == made } by { prove choices_of(a)[at] == choices_of(b)[at] }
 }

@@ -1,15 +1,26 @@
 // Which sites `opening.choose` opens, and in what order. The whole call is in opening_plans.tests.
 
 import /offer { Site }
-import /opening { Choice, Opening }
+import /opening { Opening, Selection }
+import /region { Region }
 import ./model
 import ./samples { Proposal, apart, clinic, random_proposal, site }
 
-fn choice_of(proposal: Proposal) -> Choice {
+fn selection_of(proposal: Proposal) -> Selection {
   opening.choose(proposal.sample.region(), proposal.offer())
 }
 
-fn opened(proposal: Proposal) -> List<Int> { choice_of(proposal).openings.map(made => made.clinic) }
+fn opened(proposal: Proposal) -> List<Int> {
+  selection_of(proposal).choices.map(made => made.clinic)
+}
+
+fn openings_for(proposal: Proposal) -> List<Opening> {
+  chosen = selection_of(proposal)
+  opening.openings_of(chosen.choices, Region {
+    ..proposal.sample.region(),
+    clinics: chosen.clinics,
+  })
+}
 
 // Each settlement has a closed clinic to itself, and the budget and the posts are all there can be.
 fn unserved(populations: [u32], sites: [Site]) -> Proposal {
@@ -51,17 +62,16 @@ test "the closest ratios of the largest costs are told apart" {
 test "one site may bring 30 billion people" {
   var proposal = unserved(List.filled(10, u32(3_000_000_000)), [site(0, 1, 0, 1)])
   for edit row in proposal.sample.trips { row.clinic = 0 }
-  expect choice_of(proposal).openings
+  expect openings_for(proposal)
     == [Opening { clinic: 0, brought: 30_000_000_000, dependents: 30_000_000_000 }]
 }
 
 test "the openings are those of the model" {
   proposal = random_proposal(u64(each(0..500)))
   (openings, left) = model.open_sites(proposal)
-  expect choice_of(proposal) == Choice {
-    openings,
-    clinics: left.sample.clinics,
-    budget_left: left.budget,
-    posts_left: left.posts,
-  }
+  expect openings_for(proposal) == openings
+
+  chosen = selection_of(proposal)
+  expect chosen.clinics == left.sample.clinics
+  expect chosen.budget_left == left.budget and chosen.posts_left == left.posts
 }
