@@ -6,8 +6,9 @@ import ./dependence { dependents_by_clinic }
 import ./offer { Offer, Site, are_valid_sites }
 import ./region { Clinic, Region, is_valid }
 import ./siting {
-  can_open, choices_of, clinic_after, clinics_of, each_opening_is_best, gives_dependents,
-  is_best_opening, is_preferred, no_site_can_open, site_at, total_cost, total_teams,
+  are_best_choices, can_open, choices_of, clinic_after, clinics_of, each_opening_is_best,
+  gives_dependents, is_best_site, is_preferred, no_site_can_open, people_brought, total_cost,
+  total_teams,
 }
 import ./tally { Tally }
 
@@ -33,6 +34,15 @@ pub data Selection {
   posts_left: u32,
 }
 
+// True if these are the clinics, the budget and the posts that the choices leave.
+pub spec fn Selection.is_left_of(self, region: Region, offer: Offer) -> Bool {
+  total_cost(offer, @choices) + @budget_left == offer.budget
+    and total_teams(offer, @choices) + @posts_left == offer.posts
+    and @posts_left <= offer.posts
+    and @clinics.size == region.clinics.size
+    and every at, clinic in @clinics { clinic == clinic_after(region, offer, @choices, at) }
+}
+
 // A site that may open. `worth` is what it had when that was last worked out.
 type Candidate { worth: i128, site: Site }
 
@@ -53,113 +63,120 @@ pub fn choose(region: Region, offer: Offer) -> Selection {
   proved require is_valid(region) and are_valid_sites(region, offer.sites)
   claim terminates
   claim never panics
-  claim each_opening_is_best(region, offer, result.choices)
-  claim no_site_can_open(region, offer, result.choices)
-  claim total_cost(offer, result.choices) + result.budget_left == offer.budget
-  claim total_teams(offer, result.choices) + result.posts_left == offer.posts
-  claim result.posts_left <= offer.posts
-  claim result.clinics.size == region.clinics.size and every at, clinic in result.clinics {
-    clinic == clinic_after(region, offer, result.choices, at)
-  }
+  claim are_best_choices(region, offer, result.choices)
+  claim result.is_left_of(region, offer)
 
   var counts = Tally(region)
+  var queue = queue_of(offer, counts)
+  var chosen = Selection {
+    choices: [],
+    clinics: region.clinics,
+    budget_left: offer.budget,
+    posts_left: offer.posts,
+  }
+
+  loop {
+    decreases queue.items().size
+
+    invariant identical(counts.region, region) and counts.opened == clinics_of(chosen.choices)
+    invariant each_opening_is_best(region, offer, chosen.choices)
+    invariant chosen.is_left_of(region, offer)
+    invariant is_queue_for(queue.items(), region, offer, chosen.choices)
+    invariant overlooks_no_site(queue.items(), region, offer, chosen.choices)
+
+    site = pop_best(edit queue, offer, counts, chosen) else break
+    made = Choice { clinic: site.clinic, brought: counts.brings[site.clinic] }
+    proof queue_stays_right(queue.items(), region, offer, chosen.choices, made)
+    chosen.add(made, site)
+    counts.open(site.clinic)
+  }
+
+  chosen
+}
+
+fn Selection.add(edit self, made: Choice, site: Site) {
+  @choices.push(made)
+  @clinics[site.clinic] = Clinic { staff: site.team, room: site.room }
+  @budget_left -= site.cost
+  @posts_left -= site.team
+}
+
+// Returns every site, with what it's worth before any has opened.
+fn queue_of(offer: Offer, counts: Tally) -> Heap<Candidate> {
+  proved require are_valid_sites(counts.region, offer.sites) and counts.opened == []
+  claim never panics
+  claim is_queue_for(result.items(), counts.region, offer, [])
+  claim every site in offer.sites { is_queued(result.items(), site) }
+
   var queue = Heap<Candidate>()
   for at, site in offer.sites {
-    invariant is_heap(queue.items(), comes_first)
+    invariant is_queue_for(queue.items(), counts.region, offer, [])
     invariant every done in offer.sites[..at] { is_queued(queue.items(), done) }
-    invariant every candidate in queue.items() { is_upper_bound(offer, counts.brings, candidate) }
 
-    proof siting.brought_fit(region, [], site.clinic)
+    proof siting.brought_fit(counts.region, [], site.clinic)
     worth = worth_of(counts.brings[site.clinic], site.cost)
     queue.push(Candidate { worth, site }, comes_first)
   }
 
-  var choices = List<Choice>(), clinics = copy region.clinics
-  var budget_left = offer.budget, posts_left = offer.posts
+  queue
+}
 
-  // An opening can only lower what the others bring. So the worths in the queue are upper bounds,
-  // and if the first is still right, no other site needs to be looked at.
+// Takes the best site that can open off the queue, or returns none if no site can.
+//
+// An opening can only lower what the others bring. So the worths in the queue are upper bounds, and
+// if the first is still right, no other site needs to be looked at.
+fn pop_best(edit queue: Heap<Candidate>, offer: Offer, counts: Tally, chosen: Selection) -> Site? {
+  spec region = counts.region
+  spec earlier = chosen.choices
+
+  proved require are_valid_sites(region, offer.sites) and counts.opened == clinics_of(earlier)
+  proved require chosen.is_left_of(region, offer)
+  proved require is_queue_for(queue.items(), region, offer, earlier)
+  proved require overlooks_no_site(queue.items(), region, offer, earlier)
+  claim terminates
+  claim never panics
+  claim is_queue_for(queue.items(), region, offer, earlier)
+  claim if result is some(site) {
+    offer.sites.has(site)
+      and is_best_site(region, offer, earlier, site)
+      and queue.items().size < (old queue).items().size
+      and every other in offer.sites {
+        if can_open(region, offer, earlier, other) {
+          other == site or is_queued(queue.items(), other)
+        }
+      }
+  } else {
+    no_site_can_open(region, offer, earlier)
+  }
+
   loop {
-    // Each pass opens a site, drops one, or lowers the worth that's queued for one.
+    // Each pass drops a site, or lowers the worth that's queued for one.
     decreases queued_worths(queue.items())
 
-    invariant identical(counts.region, region) and counts.opened == clinics_of(choices)
-    invariant total_cost(offer, choices) + budget_left == offer.budget
-    invariant total_teams(offer, choices) + posts_left == offer.posts and posts_left <= offer.posts
-    invariant clinics.size == region.clinics.size
-      and every at, clinic in clinics { clinic == clinic_after(region, offer, choices, at) }
-
-    // The openings so far follow the rules, and the queue overlooks no site that could be next.
-    invariant each_opening_is_best(region, offer, choices)
-    invariant is_heap(queue.items(), comes_first)
-    invariant every candidate in queue.items() { is_upper_bound(offer, counts.brings, candidate) }
-    invariant every site in offer.sites {
-      if can_open(region, offer, choices, site) { is_queued(queue.items(), site) }
-    }
+    invariant queue.items().size <= (old queue).items().size
+    invariant is_queue_for(queue.items(), region, offer, earlier)
+    invariant overlooks_no_site(queue.items(), region, offer, earlier)
 
     spec queued = queue.items()
-    first = queue.pop(comes_first) else break
+    first = try queue.pop(comes_first)
     prove 0 <= queued_worths(queue.items())
       and queued_worths(queue.items()) == queued_worths(queued) - first.worth - 1
     site = first.site
     people = counts.brings[site.clinic]
 
-    // Nor does the budget or the offer grow, so a site that can't open now never will.
+    // The budget and the posts never grow either, so a site that can't open now never will.
     if people == 0 or people < offer.least_reach { continue }
-    if site.cost > budget_left or site.team > posts_left { continue }
+    if site.cost > chosen.budget_left or site.team > chosen.posts_left { continue }
 
     proof siting.brought_fit(region, counts.opened, site.clinic)
     worth = worth_of(people, site.cost)
-    if worth < first.worth {
-      queue.push(Candidate { worth, site }, comes_first)
-      continue
+    if worth >= first.worth {
+      proof first_is_best(queued, region, offer, earlier, first)
+      return site
     }
 
-    made = Choice { clinic: site.clinic, brought: people }
-    prove site_at(offer, site.clinic) == site
-    prove every rival in offer.sites {
-      if can_open(region, offer, choices, rival) { is_preferred(region, choices, site, rival) }
-    } by {
-      prove exact_worth(counts.brings[rival.clinic], rival.cost) < worth
-        or (exact_worth(counts.brings[rival.clinic], rival.cost) == worth
-          and site.clinic <= rival.clinic)
-      worths_are_exact(people, site.cost, counts.brings[rival.clinic], rival.cost)
-      worths_are_exact(counts.brings[rival.clinic], rival.cost, people, site.cost)
-    }
-
-    prove is_best_opening(region, offer, choices, made)
-
-    spec brought = counts.brings
-    spec earlier = choices
-    counts.open(site.clinic)
-    prove every at, now in counts.brings {
-      0 <= now <= brought[at] and (at != site.clinic or now == 0)
-    } by {
-      siting.opening_lowers_the_rest(region, clinics_of(choices), site.clinic, at)
-    }
-
-    prove every candidate in queue.items() { is_upper_bound(offer, counts.brings, candidate) } by {
-      fewer_are_worth_less(
-        counts.brings[candidate.site.clinic],
-        brought[candidate.site.clinic],
-        candidate.site.cost,
-      )
-    }
-
-    choices.push(made)
-    clinics[site.clinic] = Clinic { staff: site.team, room: site.room }
-    budget_left -= site.cost
-    posts_left -= site.team
-
-    prove clinics_of(choices) == clinics_of(earlier) + [site.clinic]
-    prove every other in offer.sites {
-      if can_open(region, offer, choices, other) {
-        can_open(region, offer, earlier, other) and other != site
-      }
-    }
+    queue.push(Candidate { worth, site }, comes_first)
   }
-
-  Selection { choices, clinics, budget_left, posts_left }
 }
 
 // Returns each choice with the people who depend on it in `after`, where they're all open.

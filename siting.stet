@@ -71,14 +71,18 @@ pub spec fn is_preferred(region: Region, earlier: [Choice], site: Site, rival: S
   ours > theirs or (ours == theirs and site.clinic <= rival.clinic)
 }
 
-// True if an opening is of the best site that could open, and says how many people that brought.
+// True if a site can open, and is preferred to every other that can.
+pub spec fn is_best_site(region: Region, offer: Offer, earlier: [Choice], site: Site) -> Bool {
+  can_open(region, offer, earlier, site) and every rival in offer.sites {
+    if can_open(region, offer, earlier, rival) { is_preferred(region, earlier, site, rival) }
+  }
+}
+
+// True if a choice is of the best site, and says how many people that brought.
 pub spec fn is_best_opening(region: Region, offer: Offer, earlier: [Choice], made: Choice) -> Bool {
   site = site_at(offer, made.clinic) else return false
   made.brought == people_brought(region, clinics_of(earlier), made.clinic)
-    and can_open(region, offer, earlier, site)
-    and every rival in offer.sites {
-      if can_open(region, offer, earlier, rival) { is_preferred(region, earlier, site, rival) }
-    }
+    and is_best_site(region, offer, earlier, site)
 }
 
 pub spec fn each_opening_is_best(region: Region, offer: Offer, choices: [Choice]) -> Bool {

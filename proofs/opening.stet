@@ -6,12 +6,28 @@ spec fn is_queued(queue: [Candidate], site: Site) -> Bool {
   any candidate in queue { candidate.site == site }
 }
 
-// True if a candidate is one of the sites, and is worth no more now than when it was queued.
-spec fn is_upper_bound(offer: Offer, brings: [Int], candidate: Candidate) -> Bool {
-  offer.sites.has(candidate.site)
-    and candidate.site.clinic < brings.size
-    and candidate.worth >= 0
-    and candidate.worth >= exact_worth(brings[candidate.site.clinic], candidate.site.cost)
+spec fn worth_after(region: Region, earlier: [Choice], site: Site) -> Int {
+  exact_worth(people_brought(region, clinics_of(earlier), site.clinic), site.cost)
+}
+
+// True if the queue is a heap of the sites, and none is worth more now than when it was queued.
+spec fn is_queue_for(queue: [Candidate], region: Region, offer: Offer, earlier: [Choice]) -> Bool {
+  is_heap(queue, comes_first) and every candidate in queue {
+    offer.sites.has(candidate.site)
+      and candidate.worth >= 0
+      and candidate.worth >= worth_after(region, earlier, candidate.site)
+  }
+}
+
+spec fn overlooks_no_site(
+  queue: [Candidate],
+  region: Region,
+  offer: Offer,
+  earlier: [Choice],
+) -> Bool {
+  every site in offer.sites {
+    if can_open(region, offer, earlier, site) { is_queued(queue, site) }
+  }
 }
 
 spec fn queued_worths(queue: [Candidate]) -> Int { queue.sum(candidate => candidate.worth + 1) }
@@ -38,4 +54,69 @@ proof fn worths_are_exact(people: Int, cost: u32, rival_people: Int, rival_cost:
 proof fn fewer_are_worth_less(fewer: Int, people: Int, cost: Int) {
   require 0 <= fewer <= people
   claim exact_worth(fewer, cost) <= exact_worth(people, cost)
+}
+
+// If the first in the queue can open, and its worth is still right, no rival's can be higher.
+proof fn first_is_best(
+  queue: [Candidate],
+  region: Region,
+  offer: Offer,
+  earlier: [Choice],
+  first: Candidate,
+) {
+  require is_valid(region), are_valid_sites(region, offer.sites), offer.sites.has(first.site)
+  require is_queue_for(queue, region, offer, earlier),
+    overlooks_no_site(queue, region, offer, earlier)
+  require every other in queue { not comes_first(other, first) }
+  require can_open(region, offer, earlier, first.site),
+    first.worth == worth_after(region, earlier, first.site)
+  claim is_best_site(region, offer, earlier, first.site)
+
+  site = first.site
+  people = people_brought(region, clinics_of(earlier), site.clinic)
+  prove every rival in offer.sites {
+    if can_open(region, offer, earlier, rival) { is_preferred(region, earlier, site, rival) }
+  } by {
+    theirs = people_brought(region, clinics_of(earlier), rival.clinic)
+    prove worth_after(region, earlier, rival) < first.worth
+      or (worth_after(region, earlier, rival) == first.worth and site.clinic <= rival.clinic)
+    worths_are_exact(people, site.cost, theirs, rival.cost)
+    worths_are_exact(theirs, rival.cost, people, site.cost)
+  }
+}
+
+// An opening raises no worth, and lets no site open that couldn't before.
+proof fn queue_stays_right(
+  queue: [Candidate],
+  region: Region,
+  offer: Offer,
+  earlier: [Choice],
+  made: Choice,
+) {
+  require is_queue_for(queue, region, offer, earlier)
+  require every site in offer.sites {
+    if can_open(region, offer, earlier, site) {
+      site.clinic == made.clinic or is_queued(queue, site)
+    }
+  }
+
+  spec later = earlier + [made]
+  claim clinics_of(later) == clinics_of(earlier) + [made.clinic]
+  claim is_queue_for(queue, region, offer, later)
+  claim overlooks_no_site(queue, region, offer, later)
+
+  prove clinics_of(later) == clinics_of(earlier) + [made.clinic]
+  prove every site in offer.sites {
+    worth_after(region, later, site) <= worth_after(region, earlier, site)
+      and if can_open(region, offer, later, site) {
+        can_open(region, offer, earlier, site) and site.clinic != made.clinic
+      }
+  } by {
+    siting.opening_lowers_the_rest(region, clinics_of(earlier), made.clinic, site.clinic)
+    fewer_are_worth_less(
+      people_brought(region, clinics_of(later), site.clinic),
+      people_brought(region, clinics_of(earlier), site.clinic),
+      site.cost,
+    )
+  }
 }
