@@ -5,7 +5,7 @@
 
 part proofs/access
 
-import ./proofs/bounds
+import ./proofs/bounds { most_credit }
 import ./proofs/sums { sum_of_listed }
 import ./region { Region, Trip, are_trips_to, has_problem, is_in_settlement_order, is_valid }
 import ./rounding { Demand }
@@ -126,7 +126,8 @@ fn catchment_of(
 // Raises the scores by what some more workers at this catchment's clinic would add.
 pub fn Catchment.add_workers(self, workers: u32, edit scores: [Score]) {
   proved require every share in @shares {
-    share.settlement < scores.size and scores[share.settlement] + share.lift * workers <= 1 << 112
+    share.settlement < scores.size
+      and scores[share.settlement] + share.lift * workers <= most_credit
   }
 
   claim never panics
@@ -149,7 +150,7 @@ pub fn current_scores(region: Region, catchments: [Catchment]) -> List<Score> {
     }
 
     prove every share in catchment.shares {
-      scores[share.settlement] + share.lift * region.clinics[clinic].staff <= 1 << 112
+      scores[share.settlement] + share.lift * region.clinics[clinic].staff <= most_credit
     } by {
       partial_score_fits(region, share.settlement, clinic + 1)
     }

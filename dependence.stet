@@ -2,7 +2,7 @@
 
 part proofs/dependence
 
-import ./region { Region, Trip, is_valid, times_listed }
+import ./region { Region, Trip, is_valid, max_population, times_listed }
 import ./sharing { is_usable, is_within_reach, people_in }
 import ./siting { depends_on, people_depending }
 
@@ -25,7 +25,7 @@ pub fn dependents_by_clinic(region: Region) -> List<Int> {
     invariant every count in counts { 0 <= count <= region.populations[..settlement].sum() }
 
     proof options_show_dependence(region, settlement, own)
-    prove region.populations[..settlement].sum() + region.populations[settlement] <= 30_000_000_000
+    prove region.populations[..settlement].sum() + region.populations[settlement] <= max_population
     if own is :only(clinic) { counts[clinic] += region.populations[settlement] }
   }
 

@@ -4,8 +4,8 @@ part proofs/district
 
 import ./access { Score }
 import ./greedy { reached_people }
-import ./proofs/bounds
-import ./region { Region, can_reach_a_clinic, is_valid }
+import ./proofs/bounds { most_credit, most_posts }
+import ./region { Region, can_reach_a_clinic, is_valid, max_population }
 import ./report { Report, mean_score, sets_unreached_apart }
 import ./sharing { are_scores, as_float, from_billionths, people_in, score }
 import ./siting { people_out_of_reach }
@@ -104,7 +104,7 @@ pub fn districts_of(
   report: Report,
   posts: ProofOnly<List<Int>>,
 ) -> List<District> {
-  proved require is_valid(region) and posts.size <= 1 << 32
+  proved require is_valid(region) and posts.size <= most_posts
   proved require are_valid_codes(region, codes)
   proved require are_scores(region, posts, scores) and sets_unreached_apart(report, region)
   claim never panics
@@ -138,10 +138,10 @@ pub fn districts_of(
     proof totals_fit(region, posts, codes, code, settlement + 1)
     edit own = totals[place]
     prove 0 <= own.reached_population <= own.population
-      and own.population + people <= 30_000_000_000
+      and own.population + people <= max_population
     own.population += people
     if is_reached[settlement] {
-      prove own.score_sum >= 0 and own.score_sum + scores[settlement] * people <= 1 << 112
+      prove own.score_sum >= 0 and own.score_sum + scores[settlement] * people <= most_credit
       own.reached_population += people
       own.score_sum += scores[settlement] * people
     }

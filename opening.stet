@@ -4,7 +4,7 @@ part proofs/opening
 
 import ./dependence { dependents_by_clinic }
 import ./offer { Offer, Site, are_valid_sites }
-import ./region { Clinic, Region, is_valid }
+import ./region { Clinic, Region, is_valid, max_population }
 import ./siting {
   are_best_choices, can_open, choices_of, clinic_after, clinics_of, each_opening_is_best,
   gives_dependents, is_best_site, is_preferred, no_site_can_open, people_brought, total_cost,
@@ -53,7 +53,7 @@ fn comes_first(a: Candidate, b: Candidate) -> Bool {
 // Returns the people that a site brings for each 2^64 units of cost. Two ratios that differ do so
 // by at least 1 over the product of their costs, so rounding these down never makes them equal.
 fn worth_of(people: Int, cost: u32) -> i128 {
-  proved require 0 <= people <= 30_000_000_000 and cost > 0
+  proved require 0 <= people <= max_population and cost > 0
   claim result == exact_worth(people, cost)
 
   i128(people) * (1 << 64) / cost

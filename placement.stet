@@ -4,7 +4,7 @@ import ./access { Catchment, Score, are_catchments_of }
 import ./greedy {
   each_gains_enough, each_is_best, is_best, no_post_gains_enough, own_reduction, reduction,
 }
-import ./proofs/bounds
+import ./proofs/bounds { most_credit }
 import ./region { Region, is_valid }
 import ./sharing { are_scores, people_in }
 import ./shortage { most_shortfall, relief, shortfall_from_thousandths }
@@ -158,7 +158,7 @@ pub fn place(
     if gain == first.gain {
       prove is_best(region, posts, clinic)
       prove every share in catchments[clinic].shares {
-        scores[share.settlement] + share.lift <= 1 << 112
+        scores[share.settlement] + share.lift <= most_credit
       } by {
         sharing.one_more_post(region, posts, clinic, share.settlement)
         bounds.score_fits(region, posts + [clinic], share.settlement)

@@ -43,7 +43,8 @@ pub spec fn times_listed(trips: [Trip], trip: Trip) -> Int {
   trips.count(other => other.settlement == trip.settlement and other.clinic == trip.clinic)
 }
 
-// True if the library has to accept this region.
+// True if the library has to accept this region. README.md's limit on people is written out here,
+// so that a slip in `max_population` would fail a proof.
 pub spec fn is_valid(region: Region) -> Bool {
   region.target > 0 and region.populations.sum() <= 30_000_000_000 and every trip in region.trips {
     trip.settlement < region.populations.size
@@ -57,7 +58,7 @@ pub spec fn has_problem(region: Region, problem: Problem) -> Bool {
   trips = region.trips
   match problem {
     :no_target => region.target == 0
-    :too_many_people => region.populations.sum() > 30_000_000_000
+    :too_many_people => region.populations.sum() > max_population
     :unknown_settlement(at) =>
       trips.get(at) is some(trip) and trip.settlement >= region.populations.size
     :unknown_clinic(at) => trips.get(at) is some(trip) and trip.clinic >= region.clinics.size

@@ -5,8 +5,8 @@ part proofs/report
 
 import ./access { Catchment, Score, Share, are_catchments_of, are_shares_of }
 import ./greedy { each_is_best, own_gap, own_shortfall, reached_people, total_shortfall }
-import ./proofs/bounds
-import ./region { Region, can_reach_a_clinic, is_valid }
+import ./proofs/bounds { most_credit, most_posts }
+import ./region { Region, can_reach_a_clinic, is_valid, max_population }
 import ./sharing {
   are_scores, as_float, clinics, from_billionths, is_open, one_worker, people_near, score,
   settlements, total_credit, workers_at,
@@ -102,7 +102,7 @@ pub fn report_on(
   posts: ProofOnly<List<Int>>,
 ) -> Report {
   proved require is_valid(region) and are_scores(region, posts, scores)
-  proved require region.target > 0 and posts.size <= 1 << 32
+  proved require region.target > 0 and posts.size <= most_posts
   proved require are_catchments_of(region, catchments) and each_is_best(region, posts)
   claim never panics
   claim is_report_on(result, region, posts)
@@ -128,10 +128,10 @@ pub fn report_on(
       at => own_shortfall(reached_people(region, at), score(region, posts, at), region.target)
     )
     invariant reached_population + unreached_population == region.populations[..settlement].sum()
-    invariant 0 <= gap_sum <= 65_535_000_000_000 * reached_population
+    invariant 0 <= gap_sum <= shortage.most_gap * reached_population
     invariant 0 <= shortfall <= shortage.most_shortfall * reached_population
 
-    prove region.populations[..settlement].sum() + people <= 30_000_000_000
+    prove region.populations[..settlement].sum() + people <= max_population
     if total_weights[settlement] == 0 {
       unreached.push(settlement)
       unreached_population += people
@@ -140,7 +140,7 @@ pub fn report_on(
 
     proof bounds.partial_credit_fits(region, posts, settlement + 1)
     own = scores[settlement]
-    prove score_sum >= 0 and score_sum + own * people <= 1 << 112
+    prove score_sum >= 0 and score_sum + own * people <= most_credit
     reached_population += people
     score_sum += own * people
     gap_sum += i128(shortage.gap(own, region.target)) * people

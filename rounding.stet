@@ -6,6 +6,7 @@ part proofs/rounding
 
 import big { Integer, NatDivision }
 import ./access { Lift, whole_worker }
+import ./region { max_population }
 
 // Each of a settlement's people sends `weight / total` of their demand to the clinic.
 pub data Demand { settlement: u32, people: u32, weight: u32, total: Size }
@@ -51,7 +52,7 @@ pub spec fn are_exact(demands: [Demand], lifts: [Int]) -> Bool {
 }
 
 pub fn lifts_of(demands: [Demand]) -> List<Lift> {
-  proved require demands.sum(demand => demand.people) <= 30_000_000_000
+  proved require demands.sum(demand => demand.people) <= max_population
   claim never panics
   claim are_exact(demands, result)
 
@@ -61,7 +62,7 @@ pub fn lifts_of(demands: [Demand]) -> List<Lift> {
 // Returns the lifts, or none if 128 bits aren't enough to be sure of them. That happens when one is
 // a whole number of parts, or very nearly.
 fn estimated_lifts(demands: [Demand]) -> List<Lift>? {
-  proved require demands.sum(demand => demand.people) <= 30_000_000_000
+  proved require demands.sum(demand => demand.people) <= max_population
   claim never panics
   claim if result is some(lifts) { are_exact(demands, lifts) }
 
@@ -93,7 +94,7 @@ fn estimated_lifts(demands: [Demand]) -> List<Lift>? {
 
     lift = (own * whole_worker + least - 1) / least
     prove 0 < lift <= whole_worker and (lift - 1) * least < own * whole_worker
-    prove (lift - 1) * (most - least) <= whole_worker * 30_000_000_000
+    prove (lift - 1) * (most - least) <= whole_worker * max_population
     is_enough = lift * least >= (own + 1) * whole_worker
     is_needed = (lift - 1) * most < own * whole_worker
     if not (is_enough and is_needed) { return none }

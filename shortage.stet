@@ -3,8 +3,11 @@
 import ./access { Lift, Score, parts_per_point, whole_worker }
 import ./greedy { own_shortfall }
 
-// No one person's shortfall is more than this, which is the square of the largest gap.
-pub const most_shortfall: i128 = 65_535_000_000_000 * 65_535_000_000_000
+// No score is further below its target than this, which is the largest target in parts.
+pub const most_gap = 65_535 * parts_per_point
+
+// No one person's shortfall is more than this.
+pub const most_shortfall: i128 = i128(most_gap) * most_gap
 
 // Returns how far a score is below the target, which is in workers for each 100,000 people.
 pub fn gap(score: Score, target: u16) -> Int {

@@ -6,7 +6,7 @@ part proofs/siting
 import ./offer { Offer, Site, are_valid_sites }
 import ./opening { Choice, Opening }
 import ./proofs/bounds
-import ./region { Clinic, Region, can_reach_a_clinic, is_valid }
+import ./region { Clinic, Region, can_reach_a_clinic, is_valid, max_population }
 import ./sharing { is_open, is_usable, is_within_reach, people_in, settlements }
 
 // True if a settlement can get to a clinic within the time limit, whether or not that's open.

@@ -6,7 +6,7 @@
 part proofs/tally
 
 import ./proofs/bounds
-import ./region { Region, Trip, is_valid, times_listed }
+import ./region { Region, Trip, is_valid, max_population, times_listed }
 import ./sharing { people_in, settlements }
 import ./siting { is_near, people_brought, people_waiting }
 
@@ -83,7 +83,7 @@ pub fn Tally.new(region: Region) -> Tally {
 
     if people == 0 { continue }
 
-    prove every clinic, count in brings { 0 <= count <= 30_000_000_000 } by {
+    prove every clinic, count in brings { 0 <= count <= max_population } by {
       waiting_fit(region, waiting, clinic, settlement)
     }
 
@@ -130,7 +130,7 @@ pub fn Tally.open(edit self, clinic: u32) {
     people = @waiting[settlement]
     if people == 0 { continue }
 
-    prove every other, total in @brings { 0 <= total <= 30_000_000_000 } by {
+    prove every other, total in @brings { 0 <= total <= max_population } by {
       waiting_fit(@region, @waiting, other, count)
     }
 
@@ -154,7 +154,7 @@ pub fn Tally.open(edit self, clinic: u32) {
 fn add_to_each(clinics: [u32], people: Int, edit brings: [Int]) {
   proved require clinics.all_distinct(clinic => clinic) and people.abs() < 1 << 32
   proved require every clinic in clinics {
-    clinic < brings.size and 0 <= brings[clinic] <= 30_000_000_000
+    clinic < brings.size and 0 <= brings[clinic] <= max_population
   }
 
   claim never panics

@@ -2,7 +2,7 @@
 // may trade some of a good clinic for a thin one.
 
 import ./access { Score }
-import ./region { Region, is_valid }
+import ./region { Region, is_valid, max_population }
 import ./sharing { people_in, settlements }
 
 pub data WorseOff { settlements: List<Int>, population: Int }
@@ -22,7 +22,7 @@ pub fn worse_off_in(region: Region, before: [Score], after: [Score]) -> WorseOff
     invariant population == listed.sum(at => people_in(region, at))
     invariant population <= region.populations[..settlement].sum()
 
-    prove region.populations[..settlement].sum() + people <= 30_000_000_000
+    prove region.populations[..settlement].sum() + people <= max_population
     if after[settlement] < before[settlement] {
       listed.push(settlement)
       population += people

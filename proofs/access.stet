@@ -110,7 +110,7 @@ proof fn partial_score_fits(region: Region, settlement: Int, count: Int) {
     0 <= count <= region.clinics.size
   claim range_list(0, count)
       .sum(at => sharing.workers_at(region, [], at) * lift(region, settlement, at))
-    <= 1 << 112
+    <= most_credit
 
   bounds.score_fits(region, [], settlement)
 

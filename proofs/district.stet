@@ -24,14 +24,14 @@ proof fn one_more_member(region: Region, posts: [Int], codes: [u32], settlement:
 
 // A district's totals are no more than the region's.
 proof fn totals_fit(region: Region, posts: [Int], codes: [u32], code: u32, count: Int) {
-  require is_valid(region), posts.size <= 1 << 32, 0 <= count <= region.populations.size
+  require is_valid(region), posts.size <= most_posts, 0 <= count <= region.populations.size
 
   spec own = members(codes, code, count)
   claim 0
     <= own.sum(at => reached_people(region, at))
     <= own.sum(at => people_in(region, at))
-    <= 30_000_000_000
-  claim 0 <= own.sum(at => reached_people(region, at) * score(region, posts, at)) <= 1 << 112
+    <= max_population
+  claim 0 <= own.sum(at => reached_people(region, at) * score(region, posts, at)) <= most_credit
 
   members_sum_less(codes, code, count, at => people_in(region, at))
   members_sum_less(codes, code, count, at => reached_people(region, at) * score(region, posts, at))

@@ -2,7 +2,7 @@ part of siting
 
 pub proof fn brought_fit(region: Region, opened: [Int], clinic: Int) {
   require is_valid(region)
-  claim 0 <= people_brought(region, opened, clinic) <= 30_000_000_000
+  claim 0 <= people_brought(region, opened, clinic) <= max_population
 
   bounds.people_fit(region)
 }

@@ -77,7 +77,7 @@ proof fn settlements_of_trips(region: Region, waiting: [u32], clinic: Int, near:
 proof fn waiting_fit(region: Region, waiting: [u32], clinic: Int, count: Int) {
   require is_valid(region), 0 <= count <= waiting.size, waiting.size == region.populations.size
   require every at, people in waiting { people <= people_in(region, at) }
-  claim 0 <= waiting_near(region, waiting, clinic, count) <= 30_000_000_000
+  claim 0 <= waiting_near(region, waiting, clinic, count) <= max_population
 
   bounds.people_fit(region)
   sum_le(
