@@ -3,24 +3,29 @@
 import ./district { are_valid_codes }
 import ./greedy { is_cut_from }
 import ./offer { Offer, are_valid_sites }
-import ./proofs/closed
+import ./proofs/closed { is_trimmed }
 import ./reach { opened_by }
 import ./region { Clinic, Region, is_valid }
-import ./sharing { from_billionths, is_open, score, settlements }
+import ./sharing { from_billionths, score, settlements }
 import ./siting
 
-// No score that `place_posts` gives is lower than the one that `assess` does. For the floats, the
-// prover can only show that up to 2^63 billionths, which is over 90,000 workers for each person.
+// The prover can only compare the floats of scores below this many billionths, which is over 90,000
+// workers for each person.
+const comparable_limit: i128 = 1 << 63
+
+fn blank_scores(region: Region) -> List<F64> { List.filled(region.populations.size, 0.0) }
+
+// No score that `place_posts` gives is lower than the one that `assess` does, as far as the prover
+// can compare floats.
 pub fn a_plan_lowers_no_score(region: Region, offered: u32, least_gain: u32) -> ProofOnly<Bool> {
   claim if is_valid(region) { succeeds and result }
 
-  var before = List.filled(region.populations.size, 0.0)
-  var after = List.filled(region.populations.size, 0.0)
+  var before = blank_scores(region), after = blank_scores(region)
   _ = reach.assess(region, edit before)
   plan = reach.place_posts(region, offered, edit after, least_gain)
 
   prove every at in 0..after.size {
-    if score(region, plan.posts, at) < 1 << 63 { after[at] >= before[at] }
+    if score(region, plan.posts, at) < comparable_limit { after[at] >= before[at] }
   } by {
     sharing.posts_lower_no_score(region, [], plan.posts, at)
     floats_keep_order(score(region, [], at), score(region, plan.posts, at))
@@ -28,13 +33,13 @@ pub fn a_plan_lowers_no_score(region: Region, offered: u32, least_gain: u32) -> 
 
   proof_only(
     every at in 0..after.size {
-      if score(region, plan.posts, at) < 1 << 63 { after[at] >= before[at] }
+      if score(region, plan.posts, at) < comparable_limit { after[at] >= before[at] }
     }
   )
 }
 
 proof fn floats_keep_order(low: Int, high: Int) {
-  require 0 <= low <= high < 1 << 63
+  require 0 <= low <= high < comparable_limit
   claim from_billionths(low) <= from_billionths(high)
 }
 
@@ -46,7 +51,7 @@ pub fn a_least_gain_cuts_the_plan(
 ) -> ProofOnly<Bool> {
   claim if is_valid(region) { succeeds and result }
 
-  var scores = List.filled(region.populations.size, 0.0)
+  var scores = blank_scores(region)
   whole = reach.place_posts(region, offered, edit scores)
   cut = reach.place_posts(region, offered, edit scores, least_gain)
 
@@ -54,165 +59,81 @@ pub fn a_least_gain_cuts_the_plan(
   proof_only(is_cut_from(region, cut.posts, whole.posts, least_gain))
 }
 
-// Deleting a closed clinic's trips from a valid region changes no score, and nothing in the report.
-pub fn closed_trips_change_no_report(region: Region, clinic: u32) -> ProofOnly<Bool> {
-  proved require is_valid(region) and not is_open(region, clinic)
+// Deleting a closed clinic's trips from a valid region changes no score, and nothing in the report
+// or the districts. This and the next two cover the plain calls too, since
+// `districts_change_no_report` and the laws after it prove that those give the same answers.
+pub fn closed_trips_change_no_report(
+  region: Region,
+  clinic: u32,
+  trimmed: Region,
+  codes: [u32],
+) -> ProofOnly<Bool> {
+  proved require is_valid(region) and are_valid_codes(region, codes)
+  proved require is_trimmed(region, clinic, trimmed)
   claim succeeds and result
 
-  trips = region.trips.filter(trip => trip.clinic != clinic)
-  trimmed = Region { ..region, trips }
   proof closed.stays_valid(region, clinic, trimmed)
+  var scores = blank_scores(region), trimmed_scores = blank_scores(region)
+  answer = reach.assess_by_district(region, codes, edit scores)
+  trimmed_answer = reach.assess_by_district(trimmed, codes, edit trimmed_scores)
 
-  var scores = List.filled(region.populations.size, 0.0)
-  var trimmed_scores = List.filled(region.populations.size, 0.0)
-  report = reach.assess(region, edit scores)
-  trimmed_report = reach.assess(trimmed, edit trimmed_scores)
-
-  proof closed.same_report(region, clinic, trimmed, [], report, trimmed_report)
-  proof_only(identical(trimmed_report, report) and identical(trimmed_scores, scores))
+  proof closed.same_report(region, clinic, trimmed, [], answer.0, trimmed_answer.0)
+  proof closed.same_districts(region, clinic, trimmed, [], codes, answer.1, trimmed_answer.1)
+  proof_only(identical(trimmed_answer, answer) and identical(trimmed_scores, scores))
 }
 
-// Nor does it change a plan, or the scores that go with it.
+// Nor does it change a plan, or the scores and the districts that go with it.
 pub fn closed_trips_change_no_plan(
   region: Region,
   clinic: u32,
+  trimmed: Region,
+  codes: [u32],
   offered: u32,
   least_gain: u32,
 ) -> ProofOnly<Bool> {
-  proved require is_valid(region) and not is_open(region, clinic)
+  proved require is_valid(region) and are_valid_codes(region, codes)
+  proved require is_trimmed(region, clinic, trimmed)
   claim succeeds and result
 
-  trips = region.trips.filter(trip => trip.clinic != clinic)
-  trimmed = Region { ..region, trips }
   proof closed.stays_valid(region, clinic, trimmed)
+  var scores = blank_scores(region), trimmed_scores = blank_scores(region)
+  answer = reach.place_posts_by_district(region, codes, offered, edit scores, least_gain)
+  trimmed_answer =
+    reach.place_posts_by_district(trimmed, codes, offered, edit trimmed_scores, least_gain)
 
-  var scores = List.filled(region.populations.size, 0.0)
-  var trimmed_scores = List.filled(region.populations.size, 0.0)
-  plan = reach.place_posts(region, offered, edit scores, least_gain)
-  trimmed_plan = reach.place_posts(trimmed, offered, edit trimmed_scores, least_gain)
-
-  proof closed.same_posts(
-    region, clinic, trimmed, offered, least_gain, plan.posts, trimmed_plan.posts,
+  proof closed.same_plan(region, clinic, trimmed, offered, least_gain, answer.0, trimmed_answer.0)
+  proof closed.same_districts(
+    region, clinic, trimmed, answer.0.posts, codes, answer.1, trimmed_answer.1,
   )
-  proof closed.same_report(region, clinic, trimmed, plan.posts, plan.after, trimmed_plan.after)
-  proof_only(identical(trimmed_plan, plan) and identical(trimmed_scores, scores))
+  proof_only(identical(trimmed_answer, answer) and identical(trimmed_scores, scores))
 }
 
 // Nor does it change a plan that opens clinics, unless that one is among them.
 pub fn closed_trips_change_no_openings(
   region: Region,
   clinic: u32,
-  offer: Offer,
-) -> ProofOnly<Bool> {
-  proved require is_valid(region)
-    and are_valid_sites(region, offer.sites)
-    and not is_open(region, clinic)
-  claim succeeds and result
-
-  trips = region.trips.filter(trip => trip.clinic != clinic)
-  trimmed = Region { ..region, trips }
-  proof closed.stays_valid(region, clinic, trimmed)
-
-  var scores = List.filled(region.populations.size, 0.0)
-  var trimmed_scores = List.filled(region.populations.size, 0.0)
-  plan = reach.open_clinics(region, offer, edit scores)
-  if plan.openings.any(made => made.clinic == clinic) { return proof_only(true) }
-  trimmed_plan = reach.open_clinics(trimmed, offer, edit trimmed_scores)
-
-  proof closed.same_openings(region, clinic, trimmed, offer, plan.openings, trimmed_plan.openings)
-  spec after = opened_by(plan, region, offer)
-  spec trimmed_after = opened_by(plan, trimmed, offer)
-  prove closed.is_trimmed(after, clinic, trimmed_after)
-  proof closed.same_posts(
-    after,
-    clinic,
-    trimmed_after,
-    offer.posts - plan.team_posts,
-    offer.least_gain,
-    plan.rest.posts,
-    trimmed_plan.rest.posts,
-  )
-  proof closed.same_report(
-    after, clinic, trimmed_after, plan.rest.posts, plan.rest.after, trimmed_plan.rest.after,
-  )
-  proof closed.same_access(region, clinic, trimmed, [])
-  proof closed.same_access(after, clinic, trimmed_after, plan.rest.posts)
-  prove trimmed_plan.worse_off == plan.worse_off
-  prove identical(trimmed_plan.rest, plan.rest)
-  proof_only(identical(trimmed_plan, plan) and identical(trimmed_scores, scores))
-}
-
-// Nor does it change the districts, with or without posts.
-pub fn closed_trips_change_no_districts(
-  region: Region,
-  clinic: u32,
-  codes: [u32],
-  offered: u32,
-  least_gain: u32,
-) -> ProofOnly<Bool> {
-  proved require is_valid(region) and are_valid_codes(region, codes) and not is_open(region, clinic)
-  claim succeeds and result
-
-  trips = region.trips.filter(trip => trip.clinic != clinic)
-  trimmed = Region { ..region, trips }
-  proof closed.stays_valid(region, clinic, trimmed)
-
-  var scores = List.filled(region.populations.size, 0.0)
-  (_, before) = reach.assess_by_district(region, codes, edit scores)
-  (_, trimmed_before) = reach.assess_by_district(trimmed, codes, edit scores)
-  proof closed.same_districts(region, clinic, trimmed, [], codes, before, trimmed_before)
-
-  (plan, after) = reach.place_posts_by_district(region, codes, offered, edit scores, least_gain)
-  (trimmed_plan, trimmed_after) =
-    reach.place_posts_by_district(trimmed, codes, offered, edit scores, least_gain)
-  proof closed.same_posts(
-    region, clinic, trimmed, offered, least_gain, plan.posts, trimmed_plan.posts,
-  )
-  proof closed.same_districts(region, clinic, trimmed, plan.posts, codes, after, trimmed_after)
-
-  proof_only(identical(trimmed_before, before) and identical(trimmed_after, after))
-}
-
-// Nor those of a plan that opens clinics, unless that one is among them.
-pub fn closed_trips_change_no_opened_districts(
-  region: Region,
-  clinic: u32,
+  trimmed: Region,
   codes: [u32],
   offer: Offer,
 ) -> ProofOnly<Bool> {
-  proved require is_valid(region)
-    and are_valid_codes(region, codes)
-    and are_valid_sites(region, offer.sites)
-    and not is_open(region, clinic)
+  proved require is_valid(region) and are_valid_codes(region, codes)
+  proved require is_trimmed(region, clinic, trimmed) and are_valid_sites(region, offer.sites)
   claim succeeds and result
 
-  trips = region.trips.filter(trip => trip.clinic != clinic)
-  trimmed = Region { ..region, trips }
   proof closed.stays_valid(region, clinic, trimmed)
-
-  var scores = List.filled(region.populations.size, 0.0)
-  (plan, districts) = reach.open_clinics_by_district(region, codes, offer, edit scores)
+  var scores = blank_scores(region), trimmed_scores = blank_scores(region)
+  answer = reach.open_clinics_by_district(region, codes, offer, edit scores)
+  plan = answer.0
   if plan.openings.any(made => made.clinic == clinic) { return proof_only(true) }
-  (trimmed_plan, trimmed_districts) =
-    reach.open_clinics_by_district(trimmed, codes, offer, edit scores)
+  trimmed_answer = reach.open_clinics_by_district(trimmed, codes, offer, edit trimmed_scores)
 
-  proof closed.same_openings(region, clinic, trimmed, offer, plan.openings, trimmed_plan.openings)
+  proof closed.same_opening_plan(region, clinic, trimmed, offer, plan, trimmed_answer.0)
   spec after = opened_by(plan, region, offer)
   spec trimmed_after = opened_by(plan, trimmed, offer)
-  prove closed.is_trimmed(after, clinic, trimmed_after)
-  proof closed.same_posts(
-    after,
-    clinic,
-    trimmed_after,
-    offer.posts - plan.team_posts,
-    offer.least_gain,
-    plan.rest.posts,
-    trimmed_plan.rest.posts,
-  )
   proof closed.same_districts(
-    after, clinic, trimmed_after, plan.rest.posts, codes, districts, trimmed_districts,
+    after, clinic, trimmed_after, plan.rest.posts, codes, answer.1, trimmed_answer.1,
   )
-  proof_only(identical(trimmed_districts, districts))
+  proof_only(identical(trimmed_answer, answer) and identical(trimmed_scores, scores))
 }
 
 // After its openings, a plan is just what `place_posts` gives with those clinics open.
@@ -226,21 +147,20 @@ pub fn the_rest_is_a_plan_of_posts(
     and clinics.size == region.clinics.size
   claim succeeds and result
 
-  var scores = List.filled(region.populations.size, 0.0)
-  var plain_scores = List.filled(region.populations.size, 0.0)
+  var scores = blank_scores(region), placed_scores = blank_scores(region)
   plan = reach.open_clinics(region, offer, edit scores)
   after = Region { ..region, clinics }
   left = u32(offer.posts - plan.team_posts)
-  plain = reach.place_posts(after, left, edit plain_scores, offer.least_gain)
+  placed = reach.place_posts(after, left, edit placed_scores, offer.least_gain)
 
   spec is_opened = identical(after, opened_by(plan, region, offer))
-  prove if is_opened { plan.rest.posts == plain.posts } by {
+  prove if is_opened { plan.rest.posts == placed.posts } by {
     greedy.stricter_plan_is_cut(
-      after, left, plan.rest.posts, offer.least_gain, plain.posts, offer.least_gain,
+      after, left, plan.rest.posts, offer.least_gain, placed.posts, offer.least_gain,
     )
   }
 
-  proof_only(not is_opened or (identical(plan.rest, plain) and identical(scores, plain_scores)))
+  proof_only(not is_opened or (identical(plan.rest, placed) and identical(scores, placed_scores)))
 }
 
 // A settlement that isn't listed as worse off gets no lower a float than `assess` gives it, as far
@@ -255,21 +175,22 @@ pub fn no_lower_score_goes_unlisted(
     and settlement < region.populations.size
   claim succeeds and result
 
-  var before = List.filled(region.populations.size, 0.0)
-  var after = List.filled(region.populations.size, 0.0)
+  var before = blank_scores(region), after = blank_scores(region)
   _ = reach.assess(region, edit before)
   plan = reach.open_clinics(region, offer, edit after)
 
   spec last = score(opened_by(plan, region, offer), plan.rest.posts, settlement)
   prove settlements(region)[settlement] == settlement
-  prove if last < 1 << 63 and not plan.worse_off.has(settlement) {
+  prove if last < comparable_limit and not plan.worse_off.has(settlement) {
     after[settlement] >= before[settlement]
   } by {
     floats_keep_order(score(region, [], settlement), last)
   }
 
   proof_only(
-    last >= 1 << 63 or plan.worse_off.has(settlement) or after[settlement] >= before[settlement]
+    last >= comparable_limit
+      or plan.worse_off.has(settlement)
+      or after[settlement] >= before[settlement]
   )
 }
 
@@ -278,8 +199,7 @@ pub fn districts_change_no_report(region: Region, codes: [u32]) -> ProofOnly<Boo
   proved require is_valid(region) and are_valid_codes(region, codes)
   claim succeeds and result
 
-  var scores = List.filled(region.populations.size, 0.0)
-  var plain_scores = List.filled(region.populations.size, 0.0)
+  var scores = blank_scores(region), plain_scores = blank_scores(region)
   (report, _) = reach.assess_by_district(region, codes, edit scores)
   plain = reach.assess(region, edit plain_scores)
 
@@ -296,8 +216,7 @@ pub fn districts_change_no_plan(
   proved require is_valid(region) and are_valid_codes(region, codes)
   claim succeeds and result
 
-  var scores = List.filled(region.populations.size, 0.0)
-  var plain_scores = List.filled(region.populations.size, 0.0)
+  var scores = blank_scores(region), plain_scores = blank_scores(region)
   (plan, _) = reach.place_posts_by_district(region, codes, offered, edit scores, least_gain)
   plain = reach.place_posts(region, offered, edit plain_scores, least_gain)
 
@@ -314,8 +233,7 @@ pub fn districts_change_no_openings(region: Region, codes: [u32], offer: Offer) 
     and are_valid_sites(region, offer.sites)
   claim succeeds and result
 
-  var scores = List.filled(region.populations.size, 0.0)
-  var plain_scores = List.filled(region.populations.size, 0.0)
+  var scores = blank_scores(region), plain_scores = blank_scores(region)
   (plan, _) = reach.open_clinics_by_district(region, codes, offer, edit scores)
   plain = reach.open_clinics(region, offer, edit plain_scores)
 

@@ -6,6 +6,7 @@ import /greedy {
 }
 import /offer { Offer, are_valid_sites }
 import /opening { Choice, Opening }
+import /reach { OpeningPlan, Plan, is_opening_plan_for, is_plan_for, opened_by }
 import /region { Region, can_reach_a_clinic, is_valid }
 import /report { Report, is_report_on, lists_unreached_clinics }
 import /sharing {
@@ -25,6 +26,14 @@ pub spec fn is_trimmed(region: Region, closed: Int, trimmed: Region) -> Bool {
     and trimmed.clinics == region.clinics
     and trimmed.max_minutes == region.max_minutes
     and trimmed.target == region.target
+}
+
+// So a law that requires `is_trimmed` covers every closed clinic of every region.
+pub proof fn deleting_trips_trims(region: Region, closed: Int) {
+  require not is_open(region, closed)
+
+  spec trips = region.trips.filter(trip => trip.clinic != closed)
+  claim is_trimmed(region, closed, Region { ..region, trips })
 }
 
 pub proof fn stays_valid(region: Region, closed: Int, trimmed: Region) {
@@ -133,24 +142,6 @@ proof fn is_still_a_plan(
   }
 }
 
-pub proof fn same_posts(
-  region: Region,
-  closed: Int,
-  trimmed: Region,
-  offered: Int,
-  least_gain: Int,
-  posts: [Int],
-  trimmed_posts: [Int],
-) {
-  require is_trimmed(region, closed, trimmed)
-  require is_plan(region, posts, offered, least_gain),
-    is_plan(trimmed, trimmed_posts, offered, least_gain)
-  claim trimmed_posts == posts
-
-  is_still_a_plan(region, closed, trimmed, trimmed_posts, offered, least_gain)
-  greedy.stricter_plan_is_cut(region, offered, posts, least_gain, trimmed_posts, least_gain)
-}
-
 proof fn same_people_near(region: Region, closed: Int, trimmed: Region, clinic: Int) {
   require is_trimmed(region, closed, trimmed)
   claim people_near(trimmed, clinic) == people_near(region, clinic)
@@ -209,6 +200,27 @@ pub proof fn same_report(
     == settlements(region).sum(at => reached_people(region, at))
   prove settlements(trimmed).sum(at => reached_people(trimmed, at) * score(trimmed, posts, at))
     == settlements(region).sum(at => reached_people(region, at) * score(region, posts, at))
+}
+
+pub proof fn same_plan(
+  region: Region,
+  closed: Int,
+  trimmed: Region,
+  offered: Int,
+  least_gain: Int,
+  plan: Plan,
+  trimmed_plan: Plan,
+) {
+  require is_trimmed(region, closed, trimmed)
+  require is_plan_for(plan, region, offered, least_gain),
+    is_plan_for(trimmed_plan, trimmed, offered, least_gain)
+  claim identical(trimmed_plan, plan)
+
+  is_still_a_plan(region, closed, trimmed, trimmed_plan.posts, offered, least_gain)
+  greedy.stricter_plan_is_cut(
+    region, offered, plan.posts, least_gain, trimmed_plan.posts, least_gain,
+  )
+  same_report(region, closed, trimmed, plan.posts, plan.after, trimmed_plan.after)
 }
 
 pub proof fn same_districts(
@@ -299,7 +311,7 @@ proof fn same_dependents(region: Region, closed: Int, trimmed: Region, clinic: I
   }
 }
 
-pub proof fn same_openings(
+proof fn same_openings(
   region: Region,
   closed: Int,
   trimmed: Region,
@@ -328,4 +340,36 @@ pub proof fn same_openings(
   }
 
   siting.openings_are_unique(trimmed, offer, openings, trimmed_openings)
+}
+
+pub proof fn same_opening_plan(
+  region: Region,
+  closed: Int,
+  trimmed: Region,
+  offer: Offer,
+  plan: OpeningPlan,
+  trimmed_plan: OpeningPlan,
+) {
+  require is_trimmed(region, closed, trimmed), every made in plan.openings { made.clinic != closed }
+  require is_opening_plan_for(plan, region, offer),
+    is_opening_plan_for(trimmed_plan, trimmed, offer)
+
+  spec after = opened_by(plan, region, offer)
+  spec trimmed_after = opened_by(plan, trimmed, offer)
+  claim is_trimmed(after, closed, trimmed_after)
+  claim identical(trimmed_plan, plan)
+
+  same_openings(region, closed, trimmed, offer, plan.openings, trimmed_plan.openings)
+  prove is_trimmed(after, closed, trimmed_after)
+  left = offer.posts - plan.team_posts
+  same_plan(after, closed, trimmed_after, left, offer.least_gain, plan.rest, trimmed_plan.rest)
+
+  // The same settlements are worse off, since the scores are the same both before and after.
+  same_access(region, closed, trimmed, [])
+  same_access(after, closed, trimmed_after, plan.rest.posts)
+  filter_same(
+    settlements(region),
+    at => score(trimmed_after, plan.rest.posts, at) < score(trimmed, [], at),
+    at => score(after, plan.rest.posts, at) < score(region, [], at),
+  )
 }
