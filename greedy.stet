@@ -4,7 +4,7 @@
 
 part proofs/greedy
 
-import ./access { Share, are_shares_of, has_no_repeats, lift_for }
+import ./access { Share, are_shares_of, has_no_repeats }
 import ./proofs/sums { sum_of_listed }
 import ./region { Region, can_reach_a_clinic }
 import ./sharing { lift, one_worker, people_in, score, settlements }

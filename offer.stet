@@ -58,7 +58,6 @@ pub fn check_sites(region: Region, sites: [Site]) fails SiteProblem {
 
   var has_site = List.filled(region.clinics.size, false)
   for at, site in sites {
-    invariant are_valid_sites(region, sites[..at])
     invariant every clinic, is_named in has_site {
       is_named == any done in sites[..at] { done.clinic == clinic }
     }

@@ -109,10 +109,7 @@ fn queue_of(offer: Offer, counts: Tally) -> Heap<Candidate> {
   claim every site in offer.sites { is_queued(result.items(), site) }
 
   var queue = Heap<Candidate>()
-  for at, site in offer.sites {
-    invariant is_queue_for(queue.items(), counts.region, offer, [])
-    invariant every done in offer.sites[..at] { is_queued(queue.items(), done) }
-
+  for site in offer.sites {
     proof siting.brought_fit(counts.region, [], site.clinic)
     worth = worth_of(counts.brings[site.clinic], site.cost)
     queue.push(Candidate { worth, site }, comes_first)

@@ -136,18 +136,14 @@ pub fn place(
     // The posts so far follow the rules, and the queue overlooks no clinic that could be next.
     invariant are_scores(region, posts, scores)
     invariant every at, score in scores { score >= (old scores)[at] }
-    invariant each_is_best(region, posts)
-    invariant each_gains_enough(region, posts, least_gain)
+    invariant each_is_best(region, posts) and each_gains_enough(region, posts, least_gain)
     invariant every at in 0..catchments.size {
       if room_left[at] > 0 {
         is_queued(queue.items(), at, reduction(region, posts, at), enough)
       }
     }
 
-    spec queued = queued_gains(queue.items())
     first = queue.pop(comes_first) else break
-    prove 0 <= queued_gains(queue.items())
-      and queued_gains(queue.items()) == queued - first.gain - 1
     clinic = first.clinic
     gain = gain_of(region, catchments, clinic, scores, proof_only(posts))
     if gain < enough { continue }
@@ -156,7 +152,9 @@ pub fn place(
     prove gain <= first.gain
 
     if gain == first.gain {
+      // No other clinic can beat its own upper bound, which is no higher than this.
       prove is_best(region, posts, clinic)
+
       prove every share in catchments[clinic].shares {
         scores[share.settlement] + share.lift <= most_credit
       } by {
@@ -165,9 +163,7 @@ pub fn place(
       }
 
       catchments[clinic].add_workers(1, edit scores)
-      prove every at, score in scores { score == sharing.score(region, posts + [clinic], at) } by {
-        sharing.one_more_post(region, posts, clinic, at)
-      }
+      prove every at, score in scores { score == sharing.score(region, posts + [clinic], at) }
 
       prove every other in 0..catchments.size {
         reduction(region, posts + [clinic], other) <= reduction(region, posts, other)

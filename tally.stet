@@ -6,8 +6,8 @@
 part proofs/tally
 
 import ./proofs/bounds
-import ./region { Region, Trip, is_valid, max_population, times_listed }
-import ./sharing { people_in, settlements }
+import ./region { Region, Trip, is_valid, max_population }
+import ./sharing { people_in }
 import ./siting { is_near, people_brought, people_waiting }
 
 pub type Tally {
@@ -146,9 +146,6 @@ pub fn Tally.open(edit self, clinic: u32) {
 
   @opened = proof_only(@opened + [clinic])
   prove are_waiting(@region, @opened, @waiting)
-  prove every other, people in @brings { people == people_brought(@region, @opened, other) } by {
-    waiting_are_brought(@region, @opened, @waiting, other)
-  }
 }
 
 fn add_to_each(clinics: [u32], people: Int, edit brings: [Int]) {

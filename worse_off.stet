@@ -2,7 +2,7 @@
 // may trade some of a good clinic for a thin one.
 
 import ./access { Score }
-import ./region { Region, is_valid, max_population }
+import ./region { Region, is_valid }
 import ./sharing { people_in, settlements }
 
 pub data WorseOff { settlements: List<Int>, population: Int }
@@ -19,10 +19,8 @@ pub fn worse_off_in(region: Region, before: [Score], after: [Score]) -> WorseOff
   var listed = List<Int>(), population = 0
   for settlement, people in region.populations {
     invariant listed == range_list(0, settlement).filter(at => after[at] < before[at])
-    invariant population == listed.sum(at => people_in(region, at))
     invariant population <= region.populations[..settlement].sum()
 
-    prove region.populations[..settlement].sum() + people <= max_population
     if after[settlement] < before[settlement] {
       listed.push(settlement)
       population += people

@@ -3,8 +3,8 @@
 import /greedy { reached_people }
 import /region { Region, is_valid, max_population, times_listed }
 import /sharing {
-  clinics, credit_for, lift, people_in, people_near, score, settlements, total_credit, total_pull,
-  trip_pull, workers_at,
+  credit_for, people_in, people_near, score, settlements, total_credit, total_pull, trip_pull,
+  workers_at,
 }
 import ./sums { sum_of_listed }
 

@@ -4,7 +4,7 @@ import /district { District, are_districts_of, are_valid_codes, has_own_figures,
 import /greedy {
   gains_enough, is_best, is_plan, own_gap, reached_people, reduction, total_shortfall,
 }
-import /offer { Offer, are_valid_sites }
+import /offer { Offer }
 import /opening { Choice, Opening }
 import /reach { OpeningPlan, Plan, is_opening_plan_for, is_plan_for, opened_by }
 import /region { Region, can_reach_a_clinic, is_valid }
@@ -137,8 +137,6 @@ proof fn is_still_a_plan(
   // Each post was chosen by reductions that are the same in both regions.
   prove every at, chosen in posts {
     is_best(region, posts[..at], chosen) and gains_enough(region, posts[..at], chosen, least_gain)
-  } by {
-    same_reductions(region, closed, trimmed, posts[..at])
   }
 }
 
@@ -195,7 +193,13 @@ pub proof fn same_report(
     at => reached_people(trimmed, at) * own_gap(score(trimmed, posts, at), trimmed.target),
     at => reached_people(region, at) * own_gap(score(region, posts, at), region.target),
   )
-  prove trimmed_report.unreached_population == report.unreached_population
+
+  // Without this step, the people out of reach take the prover a long search.
+  sum_same(
+    all,
+    at => if can_reach_a_clinic(trimmed, at) { 0 } else { trimmed.populations[at] },
+    at => if can_reach_a_clinic(region, at) { 0 } else { region.populations[at] },
+  )
   prove settlements(trimmed).sum(at => reached_people(trimmed, at))
     == settlements(region).sum(at => reached_people(region, at))
   prove settlements(trimmed).sum(at => reached_people(trimmed, at) * score(trimmed, posts, at))

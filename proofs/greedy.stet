@@ -77,9 +77,9 @@ pub proof fn returns_diminish(region: Region, posts: [Int], placed: Int, clinic:
   }
 
   reduction_by_settlement(region, posts, clinic)
-  reduction_by_settlement(region, later, clinic)
 
   // Both reductions are sums over the settlements, so they can be compared term by term.
+  reduction_by_settlement(region, later, clinic)
   sum_le(
     settlements(region),
     at => own_reduction(region, later, clinic, at),

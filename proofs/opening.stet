@@ -41,19 +41,8 @@ proof fn worths_are_exact(people: Int, cost: u32, rival_people: Int, rival_cost:
   ours = exact_worth(people, cost)
   theirs = exact_worth(rival_people, rival_cost)
   both = Int(cost) * rival_cost
-  product_grows(cost, rival_cost, (1 << 32) - 1, (1 << 32) - 1)
   prove ours * both <= people * rival_cost * (1 << 64) < (ours + 1) * both
   prove theirs * both <= rival_people * cost * (1 << 64) < (theirs + 1) * both
-  if ours > theirs {
-    mul_monotonic(theirs + 1, ours, both)
-  } else {
-    mul_monotonic(ours, theirs, both)
-  }
-}
-
-proof fn fewer_are_worth_less(fewer: Int, people: Int, cost: Int) {
-  require 0 <= fewer <= people
-  claim exact_worth(fewer, cost) <= exact_worth(people, cost)
 }
 
 // If the first in the queue can open, and its worth is still right, no rival's can be higher.
@@ -78,8 +67,6 @@ proof fn first_is_best(
     if can_open(region, offer, earlier, rival) { is_preferred(region, earlier, site, rival) }
   } by {
     theirs = people_brought(region, clinics_of(earlier), rival.clinic)
-    prove worth_after(region, earlier, rival) < first.worth
-      or (worth_after(region, earlier, rival) == first.worth and site.clinic <= rival.clinic)
     worths_are_exact(people, site.cost, theirs, rival.cost)
     worths_are_exact(theirs, rival.cost, people, site.cost)
   }
@@ -105,7 +92,6 @@ proof fn queue_stays_right(
   claim is_queue_for(queue, region, offer, later)
   claim overlooks_no_site(queue, region, offer, later)
 
-  prove clinics_of(later) == clinics_of(earlier) + [made.clinic]
   prove every site in offer.sites {
     worth_after(region, later, site) <= worth_after(region, earlier, site)
       and if can_open(region, offer, later, site) {
@@ -113,10 +99,5 @@ proof fn queue_stays_right(
       }
   } by {
     siting.opening_lowers_the_rest(region, clinics_of(earlier), made.clinic, site.clinic)
-    fewer_are_worth_less(
-      people_brought(region, clinics_of(later), site.clinic),
-      people_brought(region, clinics_of(earlier), site.clinic),
-      site.cost,
-    )
   }
 }

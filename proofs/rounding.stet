@@ -6,13 +6,6 @@ proof fn one_more_divides(pieces: Int, demands: [Demand], next: Demand) {
 
   prove every demand in demands {
     portion(pieces * next.total, demand) == portion(pieces, demand) * next.total
-  } by {
-    division_is_unique(
-      pieces * next.total * demand.weight,
-      demand.total,
-      portion(pieces, demand) * next.total,
-      0,
-    )
   }
 }
 
@@ -113,8 +106,9 @@ proof fn sure_estimate_is_exact(
   sums_compare(estimate_pieces, fine, demands)
   prove least >= 0 and lift >= 1
 
-  // The exact sum lies between the estimates, so a lift that suits both of those suits it too.
   sum = sum_of_portions(fine, demands)
+
+  // The exact sum lies between the estimates, so a lift that suits both of those suits it too.
   prove least * fine <= sum * estimate_pieces <= most * fine
   mul_monotonic(least * fine, sum * estimate_pieces, lift)
   mul_monotonic(sum * estimate_pieces, most * fine, lift - 1)

@@ -30,23 +30,6 @@ proof fn waiting_fall(region: Region, offer: Offer, choices: [Choice], count: In
     waiting_fall(region, offer, choices, last)
     prove is_best_opening(region, offer, choices[..last], choices[last])
     prove clinics_of(choices[..count]) == clinics_of(choices[..last]) + [choices[last].clinic]
-    one_more_opening(region, clinics_of(choices[..last]), choices[last].clinic)
-  }
-}
-
-proof fn one_more_opening(region: Region, opened: [Int], next: Int) {
-  claim all_waiting(region, opened + [next])
-    == all_waiting(region, opened) - people_brought(region, opened, next)
-}
-
-// A clinic ends open if it was, or if it's one of the openings.
-proof fn open_after(region: Region, offer: Offer, choices: [Choice], clinic: Int) {
-  require are_valid_sites(region, offer.sites), each_opening_is_best(region, offer, choices)
-  claim is_open(with_openings(region, offer, choices), clinic)
-    == (is_open(region, clinic) or clinics_of(choices).has(clinic))
-
-  prove every at, made in choices { site_at(offer, made.clinic) is not none } by {
-    prove is_best_opening(region, offer, choices[..at], made)
   }
 }
 
@@ -59,8 +42,6 @@ proof fn reach_after(region: Region, offer: Offer, choices: [Choice], settlement
   prove every trip in region.trips {
     is_open(with_openings(region, offer, choices), trip.clinic)
       == (is_open(region, trip.clinic) or clinics_of(choices).has(trip.clinic))
-  } by {
-    open_after(region, offer, choices, trip.clinic)
   }
 }
 
@@ -124,8 +105,6 @@ proof fn best_choices_agree(region: Region, offer: Offer, a: [Choice], b: [Choic
   if count > 0 {
     last = count - 1
     best_choices_agree(region, offer, a, b, last)
-    prove is_best_opening(region, offer, a[..last], a[last])
-    prove is_best_opening(region, offer, b[..last], b[last])
   }
 }
 
@@ -146,5 +125,4 @@ pub proof fn openings_are_unique(region: Region, offer: Offer, a: [Opening], b: 
   claim a == b
 
   choices_are_unique(region, offer, choices_of(a), choices_of(b))
-  prove every at, made in a { b[at] == made } by { prove choices_of(a)[at] == choices_of(b)[at] }
 }

@@ -57,13 +57,6 @@ proof fn clinics_of_trips(region: Region, waiting: [u32], settlement: Int, near:
       .filter(done => is_listed(region, waiting, done) and done.settlement == settlement)
       .map(done => done.clinic)
   claim lists_clinics_near(region, settlement, near)
-
-  own = region.trips.filter(
-    done => is_listed(region, waiting, done) and done.settlement == settlement
-  )
-  prove every later in 0..own.size, at in 0..later { own[at].clinic != own[later].clinic } by {
-    prove times_listed(region.trips, own[at]) == 1
-  }
 }
 
 proof fn settlements_of_trips(region: Region, waiting: [u32], clinic: Int, near: [u32]) {
