@@ -37,6 +37,27 @@ var (
 	_ [unsafe.Offsetof(Site{}.Cost)]byte    = [unsafe.Offsetof(C.reach_Site{}.cost)]byte{}
 )
 
+// Each call's result has a C type of its own, but unpack reads them all as it does that of opening
+// clinics, which can be refused in the most ways.
+type refusal = C.reach_DistrictProblemOrProblemOrSiteProblem
+
+const (
+	answered         = C.reach_OpeningPlanDistrictListTupleOrDistrictProblemOrProblemOrSiteProblem_ok
+	refusedForCodes  = C.reach_DistrictProblemOrProblemOrSiteProblem_DistrictProblem
+	refusedForRegion = C.reach_DistrictProblemOrProblemOrSiteProblem_Problem
+	refusedForSite   = C.reach_DistrictProblemOrProblemOrSiteProblem_SiteProblem
+)
+
+// These stop compiling if the other results differ from that one.
+var (
+	_ [answered]byte                         = [C.reach_ReportDistrictListTupleOrDistrictProblemOrProblem_ok]byte{}
+	_ [answered]byte                         = [C.reach_PlanDistrictListTupleOrDistrictProblemOrProblem_ok]byte{}
+	_ [refusedForCodes]byte                  = [C.reach_DistrictProblemOrProblem_DistrictProblem]byte{}
+	_ [refusedForRegion]byte                 = [C.reach_DistrictProblemOrProblem_Problem]byte{}
+	_ [unsafe.Sizeof(refusal{})]byte         = [C.sizeof_reach_DistrictProblemOrProblem]byte{}
+	_ [unsafe.Offsetof(refusal{}.anon0)]byte = [unsafe.Offsetof(C.reach_DistrictProblemOrProblem{}.anon0)]byte{}
+)
+
 // call holds what one call into the library needs. Its results are only valid until end.
 type call struct {
 	heap   *C.reach_Heap
@@ -98,108 +119,61 @@ func (c *call) scores(scores []float64) (lent C.reach_MutableF64Slice) {
 	return lent
 }
 
-func assess(region Region, scores []float64) (Report, error) {
-	c := beginCall()
-	defer c.end()
+// Each job has one call here, by district. With no codes, the library lists no districts.
 
-	var result C.reach_ReportOrProblem
-	if C.reach_try_assess(c.heap, c.region(region), c.scores(scores), &result) != C.reach_RETURNED {
-		return Report{}, stopError()
-	}
-	if result.kind != C.reach_ReportOrProblem_ok {
-		return Report{}, problemError((*C.reach_Problem)(unsafe.Pointer(&result.anon0)))
-	}
-	return goReport((*C.reach_Report)(unsafe.Pointer(&result.anon0))), nil
-}
-
-func placePosts(region Region, offered, leastGain uint32, scores []float64) (Plan, error) {
-	c := beginCall()
-	defer c.end()
-
-	var result C.reach_PlanOrProblem
-	status := C.reach_try_place_posts(c.heap, c.region(region), C.uint32_t(offered), c.scores(scores), C.uint32_t(leastGain), &result)
-	if status != C.reach_RETURNED {
-		return Plan{}, stopError()
-	}
-	if result.kind != C.reach_PlanOrProblem_ok {
-		return Plan{}, problemError((*C.reach_Problem)(unsafe.Pointer(&result.anon0)))
-	}
-	return goPlan((*C.reach_Plan)(unsafe.Pointer(&result.anon0))), nil
-}
-
-func openClinics(region Region, offer Offer, scores []float64) (OpeningPlan, error) {
-	c := beginCall()
-	defer c.end()
-
-	var result C.reach_OpeningPlanOrProblemOrSiteProblem
-	if C.reach_try_open_clinics(c.heap, c.region(region), c.offer(offer), c.scores(scores), &result) != C.reach_RETURNED {
-		return OpeningPlan{}, stopError()
-	}
-	if result.kind != C.reach_OpeningPlanOrProblemOrSiteProblem_ok {
-		failure := (*C.reach_ProblemOrSiteProblem)(unsafe.Pointer(&result.anon0))
-		if failure.kind == C.reach_ProblemOrSiteProblem_SiteProblem {
-			return OpeningPlan{}, siteError((*C.reach_SiteProblem)(unsafe.Pointer(&failure.anon0)))
-		}
-		return OpeningPlan{}, problemError((*C.reach_Problem)(unsafe.Pointer(&failure.anon0)))
-	}
-	return goOpeningPlan((*C.reach_OpeningPlan)(unsafe.Pointer(&result.anon0))), nil
-}
-
-func assessByDistrict(region Region, codes []uint32, scores []float64) (Report, []District, error) {
+func assess(region Region, codes []uint32, scores []float64) (Report, []District, error) {
 	c := beginCall()
 	defer c.end()
 
 	var result C.reach_ReportDistrictListTupleOrDistrictProblemOrProblem
-	if C.reach_try_assess_by_district(c.heap, c.region(region), c.codes(codes), c.scores(scores), &result) != C.reach_RETURNED {
-		return Report{}, nil, stopError()
+	status := C.reach_try_assess_by_district(c.heap, c.region(region), c.codes(codes), c.scores(scores), &result)
+	answer, err := unpack[C.reach_ReportDistrictListTuple](status, result.kind, &result.anon0)
+	if err != nil {
+		return Report{}, nil, err
 	}
-	if result.kind != C.reach_ReportDistrictListTupleOrDistrictProblemOrProblem_ok {
-		return Report{}, nil, byDistrictError((*C.reach_DistrictProblemOrProblem)(unsafe.Pointer(&result.anon0)))
-	}
-
-	answer := (*C.reach_ReportDistrictListTuple)(unsafe.Pointer(&result.anon0))
 	return goReport(&answer.item0), goDistricts(answer.item1), nil
 }
 
-func placePostsByDistrict(region Region, codes []uint32, offered, leastGain uint32, scores []float64) (Plan, []District, error) {
+func placePosts(region Region, codes []uint32, offered, leastGain uint32, scores []float64) (Plan, []District, error) {
 	c := beginCall()
 	defer c.end()
 
 	var result C.reach_PlanDistrictListTupleOrDistrictProblemOrProblem
 	status := C.reach_try_place_posts_by_district(c.heap, c.region(region), c.codes(codes), C.uint32_t(offered), c.scores(scores), C.uint32_t(leastGain), &result)
-	if status != C.reach_RETURNED {
-		return Plan{}, nil, stopError()
+	answer, err := unpack[C.reach_PlanDistrictListTuple](status, result.kind, &result.anon0)
+	if err != nil {
+		return Plan{}, nil, err
 	}
-	if result.kind != C.reach_PlanDistrictListTupleOrDistrictProblemOrProblem_ok {
-		return Plan{}, nil, byDistrictError((*C.reach_DistrictProblemOrProblem)(unsafe.Pointer(&result.anon0)))
-	}
-
-	answer := (*C.reach_PlanDistrictListTuple)(unsafe.Pointer(&result.anon0))
 	return goPlan(&answer.item0), goDistricts(answer.item1), nil
 }
 
-func openClinicsByDistrict(region Region, codes []uint32, offer Offer, scores []float64) (OpeningPlan, []District, error) {
+func openClinics(region Region, codes []uint32, offer Offer, scores []float64) (OpeningPlan, []District, error) {
 	c := beginCall()
 	defer c.end()
 
 	var result C.reach_OpeningPlanDistrictListTupleOrDistrictProblemOrProblemOrSiteProblem
 	status := C.reach_try_open_clinics_by_district(c.heap, c.region(region), c.codes(codes), c.offer(offer), c.scores(scores), &result)
-	if status != C.reach_RETURNED {
-		return OpeningPlan{}, nil, stopError()
+	answer, err := unpack[C.reach_OpeningPlanDistrictListTuple](status, result.kind, &result.anon0)
+	if err != nil {
+		return OpeningPlan{}, nil, err
 	}
-	if result.kind != C.reach_OpeningPlanDistrictListTupleOrDistrictProblemOrProblemOrSiteProblem_ok {
-		failure := (*C.reach_DistrictProblemOrProblemOrSiteProblem)(unsafe.Pointer(&result.anon0))
-		switch failure.kind {
-		case C.reach_DistrictProblemOrProblemOrSiteProblem_DistrictProblem:
-			return OpeningPlan{}, nil, ErrCodesLength
-		case C.reach_DistrictProblemOrProblemOrSiteProblem_SiteProblem:
-			return OpeningPlan{}, nil, siteError((*C.reach_SiteProblem)(unsafe.Pointer(&failure.anon0)))
-		}
-		return OpeningPlan{}, nil, problemError((*C.reach_Problem)(unsafe.Pointer(&failure.anon0)))
-	}
-
-	answer := (*C.reach_OpeningPlanDistrictListTuple)(unsafe.Pointer(&result.anon0))
 	return goOpeningPlan(&answer.item0), goDistricts(answer.item1), nil
+}
+
+// unpack returns the answer in a result's union, or else why the call was stopped or refused.
+func unpack[Answer, Union any](status C.reach_TryStatus, kind C.uint8_t, union *Union) (*Answer, error) {
+	if status != C.reach_RETURNED {
+		return nil, fmt.Errorf("%w: %s", ErrStopped, C.GoString(C.reach_stopped()))
+	}
+	if kind != answered {
+		return nil, refusalError(as[refusal](union))
+	}
+	return as[Answer](union), nil
+}
+
+// as returns one member of a C union, which Go sees only as bytes.
+func as[Member, Union any](union *Union) *Member {
+	return (*Member)(unsafe.Pointer(union))
 }
 
 func goDistricts(list C.reach_DistrictList) []District {
@@ -208,11 +182,8 @@ func goDistricts(list C.reach_DistrictList) []District {
 		districts[i] = District{
 			Code:                uint32(item.code),
 			Population:          int64(item.population),
-			MeanScore:           math.NaN(),
+			MeanScore:           goMean(item.mean_score),
 			UnreachedPopulation: int64(item.unreached_population),
-		}
-		if item.mean_score.is_some {
-			districts[i].MeanScore = float64(item.mean_score.value)
 		}
 	}
 	return districts
@@ -247,20 +218,24 @@ func goPlan(plan *C.reach_Plan) Plan {
 }
 
 func goReport(report *C.reach_Report) Report {
-	mean := math.NaN()
-	if report.mean_score.is_some {
-		mean = float64(report.mean_score.value)
-	}
 	return Report{
 		Unreached:           goInts(report.unreached),
 		UnreachedPopulation: int64(report.unreached_population),
 		ReachedPopulation:   int64(report.reached_population),
-		MeanScore:           mean,
+		MeanScore:           goMean(report.mean_score),
 		MissingWorkers:      float64(report.missing_workers),
 		Shortfall:           float64(report.shortfall),
 		UnreachedClinics:    goInts(report.unreached_clinics),
 		UnreachedStaff:      goTotal(uint64(report.unreached_staff.high), uint64(report.unreached_staff.low)),
 	}
+}
+
+// goMean gives NaN where there's no mean.
+func goMean(mean C.reach_F64OrNone) float64 {
+	if !mean.is_some {
+		return math.NaN()
+	}
+	return float64(mean.value)
 }
 
 // goTotal converts the halves of a 128-bit total, so that one that's too large can't seem small.
@@ -279,13 +254,21 @@ func goInts(list C.reach_IntList) []int {
 	return ints
 }
 
-func stopError() error {
-	return fmt.Errorf("%w: %s", ErrStopped, C.GoString(C.reach_stopped()))
+func refusalError(refused *refusal) error {
+	switch refused.kind {
+	case refusedForCodes:
+		return ErrCodesLength
+	case refusedForRegion:
+		return problemError(as[C.reach_Problem](&refused.anon0))
+	case refusedForSite:
+		return siteError(as[C.reach_SiteProblem](&refused.anon0))
+	}
+	panic(fmt.Sprintf("reach: the library has a new kind of refusal, %d", refused.kind))
 }
 
 func problemError(problem *C.reach_Problem) error {
 	inTrip := func(err error) error {
-		return &TripError{Index: int(*(*C.int64_t)(unsafe.Pointer(&problem.anon0))), Err: err}
+		return &TripError{Index: int(*as[C.int64_t](&problem.anon0)), Err: err}
 	}
 
 	switch problem.kind {
@@ -305,16 +288,9 @@ func problemError(problem *C.reach_Problem) error {
 	panic(fmt.Sprintf("reach: the library has a new kind of problem, %d", problem.kind))
 }
 
-func byDistrictError(failure *C.reach_DistrictProblemOrProblem) error {
-	if failure.kind == C.reach_DistrictProblemOrProblem_DistrictProblem {
-		return ErrCodesLength
-	}
-	return problemError((*C.reach_Problem)(unsafe.Pointer(&failure.anon0)))
-}
-
 func siteError(problem *C.reach_SiteProblem) error {
 	inSite := func(err error) error {
-		return &SiteError{Index: int(*(*C.int64_t)(unsafe.Pointer(&problem.anon0))), Err: err}
+		return &SiteError{Index: int(*as[C.int64_t](&problem.anon0)), Err: err}
 	}
 
 	switch problem.kind {

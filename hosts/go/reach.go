@@ -115,20 +115,22 @@ type District struct {
 // Assess fills scores with each settlement's access, in workers for each 100,000 people. It must
 // have one item for each settlement, and is left as it was if the region is refused.
 func Assess(region Region, scores []float64) (Report, error) {
-	return assess(region, scores)
+	report, _, err := assess(region, nil, scores)
+	return report, err
 }
 
 // PlacePosts places up to offered new posts, one at a time, each where it most reduces the
 // shortfall. It fills scores as Assess would once those posts were filled.
 func PlacePosts(region Region, offered uint32, scores []float64) (Plan, error) {
-	return placePosts(region, offered, 0, scores)
+	return PlacePostsWithLeastGain(region, offered, 0, scores)
 }
 
 // PlacePostsWithLeastGain is PlacePosts, but it stops once no post would reduce the shortfall by at
 // least leastGain thousandths of a worker, and leaves the rest unplaced. With 0, any help is enough.
 // The last posts of a large city gain little too, so see README.md for how to choose it.
 func PlacePostsWithLeastGain(region Region, offered, leastGain uint32, scores []float64) (Plan, error) {
-	return placePosts(region, offered, leastGain, scores)
+	plan, _, err := placePosts(region, nil, offered, leastGain, scores)
+	return plan, err
 }
 
 // OpenClinics opens sites one at a time, each the one that brings the most people within reach for
@@ -138,23 +140,24 @@ func PlacePostsWithLeastGain(region Region, offered, leastGain uint32, scores []
 // A site opens only for people who are out of reach, and never to add room. README.md shows how to
 // try one for people whose clinics are too small.
 func OpenClinics(region Region, offer Offer, scores []float64) (OpeningPlan, error) {
-	return openClinics(region, offer, scores)
+	plan, _, err := openClinics(region, nil, offer, scores)
+	return plan, err
 }
 
 // AssessByDistrict is Assess, and also lists each district that has a settlement, lowest code first.
 // codes must have each settlement's district, or be empty to list none. It's read in place.
 func AssessByDistrict(region Region, codes []uint32, scores []float64) (Report, []District, error) {
-	return assessByDistrict(region, codes, scores)
+	return assess(region, codes, scores)
 }
 
 // PlacePostsByDistrict is PlacePostsWithLeastGain, and also lists the districts as AssessByDistrict
 // would once the posts were filled. With a leastGain of 0, its plan is that of PlacePosts.
 func PlacePostsByDistrict(region Region, codes []uint32, offered, leastGain uint32, scores []float64) (Plan, []District, error) {
-	return placePostsByDistrict(region, codes, offered, leastGain, scores)
+	return placePosts(region, codes, offered, leastGain, scores)
 }
 
 // OpenClinicsByDistrict is OpenClinics, and also lists the districts as AssessByDistrict would once
 // the clinics were open and the posts filled.
 func OpenClinicsByDistrict(region Region, codes []uint32, offer Offer, scores []float64) (OpeningPlan, []District, error) {
-	return openClinicsByDistrict(region, codes, offer, scores)
+	return openClinics(region, codes, offer, scores)
 }
