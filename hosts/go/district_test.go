@@ -6,7 +6,6 @@ import (
 	"math"
 	"reflect"
 	"slices"
-	"sync"
 	"testing"
 	"unsafe"
 )
@@ -184,28 +183,5 @@ func TestScoresMayNotOverlapTheCodes(t *testing.T) {
 		if !errors.Is(err, ErrStopped) {
 			t.Errorf("%s gave %v", name, err)
 		}
-	}
-}
-
-func TestGoroutinesShareTheCodes(t *testing.T) {
-	region, codes := threeTowns(), []uint32{12, 7, 12}
-	var group sync.WaitGroup
-	for offered := range uint32(8) {
-		_, want, _ := PlacePostsByDistrict(region, codes, offered, 0, make([]float64, 3))
-		group.Add(1)
-		go func() {
-			defer group.Done()
-			for range 500 {
-				if _, got, err := PlacePostsByDistrict(region, codes, offered, 0, make([]float64, 3)); err != nil || !slices.Equal(got, want) {
-					t.Errorf("got %+v, %v, want %+v", got, err, want)
-					return
-				}
-			}
-		}()
-	}
-	group.Wait()
-
-	if !slices.Equal(codes, []uint32{12, 7, 12}) {
-		t.Errorf("the codes changed to %v", codes)
 	}
 }

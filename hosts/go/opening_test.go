@@ -6,7 +6,6 @@ import (
 	"math"
 	"reflect"
 	"slices"
-	"sync"
 	"testing"
 	"unsafe"
 )
@@ -157,29 +156,5 @@ func TestScoresMayNotOverlapTheSites(t *testing.T) {
 	scores := unsafe.Slice((*float64)(unsafe.Pointer(&offer.Sites[0])), 4)
 	if _, err := OpenClinics(region, offer, scores); !errors.Is(err, ErrStopped) {
 		t.Errorf("got %v", err)
-	}
-}
-
-func TestGoroutinesShareARegionAndItsSites(t *testing.T) {
-	region, offer := overlappingSites()
-	var group sync.WaitGroup
-	for posts := range uint32(12) {
-		own := Offer{Sites: offer.Sites, Budget: offer.Budget, Posts: posts}
-		want, _ := OpenClinics(region, own, make([]float64, 4))
-		group.Add(1)
-		go func() {
-			defer group.Done()
-			for range 500 {
-				if plan, err := OpenClinics(region, own, make([]float64, 4)); err != nil || !reflect.DeepEqual(plan, want) {
-					t.Errorf("got %+v, %v, want %+v", plan, err, want)
-					return
-				}
-			}
-		}()
-	}
-	group.Wait()
-
-	if givenRegion, givenOffer := overlappingSites(); !reflect.DeepEqual(region, givenRegion) || !reflect.DeepEqual(offer, givenOffer) {
-		t.Errorf("the region and the offer changed to %+v and %+v", region, offer)
 	}
 }

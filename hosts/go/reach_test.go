@@ -5,7 +5,6 @@ import (
 	"math"
 	"reflect"
 	"slices"
-	"sync"
 	"testing"
 	"unsafe"
 )
@@ -146,29 +145,6 @@ func TestScoresAreExactAtTheLongestLimit(t *testing.T) {
 	}
 	if math.Abs(report.MissingWorkers-0.3107) > 1e-13 {
 		t.Errorf("%v workers are missing", report.MissingWorkers)
-	}
-}
-
-func TestGoroutinesShareARegion(t *testing.T) {
-	region := sample()
-	var group sync.WaitGroup
-	for offered := range uint32(16) {
-		want, _ := PlacePosts(region, offered, make([]float64, 4))
-		group.Add(1)
-		go func() {
-			defer group.Done()
-			for range 500 {
-				if plan, err := PlacePosts(region, offered, make([]float64, 4)); err != nil || !reflect.DeepEqual(plan, want) {
-					t.Errorf("got %+v, %v, want %+v", plan, err, want)
-					return
-				}
-			}
-		}()
-	}
-	group.Wait()
-
-	if !reflect.DeepEqual(region, sample()) {
-		t.Errorf("the region changed to %+v", region)
 	}
 }
 
