@@ -29,7 +29,6 @@ func errorsByDistrict(region Region, codes []uint32, scores []float64) map[strin
 	return errs
 }
 
-// This is the example in README.md.
 func ExampleAssessByDistrict() {
 	region := threeTowns()
 	region.Populations = append(region.Populations, 500, 70)

@@ -22,7 +22,7 @@ func overlappingSites() (Region, Offer) {
 	return region, Offer{Sites: []Site{{3, 2, 4, 10}, {2, 2, 4, 10}, {1, 2, 4, 10}}, Budget: 30, Posts: 10}
 }
 
-// This is the example in README.md.
+// The mean falls and the shortfall rises as people come within reach, as in README.md's table.
 func ExampleOpenClinics() {
 	region := Region{
 		Populations: []uint32{1000, 1000, 2000},
@@ -49,7 +49,7 @@ func ExampleOpenClinics() {
 	// [400 280 160] 250 3.24
 }
 
-// So is this.
+// No site opens to add room, so this lists one as open and compares the plans.
 func ExampleOpenClinics_tryingASiteForItsRoom() {
 	region := Region{
 		Populations: []uint32{50_000},
