@@ -193,13 +193,7 @@ pub proof fn same_report(
     at => reached_people(trimmed, at) * own_gap(score(trimmed, posts, at), trimmed.target),
     at => reached_people(region, at) * own_gap(score(region, posts, at), region.target),
   )
-
-  // Without this step, the people out of reach take the prover a long search.
-  sum_same(
-    all,
-    at => if can_reach_a_clinic(trimmed, at) { 0 } else { trimmed.populations[at] },
-    at => if can_reach_a_clinic(region, at) { 0 } else { region.populations[at] },
-  )
+  prove trimmed_report.unreached_population == report.unreached_population
   prove settlements(trimmed).sum(at => reached_people(trimmed, at))
     == settlements(region).sum(at => reached_people(region, at))
   prove settlements(trimmed).sum(at => reached_people(trimmed, at) * score(trimmed, posts, at))
